@@ -1,0 +1,16 @@
+// The quantities that describe a foil. They're exact decimals, so that a rule's edge, such as a
+// beam that just grazes the foil, doesn't depend on rounding.
+
+pub type Nanometers = Decimal(3)
+
+// From the size of an atom to far beyond the wavelength of any color.
+pub type Length = Nanometers where 0.1 <= it <= 100_000
+
+pub type Ratio = Decimal(3)
+
+// A refractive index.
+pub type Index = Ratio where 1 <= it <= 10
+
+pub fn nanometers(length: Nanometers) -> F64 { F64(length.units) / 1000.0 }
+
+pub fn ratio(value: Ratio) -> F64 { F64(value.units) / 1000.0 }
