@@ -1,5 +1,6 @@
 // The quantities that describe a foil. They're exact decimals, so that a rule's edge, such as a
 // beam that just grazes the foil, doesn't depend on rounding.
+import math { tau }
 
 pub type Nanometers = Decimal(3)
 
@@ -14,3 +15,7 @@ pub type Index = Ratio where 1 <= it <= 10
 pub fn nanometers(length: Nanometers) -> F64 { F64(length.units) / 1000.0 }
 
 pub fn ratio(value: Ratio) -> F64 { F64(value.units) / 1000.0 }
+
+// Time is measured by how far light travels in a vacuum, so a frequency is in radians per
+// nanometer.
+pub fn frequency(wavelength: Length) -> F64 { tau / nanometers(wavelength) }

@@ -1,0 +1,56 @@
+// The foil maker's file.
+import json { Json }
+import ./material { Drude, Material }
+import ./profile { Profile }
+import ./units { Index, Length, Nanometers }
+
+pub data Coating { material: Material, thickness_nm: Length }
+
+pub data Depths { from: Length, to: Length, step: Length }
+  where from <= to, "`from` can't be deeper than `to`"
+
+pub type Wavelengths = List<Length>
+  where not it.is_empty(), "needs at least one wavelength",
+    every at in 0..it.size { not it[..at].has(it[at]) }, "has the same wavelength twice"
+
+pub data Foil {
+  period_nm: Length,
+  profile: Profile,
+  depths_nm: Depths,
+  // From the base outward. Each is evaporated straight down, so it has the same height everywhere.
+  coatings: List<Coating>,
+  // The clear film that's embossed, and the clear medium that the light arrives through.
+  base_index: Index = 1.5,
+  cover_index: Index = 1,
+  wavelengths_nm: Wavelengths = [450, 532, 650],
+  // The largest side that a cell may have.
+  grid_nm: Length = 4,
+}
+
+pub Foil is Json
+
+// A misspelled name fails, since its field would otherwise take its default unnoticed.
+pub fn read(source: [u8]) -> Foil { json.decode_strict<Foil>(source) }
+
+// Lists `from`, and each whole step beyond it that doesn't pass `to`.
+pub fn Depths.list(self) -> List<Length> {
+  claim result.size > 0 and result[0] == @from
+  claim every at in 1..result.size { result[at] == result[at - 1] + @step }
+  claim result[result.size - 1] <= @to < result[result.size - 1] + @step
+
+  var depths: List<Length> = [@from], next: Nanometers = @from + @step
+  while next <= @to {
+    depths.push(next)
+    next += @step
+  }
+
+  depths
+}
+
+// Lists the base, each coating and the cover, from the bottom up.
+pub fn Foil.media(self) -> List<Drude> {
+  var media: List<Drude> = [material.clear(@base_index)]
+  for coating in @coatings { media.push(coating.material.drude()) }
+  media.push(material.clear(@cover_index))
+  media
+}
