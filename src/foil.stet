@@ -2,6 +2,7 @@
 import json { Json }
 import ./material { Drude, Material }
 import ./profile { Profile }
+import ./stability { TimeStep }
 import ./units { Index, Length, Nanometers }
 
 pub data Coating { material: Material, thickness_nm: Length }
@@ -13,6 +14,9 @@ pub type Wavelengths = List<Length>
   where not it.is_empty(), "needs at least one wavelength",
     every at in 0..it.size { not it[..at].has(it[at]) }, "has the same wavelength twice"
 
+pub type Percent = Decimal(2)
+pub type Wear = Percent where 0 < it < 100
+
 pub data Foil {
   period_nm: Length,
   profile: Profile,
@@ -23,8 +27,11 @@ pub data Foil {
   base_index: Index = 1.5,
   cover_index: Index = 1,
   wavelengths_nm: Wavelengths = [450, 532, 650],
+  // How much of its depth a worn stamp has lost.
+  wear_percent: Wear = 10,
   // The largest side that a cell may have.
   grid_nm: Length = 4,
+  time_step_as: TimeStep? = none,
 }
 
 pub Foil is Json
@@ -45,6 +52,13 @@ pub fn Depths.list(self) -> List<Length> {
   }
 
   depths
+}
+
+// Returns what a worn stamp embosses in place of this depth, rounded down to a picometer.
+pub fn Foil.worn_depth(self, depth: Length) -> Nanometers {
+  claim 0 <= result < depth
+
+  Nanometers.units(depth.units * (10_000 - @wear_percent.units) / 10_000)
 }
 
 // Lists the base, each coating and the cover, from the bottom up.

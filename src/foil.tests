@@ -17,6 +17,7 @@ test "a file is read, with defaults for what it leaves out" {
   expect foil.depths_nm.list() == [80, 100, 120]
   expect foil.wavelengths_nm == [532, 632.8]
   expect foil.grid_nm == 4
+  expect foil.worn_depth(125) == 112.5
   expect foil.media() == [
     material.clear(1.5),
     Material.aluminum.drude(),

@@ -1,0 +1,120 @@
+// Chooses the grid and the time step for a foil, or refuses the foil. The solver takes only a Plan,
+// so it can't be given a foil that would have been refused.
+import ./foil { Foil }
+import ./material { Energy }
+import ./stability { Attoseconds, Columns, Conditions, TimeStep }
+import ./units { Length, Nanometers, nanometers }
+
+const min_cells_per_layer = 2
+const min_cells_per_wavelength = 10.0
+
+pub type Plan {
+  pub readonly foil: Foil,
+  pub readonly columns: Columns,
+  pub readonly time_step: TimeStep,
+}
+  // The step is stable, and no coating has denser electrons than that allows for.
+  claim stability.is_stable(@time_step, conditions(@foil, @columns))
+  claim every coating in @foil.coatings {
+    coating.thickness_nm.units * @columns >= 2 * @foil.period_nm.units
+  }
+  // Even a worn stamp's shallowest groove is two cells deep.
+  claim @foil.worn_depth(@foil.depths_nm.from).units * @columns >= 2 * @foil.period_nm.units
+
+// Coatings are numbered from 1, and `thickness` and `width` are in nanometers.
+pub type Refusal =
+  | unstable_step(step: TimeStep, longest: TimeStep)
+  | thin_coating(number: Int, thickness: Length)
+  | thin_on_slope(number: Int, thickness: F64)
+  | shallow_groove(worn_depth: Nanometers)
+  | narrow_feature(width: F64)
+  | coarse_grid(wavelength: Length, largest_cell: F64)
+
+pub fn Plan.new(take foil: Foil) -> Plan {
+  // A step that's asked for is used or refused, and never quietly changed.
+  claim if succeeds and (old foil).time_step_as is some(asked) { result.time_step == asked }
+  claim if succeeds {
+    result.foil == old foil
+      and result.foil.period_nm.units <= result.columns * result.foil.grid_nm.units
+  }
+
+  columns: Columns = foil.period_nm.units.ceil_div(foil.grid_nm.units)
+  check_layers(foil, columns)
+  check_profile(foil, columns)
+  check_wavelengths(foil, columns)
+  time_step = choose_step(foil.time_step_as, conditions(foil, columns))
+  Plan { foil, columns, time_step }
+}
+
+// Returns the side of a cell in nanometers.
+pub fn Plan.cell(self) -> F64 { cell_size(@foil, @columns) }
+
+fn cell_size(foil: Foil, columns: Columns) -> F64 { nanometers(foil.period_nm) / F64(columns) }
+
+fn conditions(foil: Foil, columns: Columns) -> Conditions {
+  Conditions { period: foil.period_nm, columns, highest_plasma: highest_plasma(foil) }
+}
+
+fn highest_plasma(foil: Foil) -> Energy {
+  claim every coating in foil.coatings { coating.material.drude().plasma_ev <= result }
+
+  foil.coatings.map(coating => coating.material.drude().plasma_ev).max() else 0
+}
+
+fn choose_step(asked: TimeStep?, conditions: Conditions) -> TimeStep {
+  longest = stability.longest_step(conditions)
+  step = asked else Attoseconds.units(longest.units * 99 / 100)
+  if not stability.accepts(step, conditions) { fail Refusal.unstable_step(step, longest) }
+  step
+}
+
+fn is_resolved(size: Nanometers, foil: Foil, columns: Columns) -> Bool {
+  size.units * columns >= min_cells_per_layer * foil.period_nm.units
+}
+
+fn check_layers(foil: Foil, columns: Columns) {
+  claim succeeds
+    == (foil.coatings.all(coating => is_resolved(coating.thickness_nm, foil, columns))
+      and is_resolved(foil.worn_depth(foil.depths_nm.from), foil, columns))
+
+  for at, coating in foil.coatings {
+    if not is_resolved(coating.thickness_nm, foil, columns) {
+      fail Refusal.thin_coating(at + 1, coating.thickness_nm)
+    }
+  }
+
+  shallowest = foil.worn_depth(foil.depths_nm.from)
+  if not is_resolved(shallowest, foil, columns) { fail Refusal.shallow_groove(shallowest) }
+}
+
+// A ridge or a groove is an upright layer, and a coating is thinner across a slope than it is high.
+fn check_profile(foil: Foil, columns: Columns) {
+  outline = foil.profile.outline()
+  width = outline.narrowest_feature()
+  if width * columns < min_cells_per_layer {
+    fail Refusal.narrow_feature(F64(width.units) / 1e6 * nanometers(foil.period_nm))
+  }
+
+  deepest = foil.depths_nm.list().last() else panic("a range has its first depth")
+  slope = outline.steepest_slope() * nanometers(deepest) / nanometers(foil.period_nm)
+  if slope == 0.0 { return }  // check_layers has decided this exactly.
+  for at, coating in foil.coatings {
+    thickness = nanometers(coating.thickness_nm) / slope.hypot(1.0)
+    if thickness < F64(min_cells_per_layer) * cell_size(foil, columns) {
+      fail Refusal.thin_on_slope(at + 1, thickness)
+    }
+  }
+}
+
+// Energy balances even on a grid that's too coarse for the wave, so only this can catch one. In a
+// metal, the field is confined to a thin skin, which the cells have to resolve.
+fn check_wavelengths(foil: Foil, columns: Columns) {
+  media = foil.media()
+  largest_cell_for = foil.wavelengths_nm.map(wavelength => {
+    index = media.map(medium => medium.index_magnitude(wavelength)).max() else panic("no media")
+    (wavelength, nanometers(wavelength) / index / min_cells_per_wavelength)
+  })
+
+  (wavelength, largest_cell) = largest_cell_for.min_by(pair => pair.1) else panic("no wavelengths")
+  if cell_size(foil, columns) > largest_cell { fail Refusal.coarse_grid(wavelength, largest_cell) }
+}

@@ -1,0 +1,66 @@
+import ./foil { Coating, Depths }
+import ./profile
+import ./samples { hologram, only }
+
+fn zinc_sulfide(thickness_nm: Length) -> Coating {
+  Coating { material: :zinc_sulfide, thickness_nm }
+}
+
+test "cells shrink until a whole number of them spans the period" {
+  expect Plan(hologram()).columns == 160
+  plan = Plan(Foil { ..hologram(), period_nm: 801 })
+  expect plan.columns == 161
+  expect plan.cell().is_near(4.9752, 1e-4)
+}
+
+test "the step is just under the limit, unless one is asked for" {
+  expect Plan(hologram()).time_step == 11.562
+  expect Plan(Foil { ..hologram(), time_step_as: 11.679 }).time_step == 11.679
+}
+
+test "a step that only a metal makes unstable is refused" {
+  expect Plan(Foil { ..hologram(), time_step_as: 11.7, coatings: [] }) succeeds
+  expect Plan(Foil { ..hologram(), time_step_as: 11.7 }) fails :unstable_step(11.7, 11.679)
+}
+
+test "each coating needs two cells" {
+  square = Foil { ..hologram(), profile: :square }
+  expect Plan(Foil { ..square, coatings: [zinc_sulfide(50), zinc_sulfide(10)] }) succeeds
+  expect Plan(Foil {
+    ..square,
+    coatings: [zinc_sulfide(50), zinc_sulfide(9.999)],
+  }) fails :thin_coating(2, 9.999)
+}
+
+test "a coating needs two cells across the steepest slope of the deepest groove" {
+  // At a depth of 300, the slope is 3 in 4, so a coating is 4/5 as thick as it is high.
+  depths_nm = Depths { from: 100, to: 399, step: 100 }
+  triangle = Foil { ..hologram(), profile: :triangle, depths_nm }
+  expect Plan(Foil { ..triangle, coatings: [zinc_sulfide(12.51)] }) succeeds
+  expect Plan(Foil { ..triangle, coatings: [zinc_sulfide(12.49)] }) fails :thin_on_slope(1, _)
+}
+
+test "a groove needs two cells of depth, even when the stamp is worn" {
+  expect Plan(Foil { ..hologram(), depths_nm: only(20), wear_percent: 50 }) succeeds
+  expect Plan(Foil {
+    ..hologram(),
+    depths_nm: only(19.99),
+    wear_percent: 50,
+  }) fails :shallow_groove(9.995)
+}
+
+fn slit(width: profile.Fraction) -> Foil {
+  Foil { ..hologram(), profile: :points([(0, 1), (0, 0), (width, 0), (width, 1)]) }
+}
+
+test "a groove needs two cells of width" {
+  expect Plan(slit(0.0125)) succeeds
+  expect Plan(slit(0.0124)) fails :narrow_feature(_)
+}
+
+test "the cells have to resolve the wave in every material" {
+  expect Plan(Foil { ..hologram(), grid_nm: 8 }) succeeds
+  expect Plan(Foil { ..hologram(), grid_nm: 10 }) fails :coarse_grid(450, _)
+  expect Plan(Foil { ..hologram(), grid_nm: 29.7, coatings: [] }) succeeds
+  expect Plan(Foil { ..hologram(), grid_nm: 31, coatings: [] }) fails :coarse_grid(450, _)
+}
