@@ -1,0 +1,186 @@
+// The finite-difference time-domain method on Yee's staggered grid, which wraps around sideways.
+//
+// One field points along the grooves, and is sampled at the center of each cell. The other circles
+// it, and is sampled on each cell's left and lower edges. Either may be the electric field. With
+// suitable signs both cases obey the same equations, and differ only in which samples have the
+// foil's permittivity. Lengths are in cells and times are in steps.
+import ./absorber { Absorber, Stretch }
+
+// The free electrons that one metal puts at one sample. `density` is its squared plasma frequency,
+// times its share of the sample.
+pub data Electrons { at: Size, density: F64, damping: F64 }
+
+// What the samples of one field component sit in, row by row from the bottom.
+pub data Medium { permittivity: List<F64>, electrons: List<Electrons> = [] }
+
+pub fn vacuum(samples: Size) -> Medium { Medium { permittivity: List.filled(samples, 1.0) } }
+
+// `courant` is how many cells light crosses in one step.
+pub data Grid { columns: Size, rows: Size, courant: F64, absorber: Absorber }
+  where columns > 0, rows > 0
+
+pub type Current {
+  pub readonly electrons: Electrons,
+  pub readonly value: F64 = 0.0,
+  keep: F64,
+  drive: F64,
+  pull: F64,
+}
+
+type Component {
+  values: List<F64>,
+  gains: List<F64>,  // the Courant number over the permittivity
+  currents: List<Current>,
+}
+
+fn Component.new(medium: Medium, courant: F64) -> Component {
+  Component {
+    values: List.filled(medium.permittivity.size, 0.0),
+    gains: medium.permittivity.map(permittivity => courant / permittivity),
+    currents: medium.electrons.map(electrons => Current {
+      electrons,
+      keep: (2.0 - electrons.damping) / (2.0 + electrons.damping),
+      drive: 2.0 * electrons.density / (2.0 + electrons.damping),
+      pull: 1.0 / medium.permittivity[electrons.at],
+    }),
+  }
+}
+
+// Two metals may share a sample, so every current has to see the field before any changes it.
+fn Component.step_currents(edit self) {
+  for edit current in @currents {
+    current.value = current.keep * current.value + current.drive * @values[current.electrons.at]
+  }
+
+  for current in @currents {
+    @values[current.electrons.at] -= current.pull * current.value
+  }
+}
+
+// A row of vertical differences inside the absorber, and what it remembers of earlier ones.
+type AbsorbingRow { stretch: Stretch, memory: List<F64> }
+
+fn absorbing_rows(grid: Grid, offset: F64) -> List<AbsorbingRow?> {
+  List.filled_by(grid.rows, row => {
+    stretch = try grid.absorber.stretch_at(F64(row) + offset, grid.rows)
+    AbsorbingRow { stretch, memory: List.filled(grid.columns, 0.0) }
+  })
+}
+
+pub type Fields {
+  pub readonly grid: Grid,
+  centers: Component,
+  left_edges: Component,
+  lower_edges: Component,  // The first row stays at zero, as a wall behind the absorber.
+  upper_wall: List<F64>,
+  center_absorber: List<AbsorbingRow?>,
+  edge_absorber: List<AbsorbingRow?>,
+}
+
+pub fn Fields.new(grid: Grid, centers: Medium, left_edges: Medium, lower_edges: Medium) -> Fields {
+  require centers.permittivity.size == grid.columns * grid.rows
+  require left_edges.permittivity.size == centers.permittivity.size
+  require lower_edges.permittivity.size == centers.permittivity.size
+
+  Fields {
+    grid,
+    centers: Component(centers, grid.courant),
+    left_edges: Component(left_edges, grid.courant),
+    lower_edges: Component(lower_edges, grid.courant),
+    upper_wall: List.filled(grid.columns, 0.0),
+    center_absorber: absorbing_rows(grid, 0.5),
+    edge_absorber: absorbing_rows(grid, 0.0),
+  }
+}
+
+// Advances the field on the edges, and then the field at the centers, which is half a step ahead.
+pub fn Fields.step(edit self) {
+  @left_edges.step_currents()
+  @lower_edges.step_currents()
+  for row in 0..@grid.rows { @step_edges(row) }
+
+  @centers.step_currents()
+  for row in 0..@grid.rows { @step_centers(row) }
+}
+
+fn Fields.step_edges(edit self, row: Size) {
+  (start, end) = (row * @grid.columns, (row + 1) * @grid.columns)
+  here = @centers.values[start..end]
+  edit left = @left_edges.values[start..end]
+  gains = @left_edges.gains[start..end]
+  left[0] += gains[0] * (here[0] - here[here.size - 1])
+  add_difference(edit left[1..], gains[1..], here[1..], here[..here.size - 1])
+
+  if row == 0 { return }
+  add_vertical_difference(
+    edit @lower_edges.values[start..end],
+    @lower_edges.gains[start..end],
+    here,
+    @centers.values[start - @grid.columns..start],
+    edit @edge_absorber[row],
+  )
+}
+
+fn Fields.step_centers(edit self, row: Size) {
+  (start, end) = (row * @grid.columns, (row + 1) * @grid.columns)
+  edit here = @centers.values[start..end]
+  gains = @centers.gains[start..end]
+  left = @left_edges.values[start..end]
+  last = here.size - 1
+  add_difference(edit here[..last], gains[..last], left[1..], left[..last])
+  here[last] += gains[last] * (left[0] - left[last])
+
+  below = @lower_edges.values[start..end]
+  above = if row + 1 < @grid.rows {
+    @lower_edges.values[end..end + @grid.columns]
+  } else {
+    @upper_wall[..]
+  }
+
+  add_vertical_difference(edit here, gains, above, below, edit @center_absorber[row])
+}
+
+simd fn add_difference(edit values: [F64], gains: [F64], ahead: [F64], behind: [F64]) {
+  require gains.size == values.size, ahead.size == values.size, behind.size == values.size
+
+  for at in 0..values.size { values[at] += gains[at] * (ahead[at] - behind[at]) }
+}
+
+simd fn add_vertical_difference(
+  edit values: [F64],
+  gains: [F64],
+  above: [F64],
+  below: [F64],
+  edit absorbing: AbsorbingRow?,
+) {
+  require gains.size == values.size, above.size == values.size, below.size == values.size
+
+  if edit absorbing is some(row) {
+    stretch = row.stretch
+    edit memory = row.memory[..values.size]
+    for at in 0..values.size {
+      values[at] += gains[at] * stretch.apply(above[at] - below[at], edit memory[at])
+    }
+  } else {
+    add_difference(edit values, gains, above, below)
+  }
+}
+
+// Adds to the field at each center in a row, as a sheet of current there would.
+pub fn Fields.drive_row(edit self, row: Size, amount: fn(Int) -> F64) {
+  for column in 0..@grid.columns {
+    @centers.values[row * @grid.columns + column] += amount(column)
+  }
+}
+
+// Returns the field at the centers of a row's cells.
+pub fn Fields.row(self, row: Size) -> [F64] {
+  @centers.values[row * @grid.columns..(row + 1) * @grid.columns]
+}
+
+// Visits the currents in all the metal, in the same order each time.
+pub fn Fields.each_current(self, visit: fn(Current)) {
+  for current in @centers.currents { visit(current) }
+  for current in @left_edges.currents { visit(current) }
+  for current in @lower_edges.currents { visit(current) }
+}
