@@ -1,0 +1,120 @@
+// Lays one embossed foil out on the grid. From the bottom up, the rows hold an absorber, two rows
+// that measure the transmitted light, the foil, two that measure the reflected light, the source
+// and another absorber.
+import ./absorber { Absorber }
+import ./fields { Electrons, Fields, Grid, Medium }
+import ./plan { Plan }
+import ./stability
+import ./units { Nanometers, nanometers }
+
+// Which way the electric field points, relative to the grooves. These are also called TE and TM.
+pub type Polarization = along | across
+
+// The profile is sampled on this many upright strips in each column.
+const strips_per_cell = 16
+
+// Heights are in cells.
+pub type Mesh {
+  plan: read Plan,
+  pub readonly grid: Grid,
+  // The lower row of each measuring pair.
+  pub readonly base_row: Size,
+  pub readonly cover_row: Size,
+  pub readonly source_row: Size,
+  // The embossed base's height at each strip.
+  surface: List<F64>,
+  // How far each medium but the cover reaches above that.
+  layer_tops: List<F64>,
+}
+
+pub fn Mesh.new(plan: Plan, depth: Nanometers, absorber: Absorber) -> Mesh {
+  var layer_tops: List<F64> = [0.0], thickness: Nanometers = 0
+  for coating in plan.foil.coatings {
+    thickness += coating.thickness_nm
+    layer_tops.push(nanometers(thickness) / plan.cell())
+  }
+
+  floor = absorber.rows + 2
+  outline = plan.foil.profile.outline()
+  strips = plan.columns * strips_per_cell
+  surface = List.filled_by(strips, strip => {
+    height = outline.height_at((F64(strip) + 0.5) / F64(strips))
+    F64(floor) + height * nanometers(depth) / plan.cell()
+  })
+
+  cover_row = floor + ((depth + thickness).units * plan.columns).ceil_div(plan.foil.period_nm.units)
+  grid = Grid {
+    columns: plan.columns,
+    rows: cover_row + 3 + absorber.rows,
+    courant: stability.light_travel(plan.time_step) / plan.cell(),
+    absorber,
+  }
+
+  Mesh {
+    plan,
+    grid,
+    base_row: absorber.rows,
+    cover_row,
+    source_row: cover_row + 2,
+    surface,
+    layer_tops,
+  }
+}
+
+// The part of the foil that a sample averages, from the lower left corner of its cell.
+//
+// A field along the grooves averages its whole cell. One across them averages a thin line at right
+// angles to itself, between the centers on either side. With a metal on a slope, that's much closer
+// to the exact answer than averaging the cell, even with a tensor.
+table Sample | first_strip: Int | strips: Int | bottom: F64 | top: F64 {
+  center     | 0                | 16          | 0.0         | 1.0
+  left_edge  | -8               | 16          | 0.4375      | 0.5625
+  lower_edge | 7                | 2           | -0.5        | 0.5
+}
+
+pub fn Mesh.fields(self, polarization: Polarization) -> Fields {
+  magnetic = fields.vacuum(@grid.columns * @grid.rows)
+  match polarization {
+    :along => Fields(@grid, @medium(:center), magnetic, magnetic)
+    :across => Fields(@grid, magnetic, @medium(:left_edge), @medium(:lower_edge))
+  }
+}
+
+fn Mesh.medium(self, sample: Sample) -> Medium {
+  layers = @plan.foil.media()
+  travel = stability.light_travel(@plan.time_step)
+  var medium = Medium { permittivity: [] }
+  for at in 0..@grid.columns * @grid.rows {
+    var permittivity = 0.0, filled = 0.0
+    for number, layer in layers {
+      below = if @layer_tops.get(number) is some(top) { @share_below(top, sample, at) } else { 1.0 }
+      share = below - filled
+      filled = below
+      permittivity += share * layer.background_permittivity()
+      if share > 0.0 and layer.plasma_ev > 0 {
+        medium.electrons.push(Electrons {
+          at,
+          density: share * (layer.plasma_frequency() * travel).powi(2),
+          damping: layer.damping_frequency() * travel,
+        })
+      }
+    }
+
+    medium.permittivity.push(permittivity)
+  }
+
+  medium
+}
+
+// Returns how much of a sample lies below the top of a layer.
+fn Mesh.share_below(self, layer_top: F64, sample: Sample, at: Size) -> F64 {
+  (row, column) = (at / @grid.columns, at % @grid.columns)
+  first = column * strips_per_cell + sample.first_strip
+  var total = 0.0
+  for strip in first..first + sample.strips {
+    height = @surface[strip.floor_mod(@surface.size)] + layer_top - F64(row)
+    total += height.clamp(sample.bottom, sample.top) - sample.bottom
+  }
+
+  total / F64(sample.strips) / (sample.top - sample.bottom)
+}
