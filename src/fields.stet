@@ -19,12 +19,12 @@ pub fn vacuum(samples: Size) -> Medium { Medium { permittivity: List.filled(samp
 pub data Grid { columns: Size, rows: Size, courant: F64, absorber: Absorber }
   where columns > 0, rows > 0
 
-pub type Current {
-  pub readonly electrons: Electrons,
-  pub readonly value: F64 = 0.0,
-  keep: F64,
-  drive: F64,
-  pull: F64,
+type Current {
+  electrons: Electrons,
+  value: F64 = 0.0,
+  keep: F64,   // how much of it survives a step's damping
+  drive: F64,  // how hard the field pushes it
+  pull: F64,   // how hard it pulls the field back
 }
 
 type Component {
@@ -178,9 +178,16 @@ pub fn Fields.row(self, row: Size) -> [F64] {
   @centers.values[row * @grid.columns..(row + 1) * @grid.columns]
 }
 
-// Visits the currents in all the metal, in the same order each time.
-pub fn Fields.each_current(self, visit: fn(Current)) {
-  for current in @centers.currents { visit(current) }
-  for current in @left_edges.currents { visit(current) }
-  for current in @lower_edges.currents { visit(current) }
+// Lists the electrons in all the metal.
+pub fn Fields.electrons(self) -> List<Electrons> {
+  (@centers.currents + @left_edges.currents + @lower_edges.currents).map(
+    current => current.electrons
+  )
+}
+
+// Appends the current that each of `electrons()` carries, in the same order.
+pub fn Fields.read_currents(self, edit values: List<F64>) {
+  for current in @centers.currents { values.push(current.value) }
+  for current in @left_edges.currents { values.push(current.value) }
+  for current in @lower_edges.currents { values.push(current.value) }
 }

@@ -1,5 +1,6 @@
 // The foil maker's file.
 import json { Json }
+import ./energy { Side }
 import ./material { Drude, Material }
 import ./profile { Profile }
 import ./stability { TimeStep }
@@ -17,6 +18,8 @@ pub type Wavelengths = List<Length>
 pub type Percent = Decimal(2)
 pub type Wear = Percent where 0 < it < 100
 
+pub type Femtoseconds = Int where 1 <= it <= 1_000_000
+
 pub data Foil {
   period_nm: Length,
   profile: Profile,
@@ -32,6 +35,8 @@ pub data Foil {
   // The largest side that a cell may have.
   grid_nm: Length = 4,
   time_step_as: TimeStep? = none,
+  // How long to wait after the pulse for the light to leave.
+  max_wait_fs: Femtoseconds = 1000,
 }
 
 pub Foil is Json
@@ -59,6 +64,14 @@ pub fn Foil.worn_depth(self, depth: Length) -> Nanometers {
   claim 0 <= result < depth
 
   Nanometers.units(depth.units * (10_000 - @wear_percent.units) / 10_000)
+}
+
+// Returns the index of the medium that one side's beams travel in.
+pub fn Foil.index_on(self, side: Side) -> Index {
+  match side {
+    :reflected => @cover_index
+    :transmitted => @base_index
+  }
 }
 
 // Lists the base, each coating and the cover, from the bottom up.

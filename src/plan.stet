@@ -49,6 +49,12 @@ pub fn Plan.new(take foil: Foil) -> Plan {
 // Returns the side of a cell in nanometers.
 pub fn Plan.cell(self) -> F64 { cell_size(@foil, @columns) }
 
+// Returns each wavelength's frequency, in radians per step.
+pub fn Plan.frequencies(self) -> List<F64> {
+  travel = stability.light_travel(@time_step)
+  @foil.wavelengths_nm.map(wavelength => units.frequency(wavelength) * travel)
+}
+
 fn cell_size(foil: Foil, columns: Columns) -> F64 { nanometers(foil.period_nm) / F64(columns) }
 
 fn conditions(foil: Foil, columns: Columns) -> Conditions {
