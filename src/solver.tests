@@ -1,4 +1,7 @@
+import math
 import ./foil { Coating, Foil }
+import ./profile
+import ./rayleigh { Layer }
 import ./samples { hologram }
 
 fn fraction(share: Int) -> F64 { F64(share) / 1e6 }
@@ -46,4 +49,116 @@ test "light that's still trapped when time runs out doesn't balance" {
 
   patient = run(Plan(cavity), 0, :along)
   expect patient.has_settled and patient.budgets[0].is_balanced()
+}
+
+// Compares every beam in every color with the reference. `layers` describes the foil's media again.
+fn expect_reference(
+  foil: Foil,
+  skew: F64,
+  depth: Nanometers,
+  layers: List<Layer>,
+  polarization: Polarization,
+  tolerance: F64,
+) {
+  result = run(Plan(foil), depth, polarization)
+  expect result.has_settled
+  for color, budget in result.budgets {
+    problem = rayleigh.Problem {
+      period: F64(foil.period_nm.units) / 1000.0,
+      depth: F64(depth.units) / 1000.0,
+      skew,
+      layers,
+      wavelength: F64(foil.wavelengths_nm[color].units) / 1000.0,
+      is_magnetic_along_grooves: polarization == :across,
+      orders: if depth == 0 { 0 } else { 8 },
+    }
+
+    rays = problem.beams()
+    expect budget.beams.map(beam => (beam.side == :reflected, beam.order))
+      == rays.map(ray => (ray.is_reflected, ray.order))
+    for at, ray in rays {
+      expect fraction(budget.beams[at].brightness).is_near(ray.brightness, tolerance)
+    }
+
+    expect budget.is_balanced()
+  }
+}
+
+const film = Layer { index: 1.5 }
+const air = Layer { index: 1.0 }
+
+fn aluminum(thickness: F64) -> Layer {
+  Layer { index: 1.0, plasma: 15.6, damping: 0.69, thickness }
+}
+
+test "flat layers match the reference, with two metals sharing a cell" {
+  coatings: List<Coating> = [
+    Coating { material: :aluminum, thickness_nm: 10.7 },
+    Coating { material: :silver, thickness_nm: 13.1 },
+    Coating { material: :zinc_sulfide, thickness_nm: 61.3 },
+  ]
+  foil = Foil {
+    ..hologram(),
+    period_nm: 8,
+    profile: :square,
+    coatings,
+    grid_nm: 2,
+    cover_index: 1.3,
+  }
+
+  layers: List<Layer> = [
+    film,
+    aluminum(10.7),
+    Layer { index: 2.16, plasma: 9.43, damping: 0.05, thickness: 13.1 },
+    Layer { index: 2.38, thickness: 61.3 },
+    Layer { index: 1.3 },
+  ]
+  expect_reference(foil, 0.0, 0, layers, each(Polarization.all), 0.001)
+}
+
+test "a thick coating's late echoes are waited for" {
+  foil = Foil {
+    ..hologram(),
+    period_nm: 40,
+    profile: :square,
+    coatings: [Coating { material: :clear(1.6), thickness_nm: 6000 }],
+    wavelengths_nm: [1300],
+    grid_nm: 10,
+  }
+
+  layers: List<Layer> = [film, Layer { index: 1.6, thickness: 6000.0 }, air]
+  expect_reference(foil, 0.0, 0, layers, :along, 0.001)
+}
+
+test "aluminum grooves match the reference" {
+  set_time_limit(120s)
+
+  // A field across the grooves feels the staircase that the cells make of a metal slope. That error
+  // shrinks only in proportion to the cells, and the others with their square.
+  (polarization, tolerance) = each((Polarization.along, 0.0005), (Polarization.across, 0.006))
+  expect_reference(hologram(), 0.0, 100, [film, aluminum(30.0), air], polarization, tolerance)
+}
+
+test "lopsided clear grooves under a lacquer match the reference" {
+  set_time_limit(120s)
+  points = List.filled_by(200, at => {
+    t = F64(at) / 200.0
+    height = 0.5 - 0.5 * (math.tau * t).cos()
+    (millionths(t + 0.1 * height), millionths(height))
+  })
+
+  foil = Foil {
+    ..hologram(),
+    profile: :points(points),
+    coatings: [Coating { material: :zinc_sulfide, thickness_nm: 50 }],
+    cover_index: 1.2,
+    grid_nm: 8,
+  }
+
+  layers: List<Layer> = [film, Layer { index: 2.38, thickness: 50.0 }, Layer { index: 1.2 }]
+  expect_reference(foil, 0.1, 100, layers, each(Polarization.all), 0.003)
+}
+
+fn millionths(value: F64) -> profile.Fraction {
+  profile.Millionths.from_float(value, :half_even) else panic("it's finite")
 }
