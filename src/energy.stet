@@ -16,6 +16,11 @@ pub data Beam { side: Side, order: Int, brightness: Share }
 // just what the beams leave over, or the balance would check nothing.
 pub data Budget { beams: List<Beam>, absorbed: Share }
 
+// A beam that isn't listed has no light.
+pub fn Budget.brightness(self, side: Side, order: Int) -> Share {
+  @beams.first_where(beam => beam.side == side and beam.order == order)?.brightness else 0
+}
+
 pub fn Budget.leaving(self, side: Side) -> Int {
   @beams.sum(beam => if beam.side == side { beam.brightness } else { 0 })
 }

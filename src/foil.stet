@@ -32,6 +32,8 @@ pub data Foil {
   wavelengths_nm: Wavelengths = [450, 532, 650],
   // How much of its depth a worn stamp has lost.
   wear_percent: Wear = 10,
+  // The reflected beam that should stay the same as the stamp wears.
+  beam_order: Int = 1,
   // The largest side that a cell may have.
   grid_nm: Length = 4,
   time_step_as: TimeStep? = none,

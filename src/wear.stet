@@ -1,0 +1,101 @@
+// Picks the embossing depth whose look changes least as the stamp wears.
+import ./energy { Budget, Side }
+import ./units { Length, Nanometers }
+
+// A beam is too dim to judge, or to see, if it has under 0.1% of the light in every color.
+const dimmest = 1000
+
+pub data Color { wavelength: Length, along: Budget, across: Budget }
+
+// The two runs at one depth. `has_settled` is false if either was stopped by the time limit.
+pub data Embossing { depth: Nanometers, colors: List<Color>, has_settled: Bool }
+
+// One depth as a new stamp embosses it, and as a worn one does.
+pub data Trial { fresh: Embossing, worn: Embossing } where fresh.colors.size == worn.colors.size
+
+// A sensitivity is how much the beam changes with wear, in millionths of its own brightness.
+pub type Verdict = sensitivity(Int) | unbalanced | too_dim
+
+// Returns a beam's share of unpolarized light, which is 0 for one that this color doesn't have.
+pub fn Color.brightness(self, side: Side, order: Int) -> Int {
+  (@along.brightness(side, order) + @across.brightness(side, order)) / 2
+}
+
+// Each polarization has to balance alone, or a gain in one could hide a loss in the other.
+pub fn Embossing.is_balanced(self) -> Bool {
+  @colors.all(color => color.along.is_balanced() and color.across.is_balanced())
+}
+
+// Judges a depth by its reflected beam of this order.
+pub fn Trial.verdict(self, order: Int) -> Verdict {
+  claim (result == :unbalanced) == not (@fresh.is_balanced() and @worn.is_balanced())
+  claim if result != :unbalanced {
+    (result == :too_dim) == @fresh.colors.all(color => color.brightness(:reflected, order) < 1000)
+  }
+
+  if not @fresh.is_balanced() or not @worn.is_balanced() { return :unbalanced }
+  if @fresh.colors.all(color => color.brightness(:reflected, order) < dimmest) { return :too_dim }
+
+  // A gain in one color doesn't make up for a loss in another, since that shifts the hue.
+  var change = 0, total = 0
+  for at, color in @fresh.colors {
+    brightness = color.brightness(:reflected, order)
+    change += (@worn.colors[at].brightness(:reflected, order) - brightness).abs()
+    total += brightness
+  }
+
+  :sensitivity(change * 1_000_000 / total)
+}
+
+spec fn adds_up(budget: Budget) -> Bool {
+  990_000 <= budget.beams.sum(beam => beam.brightness) + budget.absorbed <= 1_010_000
+}
+
+// Returns the position of the best trial, or none if none can be chosen.
+pub fn choose(trials: [Trial], order: Int) -> Size? {
+  claim (result is none) == every trial in trials { trial.verdict(order) is not :sensitivity(_) }
+
+  // None is less sensitive, and a tie goes to the earliest.
+  claim if result is some(chosen) {
+    chosen < trials.size
+      and trials[chosen].verdict(order) is :sensitivity(least)
+      and every at, trial in trials {
+        if trial.verdict(order) is :sensitivity(other) {
+          least < other or (least == other and chosen <= at)
+        }
+      }
+  }
+
+  // Nobody is told to emboss a depth whose light doesn't add up, or whose beam can't be seen.
+  claim if result is some(chosen) {
+    every color in trials[chosen].fresh.colors { adds_up(color.along) and adds_up(color.across) }
+  }
+
+  claim if result is some(chosen) {
+    every color in trials[chosen].worn.colors { adds_up(color.along) and adds_up(color.across) }
+  }
+
+  claim if result is some(chosen) {
+    trials[chosen].fresh.colors.any(color => color.brightness(:reflected, order) >= 1000)
+  }
+
+  var chosen: Size? = none, least = 0
+  for at, trial in trials {
+    invariant if chosen is some(best) {
+      best < at and trials[best].verdict(order) == :sensitivity(least)
+    }
+
+    invariant every earlier in 0..at {
+      if trials[earlier].verdict(order) is :sensitivity(other) {
+        chosen is some(best) and (least < other or (least == other and best <= earlier))
+      }
+    }
+
+    if trial.verdict(order) is :sensitivity(sensitivity)
+        and (chosen is none or sensitivity < least) {
+      (chosen, least) = (at, sensitivity)
+    }
+  }
+
+  chosen
+}

@@ -1,0 +1,66 @@
+import ./energy { Beam, Share }
+
+// Reflects this much into order 1, and absorbs the rest, apart from what goes missing.
+fn budget(brightness: Share, missing: Int = 0) -> Budget {
+  beams: List<Beam> = [
+    Beam { side: :reflected, order: 1, brightness },
+    Beam { side: :transmitted, order: 1, brightness: 100_000 },
+  ]
+  Budget { beams, absorbed: 900_000 - brightness - missing }
+}
+
+fn embossing(brightnesses: [Share]) -> Embossing {
+  colors = brightnesses.map(brightness => {
+    Color { wavelength: 500, along: budget(brightness), across: budget(brightness) }
+  })
+
+  Embossing { depth: 100, colors, has_settled: true }
+}
+
+fn trial(fresh: [Share], worn: [Share]) -> Trial {
+  Trial { fresh: embossing(fresh), worn: embossing(worn) }
+}
+
+test "sensitivity is the change in every color, over the beam's brightness" {
+  expect trial([200_000], [190_000]).verdict(1) == :sensitivity(50_000)
+  expect trial([200_000, 300_000], [210_000, 290_000]).verdict(1) == :sensitivity(40_000)
+  expect trial([200_000, 0], [190_000, 0]).verdict(1) == :sensitivity(50_000)
+}
+
+test "unpolarized light is the mean of the two polarizations" {
+  color = Color { wavelength: 500, along: budget(100_000), across: budget(300_000) }
+  expect color.brightness(:reflected, 1) == 200_000
+  expect color.brightness(:transmitted, 1) == 100_000
+  expect color.brightness(:reflected, -1) == 0
+}
+
+test "a faint beam doesn't win just by having little to lose" {
+  expect choose([trial([10_000], [8000]), trial([300_000], [290_000])], 1) == 1
+}
+
+test "a beam that can't be seen isn't chosen, however steady it is" {
+  expect choose([trial([999], [999]), trial([0], [0]), trial([1000], [500])], 1) == 2
+  expect choose([trial([300_000], [300_000])], -1) is none
+}
+
+test "a tie goes to the first, and no trials give no choice" {
+  steady = trial([300_000], [290_000])
+  expect choose([trial([300_000], [200_000]), steady, steady], 1) == 1
+  expect choose([], 1) is none
+}
+
+test "one unbalanced color, in either polarization and either stamp, rules a depth out" {
+  var best = trial([300_000, 300_000], [300_000, 300_000])
+  lossy = budget(300_000, missing: each(10_001, -10_001))
+  var spoiled = best.fresh
+  if each(true, false) { spoiled.colors[1].along = lossy } else { spoiled.colors[1].across = lossy }
+  best = if each(true, false) {
+    Trial { ..best, fresh: spoiled }
+  } else {
+    Trial { ..best, worn: spoiled }
+  }
+
+  expect best.verdict(1) == :unbalanced
+  expect choose([best, trial([300_000], [100_000])], 1) == 1
+  expect choose([best], 1) is none
+}
