@@ -2,6 +2,7 @@
 // so it can't be given a foil that would have been refused.
 import ./foil { Foil }
 import ./material { Energy }
+import ./orders
 import ./stability { Attoseconds, Columns, Conditions, TimeStep }
 import ./units { Length, Nanometers, nanometers }
 
@@ -29,6 +30,7 @@ pub type Refusal =
   | shallow_groove(worn_depth: Nanometers)
   | narrow_feature(width: F64)
   | coarse_grid(wavelength: Length, largest_cell: F64)
+  | no_such_beam(order: Int)
 
 pub fn Plan.new(take foil: Foil) -> Plan {
   // A step that's asked for is used or refused, and never quietly changed.
@@ -42,6 +44,7 @@ pub fn Plan.new(take foil: Foil) -> Plan {
   check_layers(foil, columns)
   check_profile(foil, columns)
   check_wavelengths(foil, columns)
+  check_beam(foil)
   time_step = choose_step(foil.time_step_as, conditions(foil, columns))
   Plan { foil, columns, time_step }
 }
@@ -123,4 +126,10 @@ fn check_wavelengths(foil: Foil, columns: Columns) {
 
   (wavelength, largest_cell) = largest_cell_for.min_by(pair => pair.1) else panic("no wavelengths")
   if cell_size(foil, columns) > largest_cell { fail Refusal.coarse_grid(wavelength, largest_cell) }
+}
+
+fn check_beam(foil: Foil) {
+  shortest = foil.wavelengths_nm.min() else panic("no wavelengths")
+  highest = orders.highest(foil.period_nm, shortest, foil.cover_index)
+  if not (-highest <= foil.beam_order <= highest) { fail Refusal.no_such_beam(foil.beam_order) }
 }

@@ -64,3 +64,10 @@ test "the cells have to resolve the wave in every material" {
   expect Plan(Foil { ..hologram(), grid_nm: 29.7, coatings: [] }) succeeds
   expect Plan(Foil { ..hologram(), grid_nm: 31, coatings: [] }) fails :coarse_grid(450, _)
 }
+
+test "some color has to have the beam that wear is judged by" {
+  expect Plan(Foil { ..hologram(), period_nm: 451, beam_order: each(-1, 1) }) succeeds
+  expect Plan(Foil { ..hologram(), period_nm: 450, beam_order: 1 }) fails :no_such_beam(1)
+  expect Plan(Foil { ..hologram(), period_nm: 450, beam_order: 0 }) succeeds
+  expect Plan(Foil { ..hologram(), beam_order: Int.min_value() }) fails :no_such_beam(_)
+}

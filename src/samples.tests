@@ -11,6 +11,19 @@ pub fn hologram() -> Foil {
     profile: :sine,
     depths_nm: only(100),
     coatings: [Coating { material: :aluminum, thickness_nm: 30 }],
+    beam_order: 0,  // Every period has this one.
     grid_nm: 5,
+  }
+}
+
+// Bare embossed film, on a grid that's coarse enough to be quick.
+pub fn bare_film() -> Foil {
+  Foil {
+    period_nm: 800,
+    profile: :sine,
+    depths_nm: only(200),
+    coatings: [],
+    wavelengths_nm: [500, 650],
+    grid_nm: 32,
   }
 }
