@@ -132,3 +132,8 @@ fn Detector.heat(self, spectrum: Spectrum) -> F64 {
 
   total * (spectrum.frequency / 2.0).cos()
 }
+
+test "fields that have blown up are never reported as a brightness" {
+  expect share(0.25) == 250_000
+  expect share(each(F64.nan(), F64.infinity(), 1e4, -0.5)) fails Diverged {}
+}

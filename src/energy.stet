@@ -25,8 +25,10 @@ pub fn Budget.leaving(self, side: Side) -> Int {
   @beams.sum(beam => if beam.side == side { beam.brightness } else { 0 })
 }
 
+pub fn Budget.total(self) -> Int { @beams.sum(beam => beam.brightness) + @absorbed }
+
 // Returns the light that came from nowhere, which is negative if some went missing.
-pub fn Budget.excess(self) -> Int { @beams.sum(beam => beam.brightness) + @absorbed - all_light }
+pub fn Budget.excess(self) -> Int { @total() - all_light }
 
 pub fn Budget.is_balanced(self) -> Bool {
   claim result == (990_000 <= @beams.sum(beam => beam.brightness) + @absorbed <= 1_010_000)

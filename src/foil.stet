@@ -46,19 +46,17 @@ pub Foil is Json
 // A misspelled name fails, since its field would otherwise take its default unnoticed.
 pub fn read(source: [u8]) -> Foil { json.decode_strict<Foil>(source) }
 
+fn Depths.steps(self) -> Size { (@to - @from).units / @step.units }
+
+pub fn Depths.deepest(self) -> Length { @from + @step * @steps() }
+
 // Lists `from`, and each whole step beyond it that doesn't pass `to`.
 pub fn Depths.list(self) -> List<Length> {
-  claim result.size > 0 and result[0] == @from
+  claim result.size > 0 and result[0] == @from and result[result.size - 1] == @deepest()
   claim every at in 1..result.size { result[at] == result[at - 1] + @step }
   claim result[result.size - 1] <= @to < result[result.size - 1] + @step
 
-  var depths: List<Length> = [@from], next: Nanometers = @from + @step
-  while next <= @to {
-    depths.push(next)
-    next += @step
-  }
-
-  depths
+  List.filled_by(@steps() + 1, at => @from + @step * at)
 }
 
 // Returns what a worn stamp embosses in place of this depth, rounded down to a picometer.

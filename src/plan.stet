@@ -4,7 +4,7 @@ import ./foil { Foil }
 import ./material { Energy }
 import ./orders
 import ./stability { Attoseconds, Columns, Conditions, TimeStep }
-import ./units { Length, Nanometers, nanometers }
+import ./units { Length, Nanometers, nanometers, short }
 
 const min_cells_per_layer = 2
 const min_cells_per_wavelength = 10.0
@@ -31,6 +31,35 @@ pub type Refusal =
   | narrow_feature(width: F64)
   | coarse_grid(wavelength: Length, largest_cell: F64)
   | no_such_beam(order: Int)
+
+pub fn Refusal.message(self) -> Text {
+  match self {
+    :unstable_step(step, longest) =>
+      "a time step of {step} as is unstable: on this grid, time_step_as can be at most {longest}"
+    :thin_coating(number, thickness) =>
+      "coating {number} is {short(thickness)} nm thick, " + too_fine(nanometers(thickness))
+    :thin_on_slope(number, thickness) =>
+      "coating {number} is {rounded_down(thickness)} nm thick across the steepest slope, "
+        + too_fine(thickness)
+    :shallow_groove(depth) =>
+      "the shallowest groove wears down to {short(depth)} nm, " + too_fine(nanometers(depth))
+    :narrow_feature(width) =>
+      "the profile has a ridge or a groove {rounded_down(width)} nm wide, " + too_fine(width)
+    :coarse_grid(wavelength, largest_cell) =>
+      "the grid is too coarse for {short(wavelength)} nm light in these materials: "
+        + needs_grid(largest_cell)
+    :no_such_beam(order) =>
+      "no color has a reflected beam of order {order}: choose another beam_order, such as 0"
+  }
+}
+
+fn too_fine(size: F64) -> Text {
+  "which the grid can't resolve: " + needs_grid(size / F64(min_cells_per_layer))
+}
+
+fn needs_grid(cell: F64) -> Text { "that takes a grid_nm of at most {rounded_down(cell)}" }
+
+fn rounded_down(size: F64) -> Text { "{(size * 1000.0).floor() / 1000.0}" }
 
 pub fn Plan.new(take foil: Foil) -> Plan {
   // A step that's asked for is used or refused, and never quietly changed.
@@ -104,7 +133,7 @@ fn check_profile(foil: Foil, columns: Columns) {
     fail Refusal.narrow_feature(F64(width.units) / 1e6 * nanometers(foil.period_nm))
   }
 
-  deepest = foil.depths_nm.list().last() else panic("a range has its first depth")
+  deepest = foil.depths_nm.deepest()
   slope = outline.steepest_slope() * nanometers(deepest) / nanometers(foil.period_nm)
   if slope == 0.0 { return }  // check_layers has decided this exactly.
   for at, coating in foil.coatings {

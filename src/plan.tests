@@ -71,3 +71,12 @@ test "some color has to have the beam that wear is judged by" {
   expect Plan(Foil { ..hologram(), period_nm: 450, beam_order: 0 }) succeeds
   expect Plan(Foil { ..hologram(), beam_order: Int.min_value() }) fails :no_such_beam(_)
 }
+
+test "any foil is planned or refused, without a panic" (foil: Foil) {
+  plan = Plan(foil) catch refusal {
+    expect not refusal.message().is_empty()
+    return
+  }
+
+  expect plan.cell() <= nanometers(foil.grid_nm) * (1.0 + 1e-12)
+}

@@ -19,3 +19,6 @@ pub fn ratio(value: Ratio) -> F64 { F64(value.units) / 1000.0 }
 // Time is measured by how far light travels in a vacuum, so a frequency is in radians per
 // nanometer.
 pub fn frequency(wavelength: Length) -> F64 { tau / nanometers(wavelength) }
+
+// Writes a length without trailing zeros.
+pub fn short(length: Nanometers) -> Text { length.text().without_trailing_zeros() }

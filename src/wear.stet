@@ -26,6 +26,8 @@ pub fn Embossing.is_balanced(self) -> Bool {
   @colors.all(color => color.along.is_balanced() and color.across.is_balanced())
 }
 
+pub fn Trial.has_settled(self) -> Bool { @fresh.has_settled and @worn.has_settled }
+
 // Judges a depth by its reflected beam of this order.
 pub fn Trial.verdict(self, order: Int) -> Verdict {
   claim (result == :unbalanced) == not (@fresh.is_balanced() and @worn.is_balanced())
