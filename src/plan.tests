@@ -72,7 +72,14 @@ test "some color has to have the beam that wear is judged by" {
   expect Plan(Foil { ..hologram(), beam_order: Int.min_value() }) fails :no_such_beam(_)
 }
 
-test "any foil is planned or refused, without a panic" (foil: Foil) {
+test "any foil is planned or refused, without a panic" (drawn: Foil) {
+  // A drawn foil is nearly always refused, so its parts are also tried in one that isn't.
+  foil = each(
+    drawn,
+    Foil { ..hologram(), profile: drawn.profile, wear_percent: drawn.wear_percent },
+    Foil { ..hologram(), period_nm: drawn.period_nm, time_step_as: drawn.time_step_as },
+    Foil { ..hologram(), coatings: drawn.coatings, grid_nm: drawn.grid_nm },
+  )
   plan = Plan(foil) catch refusal {
     expect not refusal.message().is_empty()
     return

@@ -1,8 +1,9 @@
 import math
 import ./foil { Coating, Foil }
+import ./material { Drude }
 import ./profile
 import ./rayleigh { Layer }
-import ./samples { hologram }
+import ./samples { bare_film, hologram, only }
 
 fn fraction(share: Int) -> F64 { F64(share) / 1e6 }
 
@@ -161,4 +162,27 @@ test "lopsided clear grooves under a lacquer match the reference" {
 
 fn millionths(value: F64) -> profile.Fraction {
   profile.Millionths.from_float(value, :half_even) else panic("it's finite")
+}
+
+type Tenths = Int where 0 <= it <= 10
+type Thickness = Int where 120 <= it <= 200
+
+test "a groove's mirror image swaps left and right, and both balance" (
+  crest: Tenths,
+  thickness: Thickness,
+  is_metal: Bool,
+  polarization: Polarization,
+) {
+  drude = Drude { index: 1.2, plasma_ev: if is_metal { 4 } else { 0 }, damping_ev: 0.3 }
+  coating = Coating { material: :metal(drude), thickness_nm: Nanometers.units(thickness * 1000) }
+  foil = Foil { ..bare_film(), coatings: [coating], wavelengths_nm: [650], depths_nm: only(150) }
+  budgets = [crest, 10 - crest].map(tenths => {
+    points: profile.Points = [(0, 0), (profile.Millionths.units(tenths * 100_000), 1), (1, 0)]
+    run(Plan(Foil { ..foil, profile: :points(points) }), 150, polarization).budgets[0]
+  })
+
+  expect budgets.all(budget => budget.is_balanced())
+  for beam in budgets[0].beams {
+    expect (budgets[1].brightness(beam.side, -beam.order) - beam.brightness).abs() <= 1
+  }
 }
