@@ -29,7 +29,8 @@ pub data Foil {
   // The clear film that's embossed, and the clear medium that the light arrives through.
   base_index: Index = 1.5,
   cover_index: Index = 1,
-  wavelengths_nm: Wavelengths = [450, 532, 650],
+  // The defaults are laser lines. Round numbers would often graze a foil with a round period.
+  wavelengths_nm: Wavelengths = [457, 532, 633],
   // How much of its depth a worn stamp has lost.
   wear_percent: Wear = 10,
   // The reflected beam that should stay the same as the stamp wears.

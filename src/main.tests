@@ -64,6 +64,17 @@ test "a foil whose light never balances gets no depth" with scenarios {
   })
 }
 
+test "a grazing beam is named when a run doesn't balance" with scenarios {
+  grazed =
+    film.replace("[650]", `[650, 700], "max_wait_fs": 100, "base_index": 2.5`).replace("40", "25")
+  with_tool(() => {
+    result = run_command("-", input: grazed)
+    expect result.stdout.contains("doesn't balance: 700 nm")
+    expect result.stdout.contains("\nAt 700 nm, reflected order 1 grazes the foil")
+    expect not result.stdout.contains("90.0°")
+  })
+}
+
 test "a refusal says what would be accepted" with scenarios {
   coated = `[{"material": {"clear": 1.2}, "thickness_nm": 79}],`
   (right, wrong, message) = each(

@@ -39,6 +39,23 @@ pub fn angle_degrees(order: Int, period: Length, wavelength: Length, index: Inde
   (F64(order * wavelength.units * 1000) / F64(index.units * period.units)).asin().to_degrees()
 }
 
+// Returns the order that's within 0.2% in wavelength of running along the foil, if there is one.
+// Its light takes so long to leave that a run may never balance.
+pub fn grazing(period: Length, wavelength: Length, index: Index) -> Int? {
+  (span, wave) = (index.units * period.units, wavelength.units * 1000)
+  nearest = (span + wave / 2) / wave
+  if (nearest * wave - span).abs() * 500 <= span { nearest } else { none }
+}
+
+test grazing {
+  1000, 500, 1   => 2
+  1000, 501, 1   => 2
+  1000, 499, 1   => 2
+  1000, 501.1, 1 => none
+  900, 450, 1.5  => 3
+  200, 650, 1    => none
+}
+
 test allowed {
   1000, 450, 1     => [-2, -1, 0, 1, 2]
   1000, 650, 1     => [-1, 0, 1]

@@ -18,6 +18,10 @@ pub fn text(plan: Plan, trials: [Trial], chosen: Size?) -> Text {
   report += "\nReflected order {foil.beam_order}, averaged over the colors, "
   report += "as the stamp loses {foil.wear_percent.text().without_trailing_zeros()}% of its depth\n"
   report += wear_table(trials, foil.beam_order, chosen)
+  if trials.any(trial => trial.verdict(foil.beam_order) == :unbalanced) {
+    report += grazing_hints(foil)
+  }
+
   report + match chosen {
     some(at) => "\nLeast sensitive to wear: {short(trials[at].fresh.depth)} nm\n"
     none => "\nNo depth can be chosen.\n"
@@ -102,4 +106,17 @@ fn imbalance(trial: Trial) -> Text {
   }
 
   panic("an unbalanced trial has an unbalanced color")
+}
+
+fn grazing_hints(foil: Foil) -> Text {
+  var hints = ""
+  for wavelength in foil.wavelengths_nm {
+    for side in Side.all {
+      order = orders.grazing(foil.period_nm, wavelength, foil.index_on(side)) else continue
+      hints += "At {short(wavelength)} nm, {side.name} order {order} grazes the foil, which can upset "
+      hints += "the balance. Try a wavelength 1% away.\n"
+    }
+  }
+
+  hints
 }

@@ -11,6 +11,7 @@ pub fn hologram() -> Foil {
     profile: :sine,
     depths_nm: only(100),
     coatings: [Coating { material: :aluminum, thickness_nm: 30 }],
+    wavelengths_nm: [450, 532, 650],
     beam_order: 0,  // Every period has this one.
     grid_nm: 5,
   }
