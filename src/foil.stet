@@ -1,7 +1,8 @@
 // The foil maker's file.
 import json { Json }
-import ./energy { Side }
+import ./energy { Beam, Side }
 import ./material { Drude, Material }
+import ./orders
 import ./profile { Profile }
 import ./stability { TimeStep }
 import ./units { Index, Length, Nanometers }
@@ -73,6 +74,11 @@ pub fn Foil.index_on(self, side: Side) -> Index {
     :reflected => @cover_index
     :transmitted => @base_index
   }
+}
+
+// Returns a beam's angle from the normal, in the medium that it travels in.
+pub fn Foil.angle_degrees(self, beam: Beam, wavelength: Length) -> F64 {
+  orders.angle_degrees(beam.order, @period_nm, wavelength, @index_on(beam.side))
 }
 
 // Lists the base, each coating and the cover, from the bottom up.

@@ -1,4 +1,4 @@
-// grooves FOIL
+// grooves [--json] FOIL
 //
 // Predicts the beams that leave an embossed foil, and picks the depth least sensitive to stamp
 // wear.
@@ -6,6 +6,7 @@ import cli
 import io
 import system
 import ./detector
+import ./export
 import ./foil
 import ./plan { Plan }
 import ./report
@@ -16,6 +17,7 @@ import ./wear
 // depth that's least sensitive to stamp wear.
 data Options {
   foil: cli.FileOrDash,  // a JSON file that describes the foil, or - for standard input
+  json: Bool,            // print JSON, which also has every beam of the worn stamp
 }
 
 Options is cli.Cli { foil as "FOIL" }
@@ -41,7 +43,13 @@ fn main() -> u8 {
   }
 
   chosen = wear.choose(trials, plan.foil.beam_order)
-  io.with_stdout(print => print(report.text(plan, trials, chosen))) catch e {
+  output = if options.json {
+    export.text(plan, trials, chosen)
+  } else {
+    report.text(plan, trials, chosen)
+  }
+
+  io.with_stdout(print => print(output)) catch e {
     return complain(output_lost, "the output is incomplete: {e}")
   }
 

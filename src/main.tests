@@ -1,4 +1,5 @@
 // These tests run the real main on a simulated machine.
+import json
 import server/scenarios { CommandResult, run_command, start_command }
 
 const film = `
@@ -48,6 +49,37 @@ fn with_tool(scene: fn()) {
 test "each beam is reported, and a depth is chosen" with scenarios {
   with_tool(() => {
     expect run_command("film.json") == CommandResult { stdout: film_report }
+  })
+}
+
+test "JSON has the same results, and the worn stamp's too" with scenarios {
+  with_tool(() => {
+    results = json.parse(run_command("--json film.json").stdout)
+    expect results.at("chosen_depth_nm").float() == 200.0
+    depth = results.at("depths").item(1)
+    expect depth.at("status").text() == "usable"
+    expect depth.at("sensitivity").float().is_near(0.1806, 5e-5)
+    expect depth.at("worn").at("depth_nm").float() == 180.0
+
+    (new, worn) = (depth.at("new").at("colors").item(0), depth.at("worn").at("colors").item(0))
+    beam = new.at("beams").item(3)
+    expect beam.at("side").text() == "transmitted" and beam.at("order").int() == -1
+    expect beam.at("angle_degrees").float().is_near(-38.2, 0.05)
+    expect beam.at("brightness").at("along").float().is_near(0.0585, 5e-5)
+    expect beam.at("brightness").at("across").float().is_near(0.0160, 5e-5)
+    expect new.at("reflected").at("unpolarized").float().is_near(0.0349, 2e-4)
+    expect worn.at("beams").item(0).at("brightness").at("unpolarized").float().is_near(0.0201, 5e-5)
+  })
+}
+
+test "a beam that's too dim gets no depth" with scenarios {
+  invisible = film.replace("[],", `[], "base_index": 1,`)
+  with_tool(() => {
+    result = run_command("--json -", input: invisible)
+    expect result.exit_code == 1
+    expect result.stdout.contains(`"chosen_depth_nm":null`)
+    expect result.stdout.count(`"status":"too_dim","sensitivity":null`) == 2
+    expect run_command("-", input: invisible).stdout.count("too dim to choose") == 2
   })
 }
 

@@ -73,9 +73,12 @@ test "some color has to have the beam that wear is judged by" {
 }
 
 test "any foil is planned or refused, without a panic" (drawn: Foil) {
+  measured: profile.Points = [(0.1, 0), (0.4, 1), (0.4, 0.5)]
+
   // A drawn foil is nearly always refused, so its parts are also tried in one that isn't.
   foil = each(
     drawn,
+    Foil { ..drawn, profile: :points(measured) },
     Foil { ..hologram(), profile: drawn.profile, wear_percent: drawn.wear_percent },
     Foil { ..hologram(), period_nm: drawn.period_nm, time_step_as: drawn.time_step_as },
     Foil { ..hologram(), coatings: drawn.coatings, grid_nm: drawn.grid_nm },

@@ -37,8 +37,7 @@ fn beam_table(foil: Foil, embossing: Embossing) -> Text {
   for color in embossing.colors {
     name = "{short(color.wavelength)} nm"
     for beam in color.along.beams {
-      index = foil.index_on(beam.side)
-      angle = orders.angle_degrees(beam.order, foil.period_nm, color.wavelength, index)
+      angle = foil.angle_degrees(beam, color.wavelength)
       labels: List<Text> = [name, beam.side.name, "{beam.order}", "{angle.to_fixed(1)}°"]
       rows.push(labels + shares(color, budget => budget.brightness(beam.side, beam.order)))
     }
@@ -52,8 +51,7 @@ fn beam_table(foil: Foil, embossing: Embossing) -> Text {
 
 // Shows a share for unpolarized light, and then for each polarization.
 fn shares(color: Color, share: fn(Budget) -> Int) -> List<Text> {
-  (along, across) = (share(color.along), share(color.across))
-  [percent((along + across) / 2), percent(along), percent(across)]
+  [percent(color.unpolarized(share)), percent(share(color.along)), percent(share(color.across))]
 }
 
 fn wear_table(trials: [Trial], order: Int, chosen: Size?) -> Text {

@@ -16,9 +16,14 @@ pub data Trial { fresh: Embossing, worn: Embossing } where fresh.colors.size == 
 // A sensitivity is how much the beam changes with wear, in millionths of its own brightness.
 pub type Verdict = sensitivity(Int) | unbalanced | too_dim
 
+// Ordinary light is an equal mix of the two polarizations.
+pub fn Color.unpolarized(self, share: fn(Budget) -> Int) -> Int {
+  (share(@along) + share(@across)) / 2
+}
+
 // Returns a beam's share of unpolarized light, which is 0 for one that this color doesn't have.
 pub fn Color.brightness(self, side: Side, order: Int) -> Int {
-  (@along.brightness(side, order) + @across.brightness(side, order)) / 2
+  @unpolarized(budget => budget.brightness(side, order))
 }
 
 // Each polarization has to balance alone, or a gain in one could hide a loss in the other.

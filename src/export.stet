@@ -1,0 +1,100 @@
+// The results as JSON, for another program to read. Shares are fractions of the incoming light.
+import json { Json }
+import ./energy { Budget, Side }
+import ./foil { Foil }
+import ./plan { Plan }
+import ./stability { TimeStep }
+import ./units { Length, Nanometers }
+import ./wear { Trial }
+
+data Results {
+  cell_nm: F64,
+  time_step_as: TimeStep,
+  beam_order: Int,
+  chosen_depth_nm: Nanometers?,
+  depths: List<Depth>,
+}
+
+data Depth { status: Status, sensitivity: F64?, new: Embossing, worn: Embossing }
+
+type Status = usable | unbalanced | too_dim
+
+data Embossing { depth_nm: Nanometers, is_balanced: Bool, has_settled: Bool, colors: List<Color> }
+
+data Color {
+  wavelength_nm: Length,
+  beams: List<Beam>,
+  reflected: Light,
+  transmitted: Light,
+  absorbed: Light,
+}
+
+data Beam { side: Side, order: Int, angle_degrees: F64, brightness: Light }
+
+data Light { unpolarized: F64, along: F64, across: F64 }
+
+Results is Json { writes_null = true }
+Depth is Json { writes_null = true }
+
+pub fn text(plan: Plan, trials: [Trial], chosen: Size?) -> Text {
+  results = Results {
+    cell_nm: plan.cell(),
+    time_step_as: plan.time_step,
+    beam_order: plan.foil.beam_order,
+    chosen_depth_nm: chosen.map(at => trials[at].fresh.depth),
+    depths: trials.map(trial => depth(plan.foil, trial)),
+  }
+
+  json.encode(results) + "\n"
+}
+
+fn fraction(millionths: Int) -> F64 { F64(millionths) / 1e6 }
+
+fn depth(foil: Foil, trial: Trial) -> Depth {
+  (status, sensitivity): (Status, F64?) = match trial.verdict(foil.beam_order) {
+    :sensitivity(millionths) => (:usable, fraction(millionths))
+    :unbalanced => (:unbalanced, none)
+    :too_dim => (:too_dim, none)
+  }
+
+  Depth {
+    status,
+    sensitivity,
+    new: embossing(foil, trial.fresh),
+    worn: embossing(foil, trial.worn),
+  }
+}
+
+fn embossing(foil: Foil, source: wear.Embossing) -> Embossing {
+  Embossing {
+    depth_nm: source.depth,
+    is_balanced: source.is_balanced(),
+    has_settled: source.has_settled,
+    colors: source.colors.map(each_color => color(foil, each_color)),
+  }
+}
+
+fn color(foil: Foil, source: wear.Color) -> Color {
+  beams = source.along.beams.map(beam => Beam {
+    side: beam.side,
+    order: beam.order,
+    angle_degrees: foil.angle_degrees(beam, source.wavelength),
+    brightness: light(source, budget => budget.brightness(beam.side, beam.order)),
+  })
+
+  Color {
+    wavelength_nm: source.wavelength,
+    beams,
+    reflected: light(source, budget => budget.leaving(:reflected)),
+    transmitted: light(source, budget => budget.leaving(:transmitted)),
+    absorbed: light(source, budget => budget.absorbed),
+  }
+}
+
+fn light(source: wear.Color, share: fn(Budget) -> Int) -> Light {
+  Light {
+    unpolarized: fraction(source.unpolarized(share)),
+    along: fraction(share(source.along)),
+    across: fraction(share(source.across)),
+  }
+}
