@@ -18,7 +18,7 @@ const film_report = `
   650 nm  reflected        1   68.2°       0.14%    0.15%    0.13%
   650 nm  transmitted     -1  -38.2°       0.87%    1.45%    0.29%
   650 nm  transmitted      0    0.0°      95.15%   93.99%   96.31%
-  650 nm  transmitted      1   38.2°       0.63%    1.00%    0.25%
+  650 nm  transmitted      1   38.2°       0.62%    1.00%    0.25%
   650 nm  absorbed                         0.00%    0.00%    0.00%
   650 nm  total                          100.00%  100.00%  100.00%
 
@@ -36,7 +36,7 @@ const film_report = `
   Reflected order -1, averaged over the colors, as the stamp loses 10% of its depth
    depth    new   worn  sensitivity
   100 nm  0.55%  0.43%       21.86%
-  200 nm  2.46%  2.01%       18.06%  chosen
+  200 nm  2.46%  2.01%       18.00%  chosen
 
   Least sensitive to wear: 200 nm
 
@@ -58,7 +58,7 @@ test "JSON has the same results, and the worn stamp's too" with scenarios {
     expect results.at("chosen_depth_nm").float() == 200.0
     depth = results.at("depths").item(1)
     expect depth.at("status").text() == "usable"
-    expect depth.at("sensitivity").float().is_near(0.1806, 5e-5)
+    expect depth.at("sensitivity").float().is_near(0.1800, 5e-5)
     expect depth.at("worn").at("depth_nm").float() == 180.0
 
     (new, worn) = (depth.at("new").at("colors").item(0), depth.at("worn").at("colors").item(0))

@@ -68,7 +68,7 @@ pub fn Mesh.new(plan: Plan, depth: Nanometers, absorber: Absorber) -> Mesh {
 // to the exact answer than averaging the cell, even with a tensor.
 table Sample | first_strip: Int | strips: Int | bottom: F64 | top: F64 {
   center     | 0                | 16          | 0.0         | 1.0
-  left_edge  | -8               | 16          | 0.4375      | 0.5625
+  left_edge  | -8               | 16          | 0.499       | 0.501
   lower_edge | 7                | 2           | -0.5        | 0.5
 }
 
