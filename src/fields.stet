@@ -6,9 +6,10 @@
 // foil's permittivity. Lengths are in cells and times are in steps.
 import ./absorber { Absorber, Stretch }
 
-// The free electrons that one metal puts at one sample. `density` is its squared plasma frequency,
-// times its share of the sample.
-pub data Electrons { at: Size, density: F64, damping: F64 }
+// The electrons that one metal puts at one sample. `density` is their squared plasma frequency, and
+// `spring` the squared frequency at which they'd swing back by themselves, which is 0 if they're
+// free.
+pub data Electrons { at: Size, density: F64, damping: F64, spring: F64 = 0.0 }
 
 // What the samples of one field component sit in, row by row from the bottom.
 pub data Medium { permittivity: List<F64>, electrons: List<Electrons> = [] }
@@ -22,9 +23,10 @@ pub data Grid { columns: Size, rows: Size, courant: F64, absorber: Absorber }
 type Current {
   electrons: Electrons,
   value: F64 = 0.0,
-  keep: F64,   // how much of it survives a step's damping
-  drive: F64,  // how hard the field pushes it
-  pull: F64,   // how hard it pulls the field back
+  charge: F64 = 0.0,  // all that it has carried so far
+  keep: F64,          // how much of it survives a step's damping
+  drive: F64,         // how much of a force it takes up in a step
+  pull: F64,          // how hard it pulls the field back
 }
 
 type Component {
@@ -40,7 +42,7 @@ fn Component.new(medium: Medium, courant: F64) -> Component {
     currents: medium.electrons.map(electrons => Current {
       electrons,
       keep: (2.0 - electrons.damping) / (2.0 + electrons.damping),
-      drive: 2.0 * electrons.density / (2.0 + electrons.damping),
+      drive: 2.0 / (2.0 + electrons.damping),
       pull: 1.0 / medium.permittivity[electrons.at],
     }),
   }
@@ -49,7 +51,10 @@ fn Component.new(medium: Medium, courant: F64) -> Component {
 // Two metals may share a sample, so every current has to see the field before any changes it.
 fn Component.step_currents(edit self) {
   for edit current in @currents {
-    current.value = current.keep * current.value + current.drive * @values[current.electrons.at]
+    Electrons { at, density, spring, .. } = current.electrons
+    force = density * @values[at] - spring * current.charge
+    current.value = current.keep * current.value + current.drive * force
+    current.charge += current.value
   }
 
   for current in @currents {

@@ -1,5 +1,6 @@
 import math { tau }
 import ./material
+import ./mixture { Part }
 import ./stability { Attoseconds, Conditions }
 
 const no_absorber = Absorber { rows: 0, frequency: 0.0 }
@@ -41,22 +42,27 @@ test "a pulse travels at the speed of light in its medium" {
   expect (moment / energy).is_near(300.0 + 50.0 * index / 0.5, 1.0)
 }
 
-// Rings a closed box of aluminum with 8 nm cells, and returns how large the field has become.
+// Strikes one cell of a closed box, and returns how large the field has become much later.
+fn ring(take fields: Fields) -> F64 {
+  fields.drive_row(30, column => if column == 0 { 1.0 } else { 0.0 })
+  for _ in 0..1000 { fields.step() }
+  largest(fields.centers.values)
+}
+
+// The box is solid aluminum, with 8 nm cells.
 fn ring_metal_box(step: stability.TimeStep, is_electric_at_centers: Bool) -> F64 {
   travel = stability.light_travel(step)
   density = (material.Material.aluminum.drude().plasma_frequency() * travel).powi(2)
   electrons = List.filled_by(4 * 60, at => Electrons { at, density, damping: 0.0 })
   (metal, space) = (Medium { ..vacuum(4 * 60), electrons }, vacuum(4 * 60))
   grid = Grid { columns: 4, rows: 60, courant: travel / 8.0, absorber: no_absorber }
-  var fields = if is_electric_at_centers {
-    Fields(grid, metal, space, space)
-  } else {
-    Fields(grid, space, metal, metal)
-  }
-
-  fields.drive_row(30, column => if column == 0 { 1.0 } else { 0.0 })
-  for _ in 0..1000 { fields.step() }
-  largest(fields.centers.values)
+  ring(
+    if is_electric_at_centers {
+      Fields(grid, metal, space, space)
+    } else {
+      Fields(grid, space, metal, metal)
+    }
+  )
 }
 
 test "the longest accepted step doesn't blow up, and one that's 0.2% longer does" {
@@ -65,6 +71,20 @@ test "the longest accepted step doesn't blow up, and one that's 0.2% longer does
   expect ring_metal_box(longest, is_electric_at_centers) < 10.0
   expect ring_metal_box(Attoseconds.units(longest.units * 1002 / 1000), is_electric_at_centers)
     > 1e9
+}
+
+test "metal in series with a clear layer is stable at the longest step too" {
+  longest = stability.longest_step(Conditions { period: 32, columns: 4, highest_plasma: 15.6 })
+  travel = stability.light_travel(longest)
+  share = each(0.05, 0.5, 0.95)
+  parts = [
+    Part { material: material.Drude { plasma_ev: 15.6, damping_ev: 0 }, share },
+    Part { material: material.clear(1), share: 1.0 - share },
+  ]
+  var mixed = Medium { permittivity: [] }
+  for _ in 0..4 * 60 { mixture.add_series(edit mixed, parts, travel) }
+  grid = Grid { columns: 4, rows: 60, courant: travel / 8.0, absorber: no_absorber }
+  expect ring(Fields(grid, vacuum(4 * 60), mixed, mixed)) < 10.0
 }
 
 test "the absorber acts like open space, at any angle" {

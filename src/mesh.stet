@@ -2,7 +2,9 @@
 // that measure the transmitted light, the foil, two that measure the reflected light, the source
 // and another absorber.
 import ./absorber { Absorber }
-import ./fields { Electrons, Fields, Grid, Medium }
+import ./fields { Fields, Grid, Medium }
+import ./material { Drude }
+import ./mixture { Part }
 import ./plan { Plan }
 import ./stability
 import ./units { Nanometers, nanometers }
@@ -12,6 +14,9 @@ pub type Polarization = along | across
 
 // The profile is sampled on this many upright strips in each column.
 const strips_per_cell = 16
+
+// A surface counts as level where it rises by less than this many cells in a column.
+const level_rise = 0.05
 
 // Heights are in cells.
 pub type Mesh {
@@ -66,10 +71,15 @@ pub fn Mesh.new(plan: Plan, depth: Nanometers, absorber: Absorber) -> Mesh {
 // A field along the grooves averages its whole cell. One across them averages a thin line at right
 // angles to itself, between the centers on either side. With a metal on a slope, that's much closer
 // to the exact answer than averaging the cell, even with a tensor.
+//
+// But a level line never crosses a level face, so that face would move a whole cell at a time as
+// the depth changes, and the jumps would pass for wear. There a left edge takes a cell's worth in
+// series.
 table Sample | first_strip: Int | strips: Int | bottom: F64 | top: F64 {
   center     | 0                | 16          | 0.0         | 1.0
   left_edge  | -8               | 16          | 0.499       | 0.501
   lower_edge | 7                | 2           | -0.5        | 0.5
+  level_face | -8               | 16          | 0.0         | 1.0
 }
 
 pub fn Mesh.fields(self, polarization: Polarization) -> Fields {
@@ -85,25 +95,44 @@ fn Mesh.medium(self, sample: Sample) -> Medium {
   travel = stability.light_travel(@plan.time_step)
   var medium = Medium { permittivity: [] }
   for at in 0..@grid.columns * @grid.rows {
-    var permittivity = 0.0, filled = 0.0
-    for number, layer in layers {
-      below = if @layer_tops.get(number) is some(top) { @share_below(top, sample, at) } else { 1.0 }
-      share = below - filled
-      filled = below
-      permittivity += share * layer.background_permittivity()
-      if share > 0.0 and layer.plasma_ev > 0 {
-        medium.electrons.push(Electrons {
-          at,
-          density: share * (layer.plasma_frequency() * travel).powi(2),
-          damping: layer.damping_frequency() * travel,
-        })
+    if sample == :left_edge and @is_level(at % @grid.columns) {
+      parts = @parts(layers, :level_face, at)
+
+      // Between two metals the field hardly changes, so a line is good enough.
+      if parts.count(part => part.is_metal()) <= 1 {
+        mixture.add_series(edit medium, parts, travel)
+        continue
       }
     }
 
-    medium.permittivity.push(permittivity)
+    mixture.add_parallel(edit medium, @parts(layers, sample, at), travel)
   }
 
   medium
+}
+
+fn Mesh.is_level(self, column: Size) -> Bool {
+  first = column * strips_per_cell + Sample.level_face.first_strip
+  var lowest = @height(first), highest = @height(first)
+  for strip in first..first + Sample.level_face.strips {
+    (lowest, highest) = (min(lowest, @height(strip)), max(highest, @height(strip)))
+  }
+
+  highest - lowest < level_rise
+}
+
+fn Mesh.height(self, strip: Int) -> F64 { @surface[strip.floor_mod(@surface.size)] }
+
+// Lists the layers that a sample overlaps.
+fn Mesh.parts(self, layers: [Drude], sample: Sample, at: Size) -> List<Part> {
+  var parts = List<Part>(), filled = 0.0
+  for number, material in layers {
+    below = if @layer_tops.get(number) is some(top) { @share_below(top, sample, at) } else { 1.0 }
+    if below > filled { parts.push(Part { material, share: below - filled }) }
+    filled = below
+  }
+
+  parts
 }
 
 // Returns how much of a sample lies below the top of a layer.
@@ -112,9 +141,9 @@ fn Mesh.share_below(self, layer_top: F64, sample: Sample, at: Size) -> F64 {
   first = column * strips_per_cell + sample.first_strip
   var total = 0.0
   for strip in first..first + sample.strips {
-    height = @surface[strip.floor_mod(@surface.size)] + layer_top - F64(row)
-    total += height.clamp(sample.bottom, sample.top) - sample.bottom
+    height = @height(strip) + layer_top - F64(row)
+    total += ((height - sample.bottom) / (sample.top - sample.bottom)).clamp(0.0, 1.0)
   }
 
-  total / F64(sample.strips) / (sample.top - sample.bottom)
+  total / F64(sample.strips)
 }

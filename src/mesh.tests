@@ -34,7 +34,7 @@ test "the grid holds as much of each material as the foil does" {
 test "the light is measured and made clear of the foil" {
   plan = two_coatings(each_profile())
   mesh = Mesh(plan, each(Nanometers.units(70_600), 71.7), thin_absorber)
-  sample = each(Sample.all)
+  sample = each(Sample.center, :left_edge, :lower_edge)
   medium = mesh.medium(sample)
 
   // A pair's lower edge is beyond the pair, so only the one between its rows has to be clear.
@@ -46,7 +46,7 @@ test "the light is measured and made clear of the foil" {
 
 test "a symmetric groove stays symmetric, even with its walls on the centers of cells" {
   plan = two_coatings(each(Profile.sine, :square))
-  sample = each(Sample.all)
+  sample = each(Sample.center, :left_edge, :lower_edge)
   permittivity = Mesh(plan, 71.7, thin_absorber).medium(sample).permittivity
   for row in permittivity.chunks(50) {
     for column in 0..50 {

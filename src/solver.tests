@@ -164,6 +164,21 @@ fn millionths(value: F64) -> profile.Fraction {
   profile.Millionths.from_float(value, :half_even) else panic("it's finite")
 }
 
+test "a square metal groove changes smoothly as its top moves through a cell" {
+  set_time_limit(120s)
+  plan =
+    Plan(Foil { ..hologram(), period_nm: 560, profile: :square, wavelengths_nm: [457], grid_nm: 8 })
+  depths: List<Nanometers> = [80, 82, 84, 86, 88]
+  budgets = depths.map(depth => run(plan, depth, :across).budgets[0])
+  expect budgets.all(budget => budget.excess().abs() < 100)
+  beam = budgets.map(budget => fraction(budget.brightness(:reflected, 1)))
+
+  // Without the series rule for level faces, this strays by 0.018.
+  for at in 1..4 {
+    expect beam[at].is_near((beam[at - 1] + beam[at + 1]) / 2.0, 0.005)
+  }
+}
+
 type Tenths = Int where 0 <= it <= 10
 type Thickness = Int where 120 <= it <= 200
 
