@@ -9,7 +9,12 @@ SPEC.md is a brief, so these were decided here.
    beam's own brightness, over all the colors. An absolute change would always favor grooves too
    shallow to show any color.
 3. **How close is a balance?** Within 1% of the incoming light, for each color and polarization.
-4. **How thin is too thin?** Under two cells.
+4. **How thin is too thin?** Under two cells. That also goes for a coating measured across the
+   steepest slope, the worn depth of a groove, and the width of a ridge or a groove.
+5. **Is a grid that's too coarse for the light refused too?** Yes, under ten cells to a wavelength in
+   any material, counting a metal's skin. Such a run would balance and still be wrong.
+6. **Does a coating cover vertical walls?** No. It's evaporated straight down, so it has the same
+   height everywhere. A lacquer that fills the grooves is the cover.
 
 ## Rules that must always hold
 1. Every beam that the spacing and the color allow is listed, and no other.
@@ -19,3 +24,18 @@ SPEC.md is a brief, so these were decided here.
 5. Nothing is simulated with a layer too thin for the grid to see.
 6. The brightness that I'm shown is what Maxwell's equations give for my foil, to within the
    grid's accuracy.
+
+## Other rules
+- A beam at exactly 90° isn't listed. A color within about 0.2% of having one may never balance, and
+  the report then names it.
+- A depth can't be chosen unless the runs for its new and its worn stamp all balance.
+- A depth can't be chosen if its beam is under 0.1% in every color. A tie goes to the shallower one.
+- A foil is refused if no color has a reflected beam of `beam_order`.
+- A run that `max_wait_fs` stops is marked, and can still be chosen if it balances.
+- If a run's fields ever grow without bound, the command prints no report and exits with 1.
+- The stable limit is the one for a vacuum, even if the foil has none in it.
+- Cells are squares, and shrink from `grid_nm` until a whole number of them spans the period.
+- The base and the cover are clear and endless. Solid metal is a thick coating.
+- Lengths run from 0.1 to 100,000 nm, indexes from 1 to 10 and energies from 0 to 100 eV, each with at
+  most three decimal places. An unknown field is refused.
+- Nothing limits a grid's size or a sweep's length but the machine's memory and the user's patience.
