@@ -75,8 +75,6 @@ proof fn rounding_up_is_safe(a: Int, b: Int, c: Int, d: Int, first: Int, second:
   // Over the common denominator b d, each term's square is at most that of its rounded version.
   squares_keep_order(a * d, first, b * d)
   squares_keep_order(c * b, second, b * d)
-  prove (b * d) * (b * d) > 0
-  mul_monotonic(2 * first * first + second * second, million * million - 1, (b * d) * (b * d))
 }
 
 proof fn squares_keep_order(numerator: Int, millionths: Int, denominator: Int) {

@@ -92,6 +92,7 @@ pub fn choose(trials: [Trial], order: Int) -> Size? {
       best < at and trials[best].verdict(order) == :sensitivity(least)
     }
 
+    // No trial so far beats the chosen one, or ties with it from an earlier place.
     invariant every earlier in 0..at {
       if trials[earlier].verdict(order) is :sensitivity(other) {
         chosen is some(best) and (least < other or (least == other and best <= earlier))
