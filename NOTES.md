@@ -7,7 +7,8 @@ SPEC.md is a brief, so these were decided here.
    doesn't round corners.
 2. **What is "least sensitive"?** The smallest change in one reflected beam, as a share of that
    beam's own brightness, over all the colors. An absolute change would always favor grooves too
-   shallow to show any color.
+   shallow to show any color. With `beam_order` 0 this measure can too, since a nearly flat mirror
+   hardly changes.
 3. **How close is a balance?** Within 1% of the incoming light, for each color and polarization.
 4. **How thin is too thin?** Under two cells. That also goes for a coating measured across the
    steepest slope, the worn depth of a groove, and the width of a ridge or a groove.

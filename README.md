@@ -94,7 +94,7 @@ fine enough.
   new and worn, and a beam of at least 0.1% in some color. No other such depth has a lower
   sensitivity, and one is picked whenever there is one.
 - Every plan that the solver can be given has a time step within Courant's limit, with a term for its
-  densest metal, and has coatings and grooves that are at least two cells high.
+  densest metal. Each of its coatings, and its shallowest worn groove, is at least two cells high.
 
 **Only tested:**
 - The brightness itself. It's compared with Fresnel's formula, and with Rayleigh's method on flat
@@ -102,7 +102,8 @@ fine enough.
   direction of a blaze and a smooth change with depth.
 - That Courant's limit is really where this solver blows up, and that good foils aren't refused.
 - The refusal of coatings that are too thin on a slope, of narrow ridges, and of coarse grids.
-- The angles, the sensitivity's formula, and carrying the orders and the choice into the report.
+- The angles, the mean of the two polarizations, the sensitivity's formula, and carrying the orders
+  and the choice into the report.
 
 **Checked at run time:** the range of each input, and each run's balance. The absorbed light is
 measured from the currents in the metal, and isn't just what the beams leave over.
