@@ -180,7 +180,9 @@ test "a square metal groove changes smoothly as its top moves through a cell" {
 }
 
 type Tenths = Int where 0 <= it <= 10
-type Thickness = Int where 120 <= it <= 200
+
+// A thinner coating is refused, since it's under two cells across the steepest of these slopes.
+type Thickness = Int where 137 <= it <= 200
 
 test "a groove's mirror image swaps left and right, and both balance" (
   crest: Tenths,
