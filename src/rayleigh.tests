@@ -3,48 +3,8 @@
 // boundary. This is Rayleigh's method, which is exact for flat layers and for gentle, smooth
 // grooves.
 import math { tau }
-
-pub data Number { re: F64, im: F64 = 0.0 }
-
-Number is vector
-
-fn Number.times(self, other: Number) -> Number {
-  Number { re: @re * other.re - @im * other.im, im: @re * other.im + @im * other.re }
-}
-
-fn Number.over(self, other: Number) -> Number {
-  self * Number { re: other.re, im: -other.im } / other.size().powi(2)
-}
-
-fn Number.size(self) -> F64 { @re.hypot(@im) }
-
-// Returns the root with no negative part, of a number whose imaginary part isn't negative.
-fn Number.root(self) -> Number {
-  Number { re: ((@size() + @re) / 2.0).sqrt(), im: ((@size() - @re) / 2.0).sqrt() }
-}
-
-// Returns e to the power of i times the phase.
-fn wave(phase: Number) -> Number {
-  Number { re: phase.re.cos(), im: phase.re.sin() } * (-phase.im).exp()
-}
-
-fn real(re: F64) -> Number { Number { re } }
-
-// Solves equations whose last column is their right side, by Gauss-Jordan elimination.
-fn solve(take rows: List<List<Number>>) -> List<Number> {
-  for at in 0..rows.size {
-    rows.swap(at, at + (rows[at..].find_max_by(row => row[at].size()) else panic("no rows")))
-    pivot = rows[at].map(value => value / rows[at][at])
-    for edit row in rows {
-      factor = row[at]
-      for column in at..row.size { row[column] -= factor * pivot[column] }
-    }
-
-    rows[at] = pivot
-  }
-
-  rows.map(row => row[row.size - 1])
-}
+import /reference/matrix
+import /reference/number { Number, real, wave }
 
 // Lengths are in nanometers, and the energies are in electronvolts.
 pub data Layer { index: F64, plasma: F64 = 0.0, damping: F64 = 0.0, thickness: F64 = 0.0 }
@@ -133,7 +93,7 @@ pub fn Problem.beams(self) -> List<Ray> {
   }
 
   var rays = List<Ray>()
-  for at, amplitude in solve(equations) {
+  for at, amplitude in matrix.solve(equations).flat_map(row => row) {
     Wave { layer, order, .. } = unknowns[at]
     flow = @upward(layer, order) / @stiffness(layer) / (@upward(cover, 0) / @stiffness(cover))
     if (layer == 0 or layer == cover) and flow.re > 0.0 {
