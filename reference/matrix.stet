@@ -12,6 +12,10 @@ pub fn identity(size: Size) -> Matrix {
   filled(size, size, (row, column) => real(F64(Int(row == column))))
 }
 
+pub fn transposed(matrix: Matrix) -> Matrix {
+  filled(matrix[0].size, matrix.size, (row, column) => matrix[column][row])
+}
+
 pub fn product(left: Matrix, right: Matrix) -> Matrix {
   left.map(row => {
     var total = List.filled(right[0].size, real(0.0))
@@ -87,6 +91,7 @@ fn Rotated.clear(edit self, row: Size, column: Size) {
 // Rotates a matrix until it's upper triangular, by the QR algorithm with Wilkinson's shifts.
 fn triangular(take matrix: Matrix) -> Rotated {
   size = matrix.size
+  rounding = 1e-14 * (matrix.flat_map(row => row.map(entry => entry.size())).max() else 0.0)
   var rotated = Rotated { matrix, axes: identity(size) }
   for column in 0..size {
     for row in reverse column + 2..size { rotated.clear(row, column) }
@@ -94,11 +99,11 @@ fn triangular(take matrix: Matrix) -> Rotated {
 
   for last in reverse 1..size {
     var tries = 0
-    while not is_split(rotated.matrix, last) {
+    while rotated.matrix[last][last - 1].size() > rounding {
       tries += 1
       if tries > 1000 { panic("the QR algorithm didn't converge") }
       var top = last
-      while top > 0 and not is_split(rotated.matrix, top) { top -= 1 }
+      while top > 0 and rotated.matrix[top][top - 1].size() > rounding { top -= 1 }
       upper = rotated.matrix[top][top] - shift(rotated.matrix, last)
       rotated.rotate(Rotation(top, upper, rotated.matrix[top + 1][top]))
       for row in top + 2..=last { rotated.clear(row, row - 2) }
@@ -106,11 +111,6 @@ fn triangular(take matrix: Matrix) -> Rotated {
   }
 
   rotated
-}
-
-// Whether the entry to the left of the diagonal is too small to matter.
-fn is_split(matrix: Matrix, row: Size) -> Bool {
-  matrix[row][row - 1].size() <= 1e-14 * (matrix[row][row].size() + matrix[row - 1][row - 1].size())
 }
 
 // Returns the eigenvalue of the last two rows and columns that's nearer to their last entry.

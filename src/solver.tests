@@ -1,8 +1,9 @@
 import math
+import /reference/optics { Layer, air, aluminum, film }
+import /reference/rayleigh
 import ./foil { Coating, Foil }
 import ./material { Drude }
 import ./profile
-import ./rayleigh { Layer }
 import ./samples { bare_film, hologram, only }
 
 fn fraction(share: Int) -> F64 { F64(share) / 1e6 }
@@ -83,13 +84,6 @@ fn expect_reference(
 
     expect budget.is_balanced()
   }
-}
-
-const film = Layer { index: 1.5 }
-const air = Layer { index: 1.0 }
-
-fn aluminum(thickness: F64) -> Layer {
-  Layer { index: 1.0, plasma: 15.6, damping: 0.69, thickness }
 }
 
 test "flat layers match the reference, with two metals sharing a cell" {

@@ -3,11 +3,9 @@
 // boundary. This is Rayleigh's method, which is exact for flat layers and for gentle, smooth
 // grooves.
 import math { tau }
-import /reference/matrix
-import /reference/number { Number, real, wave }
-
-// Lengths are in nanometers, and the energies are in electronvolts.
-pub data Layer { index: F64, plasma: F64 = 0.0, damping: F64 = 0.0, thickness: F64 = 0.0 }
+import ./matrix
+import ./number { Number, real, wave }
+import ./optics { Layer, Ray }
 
 // The groove is a sine whose crest is pushed sideways by `skew` periods. Layers are from the base
 // to the cover, and orders are from -`orders` to `orders`.
@@ -21,11 +19,7 @@ pub data Problem {
   orders: Int,
 }
 
-fn Problem.permittivity(self, layer: Int) -> Number {
-  Layer { index, plasma, damping, .. } = @layers[layer]
-  energy = 1239.841984 / @wavelength
-  real(index * index) - real(plasma * plasma) / Number { re: energy * energy, im: damping * energy }
-}
+fn Problem.permittivity(self, layer: Int) -> Number { @layers[layer].permittivity(@wavelength) }
 
 fn Problem.sideways(self, order: Int) -> F64 { tau * F64(order) / @period }
 
@@ -71,8 +65,6 @@ fn Problem.jump(self, plane: Wave, boundary: Int) -> List<Number> {
 
   jump
 }
-
-pub data Ray { is_reflected: Bool, order: Int, brightness: F64 }
 
 // Lists the reflected beams and then the transmitted ones, each from left to right.
 pub fn Problem.beams(self) -> List<Ray> {
