@@ -4,6 +4,9 @@
 // it, and is sampled on each cell's left and lower edges. Either may be the electric field. With
 // suitable signs both cases obey the same equations, and differ only in which samples have the
 // foil's permittivity. Lengths are in cells and times are in steps.
+//
+// Each edge's sample joins the two centers on either side of it. A link is one more such sample,
+// which may join any two centers.
 import ./absorber { Absorber, Stretch }
 
 // The electrons that one metal puts at one sample. `density` is their squared plasma frequency, and
@@ -15,6 +18,9 @@ pub data Electrons { at: Size, density: F64, damping: F64, spring: F64 = 0.0 }
 pub data Medium { permittivity: List<F64>, electrons: List<Electrons> = [] }
 
 pub fn vacuum(samples: Size) -> Medium { Medium { permittivity: List.filled(samples, 1.0) } }
+
+// Each link has one sample in the medium, and joins the two centers at these places.
+pub data Links { ends: List<(Size, Size)> = [], medium: Medium = Medium { permittivity: [] } }
 
 // `courant` is how many cells light crosses in one step.
 pub data Grid { columns: Size, rows: Size, courant: F64, absorber: Absorber }
@@ -77,21 +83,32 @@ pub type Fields {
   centers: Component,
   left_edges: Component,
   lower_edges: Component,  // The first row stays at zero, as a wall behind the absorber.
+  links: Component,
+  link_ends: List<(Size, Size)>,
   upper_wall: List<F64>,
   center_absorber: List<AbsorbingRow?>,
   edge_absorber: List<AbsorbingRow?>,
 }
 
-pub fn Fields.new(grid: Grid, centers: Medium, left_edges: Medium, lower_edges: Medium) -> Fields {
+pub fn Fields.new(
+  grid: Grid,
+  centers: Medium,
+  left_edges: Medium,
+  lower_edges: Medium,
+  links: Links = Links {},
+) -> Fields {
   require centers.permittivity.size == grid.columns * grid.rows
   require left_edges.permittivity.size == centers.permittivity.size
   require lower_edges.permittivity.size == centers.permittivity.size
+  require links.medium.permittivity.size == links.ends.size
 
   Fields {
     grid,
     centers: Component(centers, grid.courant),
     left_edges: Component(left_edges, grid.courant),
     lower_edges: Component(lower_edges, grid.courant),
+    links: Component(links.medium, grid.courant),
+    link_ends: links.ends,
     upper_wall: List.filled(grid.columns, 0.0),
     center_absorber: absorbing_rows(grid, 0.5),
     edge_absorber: absorbing_rows(grid, 0.0),
@@ -102,10 +119,18 @@ pub fn Fields.new(grid: Grid, centers: Medium, left_edges: Medium, lower_edges: 
 pub fn Fields.step(edit self) {
   @left_edges.step_currents()
   @lower_edges.step_currents()
+  @links.step_currents()
   for row in 0..@grid.rows { @step_edges(row) }
+  for at, (from, to) in @link_ends {
+    @links.values[at] += @links.gains[at] * (@centers.values[to] - @centers.values[from])
+  }
 
   @centers.step_currents()
   for row in 0..@grid.rows { @step_centers(row) }
+  for at, (from, to) in @link_ends {
+    @centers.values[from] += @centers.gains[from] * @links.values[at]
+    @centers.values[to] -= @centers.gains[to] * @links.values[at]
+  }
 }
 
 fn Fields.step_edges(edit self, row: Size) {
@@ -185,7 +210,7 @@ pub fn Fields.row(self, row: Size) -> [F64] {
 
 // Lists the electrons in all the metal.
 pub fn Fields.electrons(self) -> List<Electrons> {
-  (@centers.currents + @left_edges.currents + @lower_edges.currents).map(
+  (@centers.currents + @left_edges.currents + @lower_edges.currents + @links.currents).map(
     current => current.electrons
   )
 }
@@ -195,4 +220,5 @@ pub fn Fields.read_currents(self, edit values: List<F64>) {
   for current in @centers.currents { values.push(current.value) }
   for current in @left_edges.currents { values.push(current.value) }
   for current in @lower_edges.currents { values.push(current.value) }
+  for current in @links.currents { values.push(current.value) }
 }

@@ -87,6 +87,33 @@ test "metal in series with a clear layer is stable at the longest step too" {
   expect ring(Fields(grid, vacuum(4 * 60), mixed, mixed)) < 10.0
 }
 
+test "a link does just what an edge between the same centers would" {
+  grid = Grid { columns: 4, rows: 60, courant: 0.5, absorber: no_absorber }
+  space = vacuum(4 * 60)
+  metal = Medium {
+    permittivity: List.filled(4 * 60, 2.0),
+    electrons: List.filled_by(4 * 60, at => Electrons { at, density: 0.1, damping: 0.01 }),
+  }
+
+  no_edges = Medium { permittivity: List.filled(4 * 60, F64.infinity()) }
+  ends: List<(Size, Size)> = List.filled_by(4 * 60, at => (at / 4 * 4 + (at + 3) % 4, at))
+  var edged = Fields(grid, space, metal, space)
+  var linked = Fields(grid, space, no_edges, space, Links { ends, medium: metal })
+  expect linked.electrons() == edged.electrons()
+  for step in 0..100 {
+    edged.step()
+    linked.step()
+    edged.drive_row(30, column => burst(step, 10.0) * F64(column))
+    linked.drive_row(30, column => burst(step, 10.0) * F64(column))
+  }
+
+  var expected = copy edged.centers.values, found = copy linked.centers.values
+  edged.read_currents(edit expected)
+  linked.read_currents(edit found)
+  expect found.size == expected.size and largest(expected) > 0.01
+  for at, value in found { expect value.is_near(expected[at], 1e-12) }
+}
+
 test "the absorber acts like open space, at any angle" {
   // The burst's wavelength is 20 cells, so these leave at 0°, 30° and 72°, and the last one clings.
   (columns, ripples) = each((1, 0), (40, 1), (21, 1), (16, 1))
