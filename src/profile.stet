@@ -48,6 +48,11 @@ fn sine_point(at: Int) -> (Fraction, Fraction) {
   )
 }
 
+// Lists each corner's x and height.
+pub fn Outline.points(self) -> List<(F64, F64)> {
+  @corners.map(corner => (F64(corner.x) / F64(whole), F64(corner.height) / F64(whole)))
+}
+
 pub fn Outline.height_at(self, x: F64) -> F64 {
   require 0.0 <= x < 1.0
 

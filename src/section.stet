@@ -1,0 +1,33 @@
+// The foil's cross-section as the grid sees it. Lengths are in cells, and the center of the cell in
+// column 0 and row 0 is the origin.
+import ./profile { Outline }
+
+pub data Point { x: F64, y: F64 }
+
+pub Point is vector
+
+pub fn Point.dot(self, other: Point) -> F64 { @x * other.x + @y * other.y }
+
+pub fn Point.cross(self, other: Point) -> F64 { @x * other.y - @y * other.x }
+
+pub fn Point.length(self) -> F64 { @x.hypot(@y) }
+
+// `valleys` has the lowest height of each boundary between two layers, from the bottom up.
+pub data Section { outline: Outline, columns: Size, depth: F64, valleys: List<F64> }
+
+// Layers are numbered from the base, which is 0.
+pub fn Section.layer_at(self, point: Point) -> Size {
+  x = ((point.x + 0.5) / F64(@columns) + 1.0).floor_mod(1.0)
+  valley = point.y - @depth * @outline.height_at(x)
+  @valleys.count(each_valley => each_valley < valley)
+}
+
+// Lists the corners of each boundary. The last is the first one again, a period later.
+pub fn Section.boundaries(self) -> List<List<Point>> {
+  @valleys.map(valley => {
+    var corners = @outline.points()
+      .map(((x, height)) => Point { x: x * F64(@columns) - 0.5, y: valley + height * @depth })
+    corners.dedup()
+    corners
+  })
+}
