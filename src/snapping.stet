@@ -15,6 +15,10 @@ pub data Cell { column: Int, row: Int }
 
 pub fn Cell.center(self) -> Point { Point { x: F64(@column), y: F64(@row) } }
 
+pub fn Cell.moved(self, columns: Int, rows: Int) -> Cell {
+  Cell { column: @column + columns, row: @row + rows }
+}
+
 // Returns the same cell in the grid's one period.
 pub fn Cell.wrapped(self, columns: Size) -> Cell {
   Cell { ..self, column: @column.floor_mod(columns) }
@@ -22,7 +26,7 @@ pub fn Cell.wrapped(self, columns: Size) -> Cell {
 
 // Lists the eight cells around this one, and itself.
 pub fn Cell.neighborhood(self) -> [Cell; 9] {
-  arrays.filled_by(at => Cell { column: @column + at % 3 - 1, row: @row + at / 3 - 1 })
+  arrays.filled_by(at => @moved(at % 3 - 1, at / 3 - 1))
 }
 
 // A point on a boundary that asks for its cell's center. The lowest rank wins, which is the
