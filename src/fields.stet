@@ -9,10 +9,8 @@
 // which may join any two centers.
 import ./absorber { Absorber, Stretch }
 
-// The electrons that one metal puts at one sample. `density` is their squared plasma frequency, and
-// `spring` the squared frequency at which they'd swing back by themselves, which is 0 if they're
-// free.
-pub data Electrons { at: Size, density: F64, damping: F64, spring: F64 = 0.0 }
+// The electrons that one metal puts at one sample. `density` is their squared plasma frequency.
+pub data Electrons { at: Size, density: F64, damping: F64 }
 
 // What the samples of one field component sit in, row by row from the bottom.
 pub data Medium { permittivity: List<F64>, electrons: List<Electrons> = [] }
@@ -29,10 +27,9 @@ pub data Grid { columns: Size, rows: Size, courant: F64, absorber: Absorber }
 type Current {
   electrons: Electrons,
   value: F64 = 0.0,
-  charge: F64 = 0.0,  // all that it has carried so far
-  keep: F64,          // how much of it survives a step's damping
-  drive: F64,         // how much of a force it takes up in a step
-  pull: F64,          // how hard it pulls the field back
+  keep: F64,   // how much of it survives a step's damping
+  drive: F64,  // how much of a force it takes up in a step
+  pull: F64,   // how hard it pulls the field back
 }
 
 type Component {
@@ -57,10 +54,8 @@ fn Component.new(medium: Medium, courant: F64) -> Component {
 // Two metals may share a sample, so every current has to see the field before any changes it.
 fn Component.step_currents(edit self) {
   for edit current in @currents {
-    Electrons { at, density, spring, .. } = current.electrons
-    force = density * @values[at] - spring * current.charge
-    current.value = current.keep * current.value + current.drive * force
-    current.charge += current.value
+    Electrons { at, density, .. } = current.electrons
+    current.value = current.keep * current.value + current.drive * (density * @values[at])
   }
 
   for current in @currents {

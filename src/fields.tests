@@ -1,6 +1,5 @@
 import math { tau }
 import ./material
-import ./mixture { Part }
 import ./stability { Attoseconds, Conditions }
 
 const no_absorber = Absorber { rows: 0, frequency: 0.0 }
@@ -71,20 +70,6 @@ test "the longest accepted step doesn't blow up, and one that's 0.2% longer does
   expect ring_metal_box(longest, is_electric_at_centers) < 10.0
   expect ring_metal_box(Attoseconds.units(longest.units * 1002 / 1000), is_electric_at_centers)
     > 1e9
-}
-
-test "metal in series with a clear layer is stable at the longest step too" {
-  longest = stability.longest_step(Conditions { period: 32, columns: 4, highest_plasma: 15.6 })
-  travel = stability.light_travel(longest)
-  share = each(0.05, 0.5, 0.95)
-  parts = [
-    Part { material: material.Drude { plasma_ev: 15.6, damping_ev: 0 }, share },
-    Part { material: material.clear(1), share: 1.0 - share },
-  ]
-  var mixed = Medium { permittivity: [] }
-  for _ in 0..4 * 60 { mixture.add_series(edit mixed, parts, travel) }
-  grid = Grid { columns: 4, rows: 60, courant: travel / 8.0, absorber: no_absorber }
-  expect ring(Fields(grid, vacuum(4 * 60), mixed, mixed)) < 10.0
 }
 
 test "a link does just what an edge between the same centers would" {

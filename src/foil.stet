@@ -88,3 +88,7 @@ pub fn Foil.media(self) -> List<Drude> {
   media.push(material.clear(@cover_index))
   media
 }
+
+pub fn Foil.has_metal(self) -> Bool {
+  @coatings.any(coating => coating.material.drude().is_metal())
+}

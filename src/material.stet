@@ -27,6 +27,8 @@ pub fn Material.drude(self) -> Drude {
   }
 }
 
+pub fn Drude.is_metal(self) -> Bool { @plasma_ev > 0 }
+
 // The reduced Planck constant times the speed of light, in eV nm.
 const hbar_c = 197.326_980_4
 

@@ -5,8 +5,11 @@ import ./absorber { Absorber }
 import ./fields { Fields, Grid, Medium }
 import ./material { Drude }
 import ./mixture { Part }
+import ./network { Network }
 import ./plan { Plan }
+import ./section { Section }
 import ./stability
+import ./triangles { Fit }
 import ./units { Nanometers, nanometers }
 
 // Which way the electric field points, relative to the grooves. These are also called TE and TM.
@@ -30,6 +33,7 @@ pub type Mesh {
   surface: List<F64>,
   // How far each medium but the cover reaches above that.
   layer_tops: List<F64>,
+  section: Section,
 }
 
 pub fn Mesh.new(plan: Plan, depth: Nanometers, absorber: Absorber) -> Mesh {
@@ -39,7 +43,9 @@ pub fn Mesh.new(plan: Plan, depth: Nanometers, absorber: Absorber) -> Mesh {
     layer_tops.push(nanometers(thickness) / plan.cell())
   }
 
-  floor = absorber.rows + 2
+  // Triangles disturb the rows next to the foil, so no light is measured in those.
+  (gap_below, gap_above) = if plan.foil.has_metal() { (1, 2) } else { (0, 0) }
+  floor = absorber.rows + 2 + gap_below
   outline = plan.foil.profile.outline()
   strips = plan.columns * strips_per_cell
   surface = List.filled_by(strips, strip => {
@@ -47,7 +53,15 @@ pub fn Mesh.new(plan: Plan, depth: Nanometers, absorber: Absorber) -> Mesh {
     F64(floor) + height * nanometers(depth) / plan.cell()
   })
 
-  cover_row = floor + ((depth + thickness).units * plan.columns).ceil_div(plan.foil.period_nm.units)
+  section = Section {
+    outline,
+    columns: plan.columns,
+    depth: nanometers(depth) / plan.cell(),
+    valleys: layer_tops.map(top => F64(floor) - 0.5 + top),
+  }
+
+  foil_rows = ((depth + thickness).units * plan.columns).ceil_div(plan.foil.period_nm.units)
+  cover_row = floor + foil_rows + gap_above
   grid = Grid {
     columns: plan.columns,
     rows: cover_row + 3 + absorber.rows,
@@ -63,14 +77,14 @@ pub fn Mesh.new(plan: Plan, depth: Nanometers, absorber: Absorber) -> Mesh {
     source_row: cover_row + 2,
     surface,
     layer_tops,
+    section,
   }
 }
 
 // The part of the foil that a sample averages, from the lower left corner of its cell.
 //
 // A field along the grooves averages its whole cell. One across them averages a thin line at right
-// angles to itself, between the centers on either side. With a metal on a slope, that's much closer
-// to the exact answer than averaging the cell, even with a tensor.
+// angles to itself, between the centers on either side.
 //
 // But a level line never crosses a level face, so that face would move a whole cell at a time as
 // the depth changes, and the jumps would pass for wear. There a left edge takes a cell's worth in
@@ -83,11 +97,19 @@ table Sample | first_strip: Int | strips: Int | bottom: F64 | top: F64 {
 }
 
 pub fn Mesh.fields(self, polarization: Polarization) -> Fields {
+  // With a metal, no average is good enough for a field across the grooves, and a beam can be off
+  // by many points. Without one, averages do better than triangles on a coarse grid.
+  if polarization == :across and @plan.foil.has_metal() { return @fitted().fields() }
+
   magnetic = fields.vacuum(@grid.columns * @grid.rows)
   match polarization {
     :along => Fields(@grid, @medium(:center), magnetic, magnetic)
     :across => Fields(@grid, magnetic, @medium(:left_edge), @medium(:lower_edge))
   }
+}
+
+fn Mesh.fitted(self) -> Network {
+  Network(@grid, Fit(@section), @plan.foil.media(), stability.light_travel(@plan.time_step))
 }
 
 fn Mesh.medium(self, sample: Sample) -> Medium {
@@ -96,16 +118,10 @@ fn Mesh.medium(self, sample: Sample) -> Medium {
   var medium = Medium { permittivity: [] }
   for at in 0..@grid.columns * @grid.rows {
     if sample == :left_edge and @is_level(at % @grid.columns) {
-      parts = @parts(layers, :level_face, at)
-
-      // Between two metals the field hardly changes, so a line is good enough.
-      if parts.count(part => part.is_metal()) <= 1 {
-        mixture.add_series(edit medium, parts, travel)
-        continue
-      }
+      mixture.add_series(edit medium, @parts(layers, :level_face, at))
+    } else {
+      mixture.add_parallel(edit medium, @parts(layers, sample, at), travel)
     }
-
-    mixture.add_parallel(edit medium, @parts(layers, sample, at), travel)
   }
 
   medium

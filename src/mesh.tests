@@ -13,6 +13,13 @@ fn two_coatings(profile: Profile) -> Plan {
   Plan(Foil { ..hologram(), period_nm: 250, profile, coatings, cover_index: 1.2 })
 }
 
+// The edges are only averaged in a foil with no metal.
+fn averaged_plan(profile: Profile, sample: Sample) -> Plan {
+  var foil = two_coatings(profile).foil
+  if sample != :center { foil.coatings[0].material = :zinc_sulfide }
+  Plan(foil)
+}
+
 fn each_profile() -> Profile { each(Profile.sine, :triangle, :square, :sawtooth) }
 
 test "the grid holds as much of each material as the foil does" {
@@ -21,7 +28,7 @@ test "the grid holds as much of each material as the foil does" {
   medium = mesh.medium(:center)
 
   // Every named profile fills half of its depth. These heights are in nanometers.
-  base = 4.0 * 5.0 + 71.7 / 2.0
+  base = 5.0 * 5.0 + 71.7 / 2.0
   cover = F64(mesh.grid.rows) * 5.0 - base - 31.3 - 43.1
   expected = base * 2.25 + 31.3 + 43.1 * 4.0 + cover * 1.44
   expect (math.sum(medium.permittivity) * 5.0 / 50.0).is_near(expected, 1e-3)
@@ -32,9 +39,9 @@ test "the grid holds as much of each material as the foil does" {
 }
 
 test "the light is measured and made clear of the foil" {
-  plan = two_coatings(each_profile())
-  mesh = Mesh(plan, each(Nanometers.units(70_600), 71.7), thin_absorber)
   sample = each(Sample.center, :left_edge, :lower_edge)
+  plan = averaged_plan(each_profile(), sample)
+  mesh = Mesh(plan, each(Nanometers.units(70_600), 71.7), thin_absorber)
   medium = mesh.medium(sample)
 
   // A pair's lower edge is beyond the pair, so only the one between its rows has to be clear.
@@ -45,8 +52,8 @@ test "the light is measured and made clear of the foil" {
 }
 
 test "a symmetric groove stays symmetric, even with its walls on the centers of cells" {
-  plan = two_coatings(each(Profile.sine, :square))
   sample = each(Sample.center, :left_edge, :lower_edge)
+  plan = averaged_plan(each(Profile.sine, :square), sample)
   permittivity = Mesh(plan, 71.7, thin_absorber).medium(sample).permittivity
   for row in permittivity.chunks(50) {
     for column in 0..50 {
@@ -54,4 +61,21 @@ test "a symmetric groove stays symmetric, even with its walls on the centers of 
       expect row[column].is_near(row[mirrored], 1e-9)
     }
   }
+}
+
+test "the triangles leave plain rows for the light to be measured in" {
+  plan = two_coatings(each_profile())
+  mesh = Mesh(plan, each(Nanometers.units(70_600), 71.7), thin_absorber)
+  network = mesh.fitted()
+  (base_end, cover_start) = ((mesh.base_row + 2) * 50, mesh.cover_row * 50)
+  for medium in [network.left_edges, network.lower_edges] {
+    expect medium.permittivity[..base_end].all(value => value.is_near(2.25, 1e-12))
+    expect medium.permittivity[cover_start..].all(value => value.is_near(1.44, 1e-12))
+  }
+
+  areas = network.centers.permittivity
+  expect (areas[..base_end] + areas[cover_start..]).all(area => area == 1.0)
+  expect network.links.ends.all(
+    ((from, to)) => base_end <= min(from, to) and max(from, to) < cover_start
+  )
 }

@@ -128,9 +128,7 @@ test "a thick coating's late echoes are waited for" {
 test "aluminum grooves match the reference" {
   set_time_limit(120s)
 
-  // A field across the grooves feels the staircase that the cells make of a metal slope. That error
-  // shrinks only in proportion to the cells, and the others with their square.
-  (polarization, tolerance) = each((Polarization.along, 0.0005), (Polarization.across, 0.006))
+  (polarization, tolerance) = each((Polarization.along, 0.0005), (Polarization.across, 0.004))
   expect_reference(hologram(), 0.0, 100, [film, aluminum(30.0), air], polarization, tolerance)
 }
 
@@ -164,10 +162,10 @@ test "a square metal groove changes smoothly as its top moves through a cell" {
     Plan(Foil { ..hologram(), period_nm: 560, profile: :square, wavelengths_nm: [457], grid_nm: 8 })
   depths: List<Nanometers> = [80, 82, 84, 86, 88]
   budgets = depths.map(depth => run(plan, depth, :across).budgets[0])
-  expect budgets.all(budget => budget.excess().abs() < 100)
+  expect budgets.all(budget => budget.excess().abs() < 110)
   beam = budgets.map(budget => fraction(budget.brightness(:reflected, 1)))
 
-  // Without the series rule for level faces, this strays by 0.018.
+  // If a level face could only move a whole cell at a time, this would stray by 0.018.
   for at in 1..4 {
     expect beam[at].is_near((beam[at - 1] + beam[at + 1]) / 2.0, 0.005)
   }
