@@ -25,16 +25,17 @@ pub data Grid { columns: Size, rows: Size, courant: F64, absorber: Absorber }
   where columns > 0, rows > 0
 
 type Current {
-  electrons: Electrons,
+  at: Size,
   value: F64 = 0.0,
   keep: F64,   // how much of it survives a step's damping
-  drive: F64,  // how much of a force it takes up in a step
+  drive: F64,  // how much of the field it takes up in a step
   pull: F64,   // how hard it pulls the field back
 }
 
 type Component {
   values: List<F64>,
   gains: List<F64>,  // the Courant number over the permittivity
+  electrons: List<Electrons>,
   currents: List<Current>,
 }
 
@@ -42,10 +43,11 @@ fn Component.new(medium: Medium, courant: F64) -> Component {
   Component {
     values: List.filled(medium.permittivity.size, 0.0),
     gains: medium.permittivity.map(permittivity => courant / permittivity),
+    electrons: medium.electrons,
     currents: medium.electrons.map(electrons => Current {
-      electrons,
+      at: electrons.at,
       keep: (2.0 - electrons.damping) / (2.0 + electrons.damping),
-      drive: 2.0 / (2.0 + electrons.damping),
+      drive: 2.0 * electrons.density / (2.0 + electrons.damping),
       pull: 1.0 / medium.permittivity[electrons.at],
     }),
   }
@@ -53,14 +55,18 @@ fn Component.new(medium: Medium, courant: F64) -> Component {
 
 // Two metals may share a sample, so every current has to see the field before any changes it.
 fn Component.step_currents(edit self) {
-  for edit current in @currents {
-    Electrons { at, density, .. } = current.electrons
-    current.value = current.keep * current.value + current.drive * (density * @values[at])
-  }
+  @drive_currents()
+  @pull_back()
+}
 
-  for current in @currents {
-    @values[current.electrons.at] -= current.pull * current.value
+fn Component.drive_currents(edit self) {
+  for edit current in @currents {
+    current.value = current.keep * current.value + current.drive * @values[current.at]
   }
+}
+
+fn Component.pull_back(edit self) {
+  for current in @currents { @values[current.at] -= current.pull * current.value }
 }
 
 // A row of vertical differences inside the absorber, and what it remembers of earlier ones.
@@ -115,13 +121,19 @@ pub fn Fields.step(edit self) {
   @left_edges.step_currents()
   @lower_edges.step_currents()
   @links.step_currents()
-  for row in 0..@grid.rows { @step_edges(row) }
   for at, (from, to) in @link_ends {
     @links.values[at] += @links.gains[at] * (@centers.values[to] - @centers.values[from])
   }
 
-  @centers.step_currents()
-  for row in 0..@grid.rows { @step_centers(row) }
+  // A row of centers is stepped as soon as its edges have been, while they're still in the cache.
+  @centers.drive_currents()
+  @step_edges(0)
+  for row in 0..@grid.rows {
+    if row + 1 < @grid.rows { @step_edges(row + 1) }
+    @step_centers(row)
+  }
+
+  @centers.pull_back()
   for at, (from, to) in @link_ends {
     @centers.values[from] += @centers.gains[from] * @links.values[at]
     @centers.values[to] -= @centers.gains[to] * @links.values[at]
@@ -205,9 +217,7 @@ pub fn Fields.row(self, row: Size) -> [F64] {
 
 // Lists the electrons in all the metal.
 pub fn Fields.electrons(self) -> List<Electrons> {
-  (@centers.currents + @left_edges.currents + @lower_edges.currents + @links.currents).map(
-    current => current.electrons
-  )
+  @centers.electrons + @left_edges.electrons + @lower_edges.electrons + @links.electrons
 }
 
 // Appends the current that each of `electrons()` carries, in the same order.
