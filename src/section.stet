@@ -1,5 +1,5 @@
 // The foil's cross-section as the grid sees it. Lengths are in cells, and the center of the cell in
-// column 0 and row 0 is the origin.
+// column 0 and row 0 is the origin. A period starts there, since a profile often has a corner at 0.
 import ./profile { Outline }
 
 pub data Point { x: F64, y: F64 }
@@ -17,7 +17,7 @@ pub data Section { outline: Outline, columns: Size, depth: F64, valleys: List<F6
 
 // Layers are numbered from the base, which is 0.
 pub fn Section.layer_at(self, point: Point) -> Size {
-  x = ((point.x + 0.5) / F64(@columns) + 1.0).floor_mod(1.0)
+  x = (point.x / F64(@columns) + 1.0).floor_mod(1.0)
   valley = point.y - @depth * @outline.height_at(x)
   @valleys.count(each_valley => each_valley < valley)
 }
@@ -26,7 +26,7 @@ pub fn Section.layer_at(self, point: Point) -> Size {
 pub fn Section.boundaries(self) -> List<List<Point>> {
   @valleys.map(valley => {
     var corners = @outline.points()
-      .map(((x, height)) => Point { x: x * F64(@columns) - 0.5, y: valley + height * @depth })
+      .map(((x, height)) => Point { x: x * F64(@columns), y: valley + height * @depth })
     corners.dedup()
     corners
   })

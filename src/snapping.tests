@@ -44,7 +44,7 @@ test "no boundary passes between two neighbors that both stay" {
 
 test "each corner of a square gets a center" {
   centers = moved_centers(section_of(:square, 41, 7.2))
-  corner = Point { x: each(9.75, 30.25), y: each(3.5, 8.3, 10.7, 15.5) }
+  corner = Point { x: each(10.25, 30.75), y: each(3.5, 8.3, 10.7, 15.5) }
   expect centers.any(center => (center - corner).length() < 1e-9)
 }
 
@@ -52,7 +52,10 @@ test "a symmetric groove's centers stay symmetric, even with a wall or a crest b
   section = section_of(each(Profile.sine, :triangle, :square), each(40, 41, 42), each(7.2, 26.0))
   centers = moved_centers(section)
   for center in centers {
-    mirrored = Point { ..center, x: F64(section.columns - 1) - center.x }
-    expect centers.any(other => (other - mirrored).length() < 1e-4)
+    mirrored = Point { ..center, x: -center.x }
+    period = Point { x: F64(section.columns), y: 0.0 }
+    expect centers.any(
+      other => min((other - mirrored).length(), (other - mirrored - period).length()) < 1e-4
+    )
   }
 }

@@ -171,6 +171,23 @@ test "a square metal groove changes smoothly as its top moves through a cell" {
   }
 }
 
+test "a symmetric metal groove lights both sides alike, however its corners fall on the grid" {
+  set_time_limit(120s)
+  foil = Foil {
+    ..bare_film(),
+    profile: each(profile.Profile.triangle, :square, :sine),
+    coatings: [
+      Coating { material: :metal(Drude { plasma_ev: 4, damping_ev: 0.3 }), thickness_nm: 150 },
+    ],
+    wavelengths_nm: [650],
+    depths_nm: only(470),
+    grid_nm: each(32, 30.8),
+  }
+
+  budget = run(Plan(foil), 470, :across).budgets[0]
+  expect (budget.brightness(:reflected, 1) - budget.brightness(:reflected, -1)).abs() <= 1
+}
+
 type Tenths = Int where 0 <= it <= 10
 
 // A thinner coating is refused, since it's under two cells across the steepest of these slopes.

@@ -5,6 +5,7 @@
 // are cut into triangles, with one layer in each. The field at the centers is taken to be linear
 // over a triangle, as in the finite-element method. On a plain square that gives just Yee's grid.
 import arrays
+import math
 import ./section { Point, Section }
 import ./snapping { Cell }
 
@@ -58,13 +59,14 @@ fn Triangle.flaws(self, section: Section) -> F64 {
   flaws
 }
 
-// Cuts a square along its better diagonal.
-fn halves(section: Section, corners: [Corner; 4]) -> [Triangle; 2] {
+// Cuts a square along its better diagonal. If they tie, it's cut both ways, so as not to lean.
+fn triangles_of(section: Section, corners: [Corner; 4]) -> List<Triangle> {
   [a, b, c, d] = corners
-  rising = [Triangle { corners: [a, b, c] }, Triangle { corners: [a, c, d] }]
-  falling = [Triangle { corners: [a, b, d] }, Triangle { corners: [b, c, d] }]
-  [rising, falling].min_by(pair => pair[0].flaws(section) + pair[1].flaws(section))
-    else panic("a square has diagonals")
+  rising: List<Triangle> = [Triangle { corners: [a, b, c] }, Triangle { corners: [a, c, d] }]
+  falling: List<Triangle> = [Triangle { corners: [a, b, d] }, Triangle { corners: [b, c, d] }]
+  excess = math.sum_of(rising, half => half.flaws(section))
+    - math.sum_of(falling, half => half.flaws(section))
+  if excess.abs() < 1e-6 { rising + falling } else if excess < 0.0 { rising } else { falling }
 }
 
 // Lists the four centers around a square, counterclockwise from this one at its lower left.
@@ -91,7 +93,8 @@ pub fn Fit.new(section: Section) -> Fit {
 
 // Replaces a plain square, which gave half a weight to each side and a quarter to each area.
 fn Fit.cut(edit self, corners: [Corner; 4]) {
-  triangles = halves(@section, corners)
+  triangles = triangles_of(@section, corners)
+  share = 2.0 / F64(triangles.size)
   area = triangles[0].area() + triangles[1].area()
   for at, corner in corners {
     @areas.get_or_insert(corner.cell.wrapped(@section.columns), 1.0) += (area - 1.0) / 4.0
@@ -102,7 +105,7 @@ fn Fit.cut(edit self, corners: [Corner; 4]) {
     layer = @section.layer_at(triangle.middle())
     for at in 0..3 {
       (from, to) = (triangle.corners[(at + 1) % 3].cell, triangle.corners[(at + 2) % 3].cell)
-      @gain(@pair(from, to, layer), triangle.weight(at))
+      @gain(@pair(from, to, layer), share * triangle.weight(at))
     }
   }
 }
