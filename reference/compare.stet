@@ -1,0 +1,114 @@
+// Runs the built program on a foil, and measures how far the beams that it prints are from the
+// reference's. The program's path is in PROGRAM.
+import exec
+import json
+import parallel
+import ./modes { Groove, Problem }
+import ./optics { Layer, Ray }
+
+// A wall needs many orders. A deep slope needs few, and with too many it's lost to rounding.
+pub table Shape | profile: Str                     | groove: Groove | orders: Int {
+  sine          | `"sine"`                         | :sine          | 16
+  triangle      | `"triangle"`                     | :triangle(0.5) | 14
+  lopsided      | `{"points": [[0, 0], [0.8, 1]]}` | :triangle(0.8) | 14
+  square        | `"square"`                       | :square(0.5)   | 40
+  sawtooth      | `"sawtooth"`                     | :triangle(1.0) | 30
+}
+
+pub type Material = aluminum | silver | zinc_sulfide
+
+pub data Coating { material: Material, thickness: F64 }
+
+pub const aluminum = Coating { material: :aluminum, thickness: 30.0 }
+pub const silver = Coating { material: :silver, thickness: 40.0 }
+pub const zinc_sulfide = Coating { material: :zinc_sulfide, thickness: 50.0 }
+
+// Lengths are in nanometers. The foil is embossed in the default film, and lit by the default
+// colors.
+pub data Foil {
+  shape: Shape,
+  period: Int,
+  depth: Int,
+  coatings: List<Coating>,
+  cover_index: F64 = 1.0,
+  grid: Int = 4,
+}
+
+fn Foil.json(self) -> Text {
+  coatings = @coatings.map(
+    coating => "\{\"material\": \"{coating.material.name}\", \"thickness_nm\": {coating.thickness}}"
+  )
+  """
+    \{"period_nm": {@period}, "profile": {@shape.profile}, "coatings": [{coatings.join(", ")}],
+    "depths_nm": \{"from": {@depth}, "to": {@depth}, "step": 1}, "cover_index": {@cover_index},
+    "grid_nm": {@grid}, "beam_order": 0}
+    """
+}
+
+fn Coating.layer(self) -> Layer {
+  match @material {
+    :aluminum => optics.aluminum(@thickness)
+    :silver => optics.silver(@thickness)
+    :zinc_sulfide => optics.zinc_sulfide(@thickness)
+  }
+}
+
+fn Foil.rays(self, wavelength: F64, is_across: Bool) -> List<Ray> {
+  Problem {
+    period: F64(@period),
+    depth: F64(@depth),
+    groove: @shape.groove,
+    layers: [optics.film]
+      + @coatings.map(coating => coating.layer())
+      + [Layer { index: @cover_index }],
+    wavelength,
+    is_magnetic_along_grooves: is_across,
+    orders: @shape.orders,
+  }.beams()
+}
+
+// The parts of the program's output that are compared.
+data Results { depths: List<Depth> }
+data Depth { new: Embossing }
+data Embossing { colors: List<Color> }
+data Color { wavelength_nm: F64, beams: List<Beam> }
+data Beam { side: Text, order: Int, brightness: Light }
+data Light { along: F64, across: F64 }
+
+Results is json.Json
+
+// The largest error of any beam in one color, in points of the incoming light.
+pub data Errors { wavelength: F64, along: F64, across: F64 }
+
+fn largest_error(foil: Foil, color: Color, is_across: Bool) -> F64 {
+  rays = foil.rays(color.wavelength_nm, is_across)
+  if color.beams.map(beam => (beam.side == "reflected", beam.order))
+      != rays.map(ray => (ray.is_reflected, ray.order)) {
+    panic("the program lists other beams than the reference")
+  }
+
+  var largest = 0.0
+  for at, beam in color.beams {
+    shown = if is_across { beam.brightness.across } else { beam.brightness.along }
+    if not rays[at].brightness.is_finite() { panic("the reference broke down") }
+    largest = max(largest, 100.0 * (shown - rays[at].brightness).abs())
+  }
+
+  largest
+}
+
+// Fails if the program refuses the foil, or can't choose its one depth.
+pub fn Foil.errors(self) -> List<Errors> {
+  program = Env.get("PROGRAM") else panic("PROGRAM isn't set")
+  output =
+    exec.output(exec.any_program(program, ["--json", "-"]), timeout: 5m, input: @json().bytes)
+  parallel.map(json.decode<Results>(output).depths[0].new.colors, color => Errors {
+    wavelength: color.wavelength_nm,
+    along: largest_error(self, color, false),
+    across: largest_error(self, color, true),
+  })
+}
+
+pub fn Errors.text(self) -> Text {
+  "{@wavelength} nm is off by {@along.to_fixed(2)} along and {@across.to_fixed(2)} across"
+}
