@@ -18,6 +18,12 @@ pub data Budget { beams: List<Beam>, absorbed: Share }
 
 // A beam that isn't listed has no light.
 pub fn Budget.brightness(self, side: Side, order: Int) -> Share {
+  claim if @beams.any(beam => beam.side == side and beam.order == order) {
+    @beams.has(Beam { side, order, brightness: result })
+  } else {
+    result == 0
+  }
+
   @beams.first_where(beam => beam.side == side and beam.order == order)?.brightness else 0
 }
 

@@ -65,6 +65,9 @@ pub fn Depths.list(self) -> List<Length> {
 pub fn Foil.worn_depth(self, depth: Length) -> Nanometers {
   claim 0 <= result < depth
 
+  // What's lost is `wear_percent` of the depth, and under a picometer more.
+  claim 0 <= (depth.units - result.units) * 10_000 - depth.units * @wear_percent.units < 10_000
+
   Nanometers.units(depth.units * (10_000 - @wear_percent.units) / 10_000)
 }
 

@@ -23,6 +23,9 @@ pub fn Color.unpolarized(self, share: fn(Budget) -> Int) -> Int {
 
 // Returns a beam's share of unpolarized light, which is 0 for one that this color doesn't have.
 pub fn Color.brightness(self, side: Side, order: Int) -> Int {
+  // It's the mean of the two polarizations, rounded down to a millionth.
+  claim 0 <= @along.brightness(side, order) + @across.brightness(side, order) - 2 * result <= 1
+
   @unpolarized(budget => budget.brightness(side, order))
 }
 
@@ -33,11 +36,34 @@ pub fn Embossing.is_balanced(self) -> Bool {
 
 pub fn Trial.has_settled(self) -> Bool { @fresh.has_settled and @worn.has_settled }
 
+// How far one color's reflected beam moves with wear, up or down.
+spec fn Trial.change(self, color: Int, order: Int) -> Int {
+  (new, worn) = (
+    @fresh.colors[color].brightness(:reflected, order),
+    @worn.colors[color].brightness(:reflected, order),
+  )
+  max(new, worn) - min(new, worn)
+}
+
 // Judges a depth by its reflected beam of this order.
 pub fn Trial.verdict(self, order: Int) -> Verdict {
   claim (result == :unbalanced) == not (@fresh.is_balanced() and @worn.is_balanced())
   claim if result != :unbalanced {
     (result == :too_dim) == @fresh.colors.all(color => color.brightness(:reflected, order) < 1000)
+  }
+
+  // The sensitivity is the sum of the changes over the sum of the new beams, rounded down.
+  spec changes = range_list(0, @fresh.colors.size).sum(color => @change(color, order))
+  spec new_beams = @fresh.colors.sum(color => color.brightness(:reflected, order))
+  claim if result is :sensitivity(millionths) {
+    millionths * new_beams <= changes * 1_000_000 < (millionths + 1) * new_beams
+  }
+
+  // No color's change is hidden by what happens to the others.
+  claim if result is :sensitivity(millionths) {
+    every color in 0..@fresh.colors.size {
+      @change(color, order) * 1_000_000 < (millionths + 1) * new_beams
+    }
   }
 
   if not @fresh.is_balanced() or not @worn.is_balanced() { return :unbalanced }
@@ -46,6 +72,9 @@ pub fn Trial.verdict(self, order: Int) -> Verdict {
   // A gain in one color doesn't make up for a loss in another, since that shifts the hue.
   var change = 0, total = 0
   for at, color in @fresh.colors {
+    invariant change == range_list(0, at).sum(done => @change(done, order))
+    invariant total == @fresh.colors[..at].sum(done => done.brightness(:reflected, order))
+
     brightness = color.brightness(:reflected, order)
     change += (@worn.colors[at].brightness(:reflected, order) - brightness).abs()
     total += brightness
