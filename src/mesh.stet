@@ -46,7 +46,7 @@ pub fn Mesh.new(plan: Plan, depth: Nanometers, absorber: Absorber) -> Mesh {
   // Triangles disturb the rows next to the foil, so no light is measured in those.
   (gap_below, gap_above) = if plan.foil.has_metal() { (1, 2) } else { (0, 0) }
   floor = absorber.rows + 2 + gap_below
-  outline = plan.foil.profile.outline()
+  outline = plan.outline
   strips = plan.columns * strips_per_cell
   surface = List.filled_by(strips, strip => {
     height = outline.height_at((F64(strip) + 0.5) / F64(strips))

@@ -3,6 +3,7 @@
 import ./foil { Foil }
 import ./material { Energy }
 import ./orders
+import ./profile { Outline }
 import ./stability { Attoseconds, Columns, Conditions, TimeStep }
 import ./units { Length, Nanometers, nanometers, short }
 
@@ -11,6 +12,7 @@ const min_cells_per_wavelength = 10.0
 
 pub type Plan {
   pub readonly foil: Foil,
+  pub readonly outline: Outline,
   pub readonly columns: Columns,
   pub readonly time_step: TimeStep,
 }
@@ -21,6 +23,8 @@ pub type Plan {
   }
   // Even a worn stamp's shallowest groove is two cells deep.
   claim @foil.worn_depth(@foil.depths_nm.from).units * @columns >= 2 * @foil.period_nm.units
+  // Every ridge is two cells wide at its foot, and every groove at its mouth.
+  claim @outline.narrowest_feature().units * @columns >= 2 * 1_000_000
 
 // Coatings are numbered from 1, and `thickness` and `width` are in nanometers.
 pub type Refusal =
@@ -66,16 +70,19 @@ pub fn Plan.new(take foil: Foil) -> Plan {
   claim if succeeds and (old foil).time_step_as is some(asked) { result.time_step == asked }
   claim if succeeds {
     result.foil == old foil
+      and result.outline == result.foil.profile.outline()
       and result.foil.period_nm.units <= result.columns * result.foil.grid_nm.units
   }
 
   columns: Columns = foil.period_nm.units.ceil_div(foil.grid_nm.units)
+  outline = foil.profile.outline()
   check_layers(foil, columns)
-  check_profile(foil, columns)
+  check_features(foil, outline, columns)
+  check_slopes(foil, outline, columns)
   check_wavelengths(foil, columns)
   check_beam(foil)
   time_step = choose_step(foil.time_step_as, conditions(foil, columns))
-  Plan { foil, columns, time_step }
+  Plan { foil, outline, columns, time_step }
 }
 
 // Returns the side of a cell in nanometers.
@@ -125,14 +132,18 @@ fn check_layers(foil: Foil, columns: Columns) {
   if not is_resolved(shallowest, foil, columns) { fail Refusal.shallow_groove(shallowest) }
 }
 
-// A ridge or a groove is an upright layer, and a coating is thinner across a slope than it is high.
-fn check_profile(foil: Foil, columns: Columns) {
-  outline = foil.profile.outline()
+// A ridge or a groove is an upright layer.
+fn check_features(foil: Foil, outline: Outline, columns: Columns) {
+  claim succeeds == (outline.narrowest_feature().units * columns >= 2 * 1_000_000)
+
   width = outline.narrowest_feature()
   if width * columns < min_cells_per_layer {
     fail Refusal.narrow_feature(F64(width.units) / 1e6 * nanometers(foil.period_nm))
   }
+}
 
+// A coating is thinner across a slope than it is high.
+fn check_slopes(foil: Foil, outline: Outline, columns: Columns) {
   deepest = foil.depths_nm.deepest()
   slope = outline.steepest_slope() * nanometers(deepest) / nanometers(foil.period_nm)
   if slope == 0.0 { return }  // check_layers has decided this exactly.

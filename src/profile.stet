@@ -64,47 +64,108 @@ pub fn Outline.height_at(self, x: F64) -> F64 {
   (F64(left.height) + along * F64(right.height - left.height)) / F64(whole)
 }
 
+// A straight stretch of an outline, in millionths. It's a wall if it starts where it ends.
+pub data Segment { start: Int, end: Int, rise: Int }
+
+// Lists the segments of this many periods, from left to right.
+pub fn Outline.segments(self, periods: Size) -> List<Segment> {
+  count = @corners.size - 1
+  List.filled_by(periods * count, at => {
+    (left, right, offset) = (@corners[at % count], @corners[at % count + 1], at / count * whole)
+    Segment { start: left.x + offset, end: right.x + offset, rise: right.height - left.height }
+  })
+}
+
 // Returns the steepest rise or fall, in depths per period. Vertical walls don't count.
 pub fn Outline.steepest_slope(self) -> F64 {
   var steepest = 0.0
-  for at in 1..@corners.size {
-    (left, right) = (@corners[at - 1], @corners[at])
-    if left.x == right.x { continue }
-    steepest = max(steepest, F64((right.height - left.height).abs()) / F64(right.x - left.x))
+  for segment in @segments(1) {
+    if segment.start == segment.end { continue }
+    steepest = max(steepest, F64(segment.rise.abs()) / F64(segment.end - segment.start))
   }
 
   steepest
 }
 
-// One side of a ridge: a stretch that only rises or only falls, apart from any flat steps in it.
-data Flank { start: Int, end: Int, is_rising: Bool }
+// Lists the segments that rise or fall. The first and last ridges may be cut short, and three
+// periods leave a whole one between them.
+pub fn Outline.slopes(self) -> List<Segment> { @segments(3).filter(segment => segment.rise != 0) }
 
-fn Outline.flanks(self, periods: Int) -> List<Flank> {
-  var flanks = List<Flank>()
-  for period in 0..periods {
-    for at in 1..@corners.size {
-      (left, right) = (@corners[at - 1], @corners[at])
-      if left.height == right.height { continue }
-      is_rising = right.height > left.height
-      end = right.x + period * whole
-      if flanks.last() is some(last) and last.is_rising == is_rising {
-        flanks[flanks.size - 1].end = end
-      } else {
-        flanks.push(Flank { start: left.x + period * whole, end, is_rising })
-      }
+// Whether the outline turns from up to down, or from down to up, just before this slope.
+spec fn turns_before(slopes: [Segment], at: Int) -> Bool {
+  0 < at < slopes.size and (slopes[at - 1].rise > 0) != (slopes[at].rise > 0)
+}
+
+// Whether the slopes from `first` to `last` run from one valley to a later one, or from one crest
+// to a later one. Any level ground at either end is left out.
+pub spec fn is_feature(slopes: [Segment], first: Int, last: Int) -> Bool {
+  first < last
+    and turns_before(slopes, first)
+    and turns_before(slopes, last + 1)
+    and (slopes[first].rise > 0) != (slopes[last].rise > 0)
+}
+
+spec fn has_feature(slopes: [Segment], width: Int) -> Bool {
+  any first in 0..slopes.size {
+    any last in 0..slopes.size {
+      is_feature(slopes, first, last) and slopes[last].end - slopes[first].start == width
     }
   }
+}
 
-  flanks
+// Whether the outline turns upward, or else downward, at this x.
+spec fn turns_at(slopes: [Segment], before: Int, x: Int, is_rising: Bool) -> Bool {
+  any at in 0..min(before, slopes.size) {
+    turns_before(slopes, at) and slopes[at].start == x and (slopes[at].rise > 0) == is_rising
+  }
 }
 
 // Returns the width of the narrowest ridge at its foot, or of the narrowest groove at its mouth.
 pub fn Outline.narrowest_feature(self) -> Fraction {
-  // The first and last flanks may be cut short, and three periods leave a whole one between them.
-  flanks = @flanks(3)
-  var narrowest = whole
-  for at in 2..flanks.size - 1 {
-    narrowest = min(narrowest, flanks[at].end - flanks[at - 1].start)
+  claim every first in 0..@slopes().size {
+    every last in 0..@slopes().size {
+      if is_feature(@slopes(), first, last) {
+        result.units <= @slopes()[last].end - @slopes()[first].start
+      }
+    }
+  }
+
+  // Unless it's a whole period, some ridge or groove really is that narrow.
+  claim result == 1 or has_feature(@slopes(), result.units)
+
+  slopes = @slopes()
+
+  // Where the latest rise and the latest fall began.
+  var rise_start: Int? = none, fall_start: Int? = none, narrowest = whole
+  for at in 1..slopes.size - 1 {
+    invariant every first in 0..at {
+      if turns_before(slopes, first) {
+        (if slopes[first].rise > 0 { rise_start } else { fall_start }) is some(latest)
+          and slopes[first].start <= latest
+      }
+    }
+
+    invariant every first in 0..at {
+      every last in 0..at {
+        if is_feature(slopes, first, last) { narrowest <= slopes[last].end - slopes[first].start }
+      }
+    }
+
+    invariant if rise_start is some(x) { turns_at(slopes, at, x, true) }
+    invariant if fall_start is some(x) { turns_at(slopes, at, x, false) }
+    invariant narrowest == whole or has_feature(slopes, narrowest)
+
+    slope = slopes[at]
+    is_rising = slope.rise > 0
+    if is_rising != (slopes[at - 1].rise > 0) {
+      edit start = if is_rising { rise_start } else { fall_start }
+      start = max(start else slope.start, slope.start)
+    }
+
+    if is_rising != (slopes[at + 1].rise > 0)
+        and (if is_rising { fall_start } else { rise_start }) is some(start) {
+      narrowest = min(narrowest, slope.end - start)
+    }
   }
 
   Millionths.units(narrowest)
