@@ -3,7 +3,7 @@
 import ./foil { Foil }
 import ./material { Energy }
 import ./orders
-import ./profile { Outline }
+import ./profile { Outline, Segment }
 import ./stability { Attoseconds, Columns, Conditions, TimeStep }
 import ./units { Length, Nanometers, nanometers, short }
 
@@ -25,6 +25,30 @@ pub type Plan {
   claim @foil.worn_depth(@foil.depths_nm.from).units * @columns >= 2 * @foil.period_nm.units
   // Every ridge is two cells wide at its foot, and every groove at its mouth.
   claim @outline.narrowest_feature().units * @columns >= 2 * 1_000_000
+  claim spans_slopes(@foil, @outline, @columns, @foil.depths_nm.deepest())
+
+// Whether a coating is two cells thick at right angles to a slope. Its thickness there is its
+// height times the slope's cosine. A wall has no coating.
+spec fn spans_slope(
+  height: Length,
+  segment: Segment,
+  depth: Nanometers,
+  period: Length,
+  columns: Int,
+) -> Bool {
+  width = segment.end - segment.start
+  (run, rise, cells) =
+    (width * period.units, segment.rise * depth.units, height.units * columns * width)
+  width == 0 or cells * cells >= 2 * 2 * (run * run + rise * rise)
+}
+
+spec fn spans_slopes(foil: Foil, outline: Outline, columns: Int, depth: Nanometers) -> Bool {
+  every coating in foil.coatings {
+    every segment in outline.segments(1) {
+      spans_slope(coating.thickness_nm, segment, depth, foil.period_nm, columns)
+    }
+  }
+}
 
 // Coatings are numbered from 1, and `thickness` and `width` are in nanometers.
 pub type Refusal =
@@ -144,15 +168,44 @@ fn check_features(foil: Foil, outline: Outline, columns: Columns) {
 
 // A coating is thinner across a slope than it is high.
 fn check_slopes(foil: Foil, outline: Outline, columns: Columns) {
-  deepest = foil.depths_nm.deepest()
-  slope = outline.steepest_slope() * nanometers(deepest) / nanometers(foil.period_nm)
-  if slope == 0.0 { return }  // check_layers has decided this exactly.
+  claim succeeds == spans_slopes(foil, outline, columns, foil.depths_nm.deepest())
+
+  (segments, deepest) = (outline.segments(1), foil.depths_nm.deepest())
   for at, coating in foil.coatings {
-    thickness = nanometers(coating.thickness_nm) / slope.hypot(1.0)
-    if thickness < F64(min_cells_per_layer) * cell_size(foil, columns) {
-      fail Refusal.thin_on_slope(at + 1, thickness)
+    height = coating.thickness_nm
+    if segments.all(segment => is_thick_enough(height, segment, deepest, foil.period_nm, columns)) {
+      continue
     }
+
+    slope = outline.steepest_slope() * nanometers(deepest) / nanometers(foil.period_nm)
+    fail Refusal.thin_on_slope(at + 1, nanometers(height) / slope.hypot(1.0))
   }
+}
+
+fn is_thick_enough(
+  height: Length,
+  segment: Segment,
+  depth: Length,
+  period: Length,
+  columns: Columns,
+) -> Bool {
+  claim result == spans_slope(height, segment, depth, period, columns)
+
+  width = i128(segment.end) - segment.start
+  (run, rise) = (width * period.units, i128(segment.rise.abs()) * depth.units)
+  cells = width * height.units * columns
+
+  // A very thick coating is let through first, since its square might not fit.
+  proof a_slope_is_shorter_than_its_sides(run, rise, cells)
+  width == 0
+    or cells >= min_cells_per_layer * (run + rise)
+    or cells * cells >= min_cells_per_layer * min_cells_per_layer * (run * run + rise * rise)
+}
+
+proof fn a_slope_is_shorter_than_its_sides(run: Int, rise: Int, length: Int) {
+  require run >= 0, rise >= 0
+
+  claim if length >= 2 * (run + rise) { length * length >= 2 * 2 * (run * run + rise * rise) }
 }
 
 // Energy balances even on a grid that's too coarse for the wave, so only this can catch one. In a

@@ -36,8 +36,19 @@ test "a coating needs two cells across the steepest slope of the deepest groove"
   // At a depth of 300, the slope is 3 in 4, so a coating is 4/5 as thick as it is high.
   depths_nm = Depths { from: 100, to: 399, step: 100 }
   triangle = Foil { ..hologram(), profile: :triangle, depths_nm }
-  expect Plan(Foil { ..triangle, coatings: [zinc_sulfide(12.51)] }) succeeds
-  expect Plan(Foil { ..triangle, coatings: [zinc_sulfide(12.49)] }) fails :thin_on_slope(1, _)
+  expect Plan(Foil { ..triangle, coatings: [zinc_sulfide(12.5)] }) succeeds
+  expect Plan(Foil { ..triangle, coatings: [zinc_sulfide(12.499)] }) fails :thin_on_slope(1, _)
+}
+
+test "the thickest coating on the finest grid is accepted" {
+  expect Plan(Foil {
+    ..hologram(),
+    period_nm: 100_000,
+    profile: :sawtooth,
+    depths_nm: only(100_000),
+    coatings: [zinc_sulfide(100_000)],
+    grid_nm: 0.1,
+  }) succeeds
 }
 
 test "a groove needs two cells of depth, even when the stamp is worn" {

@@ -65,7 +65,7 @@ pub fn Outline.height_at(self, x: F64) -> F64 {
 }
 
 // A straight stretch of an outline, in millionths. It's a wall if it starts where it ends.
-pub data Segment { start: Int, end: Int, rise: Int }
+pub data Segment { start: Int, end: Int, rise: Int } where start <= end
 
 // Lists the segments of this many periods, from left to right.
 pub fn Outline.segments(self, periods: Size) -> List<Segment> {
