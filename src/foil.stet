@@ -56,6 +56,7 @@ pub fn Depths.deepest(self) -> Length { @from + @step * @steps() }
 pub fn Depths.list(self) -> List<Length> {
   claim result.size > 0 and result[0] == @from and result[result.size - 1] == @deepest()
   claim every at in 1..result.size { result[at] == result[at - 1] + @step }
+  claim every depth in result { @from <= depth <= @deepest() }
   claim result[result.size - 1] <= @to < result[result.size - 1] + @step
 
   List.filled_by(@steps() + 1, at => @from + @step * at)

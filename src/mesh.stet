@@ -37,6 +37,8 @@ pub type Mesh {
 }
 
 pub fn Mesh.new(plan: Plan, depth: Nanometers, absorber: Absorber) -> Mesh {
+  proved require plan.resolves(depth)
+
   var layer_tops: List<F64> = [0.0], thickness: Nanometers = 0
   for coating in plan.foil.coatings {
     thickness += coating.thickness_nm

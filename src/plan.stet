@@ -50,6 +50,45 @@ spec fn spans_slopes(foil: Foil, outline: Outline, columns: Int, depth: Nanomete
   }
 }
 
+// Whether the grid can see a groove of this depth, and each coating on each of its slopes.
+pub spec fn Plan.resolves(self, depth: Nanometers) -> Bool {
+  depth.units * @columns >= 2 * @foil.period_nm.units
+    and spans_slopes(@foil, @outline, @columns, depth)
+}
+
+// A plan is only checked at the two ends of its range, which covers every depth in it, new or worn.
+pub proof fn resolves_range(plan: Plan, depth: Length) {
+  require plan.foil.depths_nm.from <= depth <= plan.foil.depths_nm.deepest()
+
+  claim plan.resolves(depth) and plan.resolves(plan.foil.worn_depth(depth))
+
+  prove plan.foil.worn_depth(plan.foil.depths_nm.from) <= plan.foil.worn_depth(depth)
+
+  resolves_between(plan, depth)
+  resolves_between(plan, plan.foil.worn_depth(depth))
+}
+
+proof fn resolves_between(plan: Plan, depth: Nanometers) {
+  require plan.foil.worn_depth(plan.foil.depths_nm.from) <= depth <= plan.foil.depths_nm.deepest()
+
+  claim plan.resolves(depth)
+
+  foil = plan.foil
+  prove every coating in foil.coatings {
+    every segment in plan.outline.segments(1) {
+      spans_slope(coating.thickness_nm, segment, depth, foil.period_nm, plan.columns)
+    }
+  } by {
+    shallower_is_gentler(segment.rise, depth.units, foil.depths_nm.deepest().units)
+  }
+}
+
+proof fn shallower_is_gentler(rise: Int, shallow: Int, deep: Int) {
+  require 0 <= shallow <= deep
+
+  claim (rise * shallow) * (rise * shallow) <= (rise * deep) * (rise * deep)
+}
+
 // Coatings are numbered from 1, and `thickness` and `width` are in nanometers.
 pub type Refusal =
   | unstable_step(step: TimeStep, longest: TimeStep)

@@ -16,6 +16,8 @@ const settled_excess = 1000
 pub data Run { budgets: List<Budget>, has_settled: Bool }
 
 pub fn run(plan: Plan, depth: Nanometers, polarization: Polarization) -> Run {
+  proved require plan.resolves(depth)
+
   pulse = Pulse(plan.frequencies())
   mesh = Mesh(plan, depth, absorber_for(plan, pulse))
   var fields = mesh.fields(polarization)
