@@ -4,10 +4,9 @@
 // exactly. An imbalance then means that light was still trapped, or came back from the absorber.
 import math { pi, tau }
 import ./complex { Complex }
-import ./energy { Beam, Budget, Share, Side }
+import ./energy { Beam, Budget, Route, Share }
 import ./fields { Electrons, Fields }
 import ./mesh { Mesh, Polarization }
-import ./orders
 import ./plan { Plan }
 import ./spectrum { Spectrum }
 import ./units { Index, Length }
@@ -17,7 +16,7 @@ pub data Diverged {}
 
 // The signals are four rows of the field, and then each current in the metal.
 pub type Detector {
-  plan: read Plan,
+  pub readonly plan: read Plan,
   mesh: read Mesh,
   polarization: Polarization,
   electrons: List<Electrons>,
@@ -60,6 +59,8 @@ pub fn Detector.record(edit self, fields: Fields, step: Int, progress: F64) {
 
 // Returns a budget for each wavelength.
 pub fn Detector.budgets(self) -> List<Budget> {
+  claim if succeeds { @plan.foil.has_budgets(result) }
+
   var budgets = List<Budget>()
   for at, wavelength in @plan.foil.wavelengths_nm {
     budgets.push(@budget(wavelength, @spectra[at]))
@@ -69,21 +70,23 @@ pub fn Detector.budgets(self) -> List<Budget> {
 }
 
 fn Detector.budget(self, wavelength: Length, spectrum: Spectrum) -> Budget {
+  claim if succeeds { @plan.foil.has_routes(wavelength, result.routes()) }
+
   foil = @plan.foil
   incoming = @power(spectrum, 0, foil.cover_index, :cover_outer, :cover_inner)
-  var beams = List<Beam>()
-  for side in Side.all {
+  beams = foil.routes(wavelength).map(route => {
+    Route { side, order } = route
     (from, to): (Row, Row) = match side {
       :reflected => (:cover_inner, :cover_outer)
       :transmitted => (:base_inner, :base_outer)
     }
 
-    index = foil.index_on(side)
-    for order in orders.allowed(foil.period_nm, wavelength, index) {
-      brightness = share(@power(spectrum, order, index, from, to) / incoming)
-      beams.push(Beam { side, order, brightness })
+    Beam {
+      side,
+      order,
+      brightness: share(@power(spectrum, order, foil.index_on(side), from, to) / incoming),
     }
-  }
+  })
 
   Budget { beams, absorbed: share(@heat(spectrum) / incoming) }
 }

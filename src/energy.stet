@@ -10,11 +10,18 @@ const tolerance = 10_000
 
 pub type Side = reflected | transmitted
 
+// Which way a beam goes.
+pub data Route { side: Side, order: Int }
+
 pub data Beam { side: Side, order: Int, brightness: Share }
 
 // The outcome for one color in one polarization. `absorbed` is measured in the metal, and isn't
 // just what the beams leave over, or the balance would check nothing.
 pub data Budget { beams: List<Beam>, absorbed: Share }
+
+pub fn Budget.routes(self) -> List<Route> {
+  @beams.map(beam => Route { side: beam.side, order: beam.order })
+}
 
 // A beam that isn't listed has no light.
 pub fn Budget.brightness(self, side: Side, order: Int) -> Share {

@@ -1,6 +1,6 @@
 // The foil maker's file.
 import json { Json }
-import ./energy { Beam, Side }
+import ./energy { Beam, Budget, Route, Side }
 import ./material { Drude, Material }
 import ./orders
 import ./profile { Profile }
@@ -78,6 +78,44 @@ pub fn Foil.index_on(self, side: Side) -> Index {
     :reflected => @cover_index
     :transmitted => @base_index
   }
+}
+
+// Whether these are the beams that the grating equation allows in this color, each once.
+pub spec fn Foil.has_routes(self, wavelength: Length, routes: [Route]) -> Bool {
+  every route: Route {
+    index = if route.side == :reflected { @cover_index } else { @base_index }
+    routes.has(route) == orders.can_leave(route.order, @period_nm, wavelength, index)
+  }
+    and every later in 0..routes.size {
+      every earlier in 0..later { routes[earlier] != routes[later] }
+    }
+}
+
+// Whether there's a budget for each color, with just the beams that it should have.
+pub spec fn Foil.has_budgets(self, budgets: [Budget]) -> Bool {
+  budgets.size == @wavelengths_nm.size
+    and every at, budget in budgets { @has_routes(@wavelengths_nm[at], budget.routes()) }
+}
+
+// Lists the reflected beams and then the transmitted ones, each from left to right.
+pub fn Foil.routes(self, wavelength: Length) -> List<Route> {
+  claim @has_routes(wavelength, result)
+
+  @routes_on(:reflected, wavelength) + @routes_on(:transmitted, wavelength)
+}
+
+fn Foil.routes_on(self, side: Side, wavelength: Length) -> List<Route> {
+  claim every route: Route {
+    result.has(route)
+      == (route.side == side
+        and orders.can_leave(route.order, @period_nm, wavelength, @index_on(side)))
+  }
+
+  claim every later in 0..result.size {
+    every earlier in 0..later { result[earlier].order < result[later].order }
+  }
+
+  orders.allowed(@period_nm, wavelength, @index_on(side)).map(order => Route { side, order })
 }
 
 // Returns a beam's angle from the normal, in the medium that it travels in.

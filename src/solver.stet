@@ -18,6 +18,8 @@ pub data Run { budgets: List<Budget>, has_settled: Bool }
 pub fn run(plan: Plan, depth: Nanometers, polarization: Polarization) -> Run {
   proved require plan.resolves(depth)
 
+  claim if succeeds { plan.foil.has_budgets(result.budgets) }
+
   pulse = Pulse(plan.frequencies())
   mesh = Mesh(plan, depth, absorber_for(plan, pulse))
   var fields = mesh.fields(polarization)

@@ -1,18 +1,43 @@
 // Simulates every depth in the range, with a new stamp and a worn one, on all the cores.
 import parallel
+import ./foil { Foil }
 import ./mesh { Polarization }
 import ./plan { Plan, resolves_range }
 import ./solver
 import ./units { Length, Nanometers }
 import ./wear { Color, Embossing, Trial }
 
+// Whether this is at the given depth, and has each of the foil's colors with just its beams.
+pub spec fn is_embossing_of(embossing: Embossing, foil: Foil, depth: Nanometers) -> Bool {
+  embossing.depth == depth
+    and embossing.colors.size == foil.wavelengths_nm.size
+    and every at, color in embossing.colors {
+      color.wavelength == foil.wavelengths_nm[at]
+        and foil.has_routes(color.wavelength, color.along.routes())
+        and foil.has_routes(color.wavelength, color.across.routes())
+    }
+}
+
+pub spec fn is_trial_of(trial: Trial, foil: Foil, depth: Length) -> Bool {
+  is_embossing_of(trial.fresh, foil, depth)
+    and is_embossing_of(trial.worn, foil, foil.worn_depth(depth))
+}
+
 // Returns a trial for each depth, from the shallowest.
 pub fn run(plan: Plan) -> List<Trial> {
+  spec depths = plan.foil.depths_nm.list()
+  claim if succeeds {
+    result.size == depths.size
+      and every at, trial in result { is_trial_of(trial, plan.foil, depths[at]) }
+  }
+
   parallel.map(plan.foil.depths_nm.list(), depth => try_depth(plan, depth))
 }
 
 fn try_depth(plan: Plan, depth: Length) -> Trial {
   proved require plan.foil.depths_nm.from <= depth <= plan.foil.depths_nm.deepest()
+
+  claim if succeeds { is_trial_of(result, plan.foil, depth) }
 
   proof resolves_range(plan, depth)
   both: List<Nanometers> = [depth, plan.foil.worn_depth(depth)]
@@ -22,6 +47,8 @@ fn try_depth(plan: Plan, depth: Length) -> Trial {
 
 fn emboss(plan: Plan, depth: Nanometers) -> Embossing {
   proved require plan.resolves(depth)
+
+  claim if succeeds { is_embossing_of(result, plan.foil, depth) }
 
   runs = parallel.map(Polarization.all, polarization => solver.run(plan, depth, polarization))
   (along, across) = (runs[Int(Polarization.along)], runs[Int(Polarization.across)])

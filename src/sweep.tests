@@ -1,4 +1,4 @@
-import ./foil { Coating, Depths, Foil }
+import ./foil { Coating, Depths }
 import ./material
 import ./samples { bare_film, only }
 
