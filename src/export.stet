@@ -1,6 +1,6 @@
 // The results as JSON, for another program to read. Shares are fractions of the incoming light.
 import json { Json }
-import ./energy { Budget, Side }
+import ./energy { Budget, Route, Side }
 import ./foil { Foil }
 import ./plan { Plan }
 import ./stability { TimeStep }
@@ -37,20 +37,72 @@ Results is Json { writes_null = true }
 Depth is Json { writes_null = true }
 
 pub fn text(plan: Plan, trials: [Trial], chosen: Size?) -> Text {
-  results = Results {
+  claim json.means(result, results(plan, trials, chosen))
+
+  json.encode(results(plan, trials, chosen)) + "\n"
+}
+
+fn results(plan: Plan, trials: [Trial], chosen: Size?) -> Results {
+  claim result.depths.size == trials.size
+    and every at, shown in result.depths { shows_trial(shown, trials[at], result.beam_order) }
+
+  claim result.beam_order == plan.foil.beam_order
+  claim match chosen {
+    some(at) => result.chosen_depth_nm == result.depths[at].new.depth_nm
+    none => result.chosen_depth_nm is none
+  }
+
+  Results {
     cell_nm: plan.cell(),
     time_step_as: plan.time_step,
     beam_order: plan.foil.beam_order,
     chosen_depth_nm: chosen.map(at => trials[at].fresh.depth),
     depths: trials.map(trial => depth(plan.foil, trial)),
   }
+}
 
-  json.encode(results) + "\n"
+spec fn shows_trial(shown: Depth, trial: Trial, order: Int) -> Bool {
+  shows_embossing(shown.new, trial.fresh)
+    and shows_embossing(shown.worn, trial.worn)
+    and match trial.verdict(order) {
+      :sensitivity(millionths) => shown.status == :usable
+        and shown.sensitivity is some(value)
+        and identical(value, fraction(millionths))
+      :unbalanced => shown.status == :unbalanced and shown.sensitivity is none
+      :too_dim => shown.status == :too_dim and shown.sensitivity is none
+    }
+}
+
+spec fn shows_embossing(shown: Embossing, source: wear.Embossing) -> Bool {
+  shown.depth_nm == source.depth
+    and shown.is_balanced == source.is_balanced()
+    and shown.colors.size == source.colors.size
+    and every at, each_color in shown.colors { shows_color(each_color, source.colors[at]) }
+}
+
+// Whether it has the same beams as the source, each with its own brightness.
+spec fn shows_color(shown: Color, source: wear.Color) -> Bool {
+  shown.wavelength_nm == source.wavelength
+    and shown.beams.map(beam => Route { side: beam.side, order: beam.order })
+      == source.along.routes()
+    and every beam in shown.beams {
+      identical(beam.brightness.unpolarized, fraction(source.brightness(beam.side, beam.order)))
+        and identical(
+          beam.brightness.along,
+          fraction(source.along.brightness(beam.side, beam.order)),
+        )
+        and identical(
+          beam.brightness.across,
+          fraction(source.across.brightness(beam.side, beam.order)),
+        )
+    }
 }
 
 fn fraction(millionths: Int) -> F64 { F64(millionths) / 1e6 }
 
 fn depth(foil: Foil, trial: Trial) -> Depth {
+  claim shows_trial(result, trial, foil.beam_order)
+
   (status, sensitivity): (Status, F64?) = match trial.verdict(foil.beam_order) {
     :sensitivity(millionths) => (:usable, fraction(millionths))
     :unbalanced => (:unbalanced, none)
@@ -66,6 +118,8 @@ fn depth(foil: Foil, trial: Trial) -> Depth {
 }
 
 fn embossing(foil: Foil, source: wear.Embossing) -> Embossing {
+  claim shows_embossing(result, source)
+
   Embossing {
     depth_nm: source.depth,
     is_balanced: source.is_balanced(),
@@ -75,6 +129,8 @@ fn embossing(foil: Foil, source: wear.Embossing) -> Embossing {
 }
 
 fn color(foil: Foil, source: wear.Color) -> Color {
+  claim shows_color(result, source)
+
   beams = source.along.beams.map(beam => Beam {
     side: beam.side,
     order: beam.order,
