@@ -4,16 +4,18 @@ import ./energy { Budget, Side }
 import ./foil { Foil }
 import ./orders
 import ./plan { Plan }
-import ./units { Length, short }
+import ./units { Nanometers, short }
 import ./wear { Color, Embossing, Trial }
 
 pub fn text(plan: Plan, trials: [Trial], chosen: Size?) -> Text {
+  claim every trial in trials { result.contains(depth_section(plan.foil, trial.fresh)) }
+  claim result.contains(wear_table(trials, plan.foil.beam_order, chosen))
+  claim result.ends_with(conclusion(chosen.map(at => trials[at].fresh.depth)))
+
   foil = plan.foil
   var report = "Cells of {plan.cell().to_fixed(3)} nm, and time steps of {plan.time_step} as.\n"
   report += "Along and across are the electric field's direction, relative to the grooves.\n"
-  for trial in trials {
-    report += "\nDepth {short(trial.fresh.depth)} nm\n" + beam_table(foil, trial.fresh)
-  }
+  for trial in trials { report += depth_section(foil, trial.fresh) }
 
   report += "\nReflected order {foil.beam_order}, averaged over the colors, "
   report += "as the stamp loses {foil.wear_percent.text().without_trailing_zeros()}% of its depth\n"
@@ -22,31 +24,63 @@ pub fn text(plan: Plan, trials: [Trial], chosen: Size?) -> Text {
     report += grazing_hints(foil)
   }
 
-  report + match chosen {
-    some(at) => "\nLeast sensitive to wear: {short(trials[at].fresh.depth)} nm\n"
+  report + conclusion(chosen.map(at => trials[at].fresh.depth))
+}
+
+fn conclusion(chosen: Nanometers?) -> Text {
+  match chosen {
+    some(depth) => "\nLeast sensitive to wear: {short(depth)} nm\n"
     none => "\nNo depth can be chosen.\n"
   }
 }
 
 fn percent(millionths: Int) -> Text { "{(F64(millionths) / 10_000.0).to_fixed(2)}%" }
 
-fn beam_table(foil: Foil, embossing: Embossing) -> Text {
-  var rows: List<List<Text>> = [
-    ["color", "light", "order", "angle", "brightness", "along", "across"],
-  ]
-  for color in embossing.colors {
-    name = "{short(color.wavelength)} nm"
-    for beam in color.along.beams {
-      angle = foil.angle_degrees(beam, color.wavelength)
-      labels: List<Text> = [name, beam.side.name, "{beam.order}", "{angle.to_fixed(1)}°"]
-      rows.push(labels + shares(color, budget => budget.brightness(beam.side, beam.order)))
-    }
+fn depth_section(foil: Foil, embossing: Embossing) -> Text {
+  "\nDepth {short(embossing.depth)} nm\n" + unicode.format_table(beam_rows(foil, embossing), [
+    :right,
+    :left,
+    :right,
+    :right,
+    :right,
+    :right,
+    :right,
+  ])
+}
 
-    rows.push([name, "absorbed", "", ""] + shares(color, budget => budget.absorbed))
-    rows.push([name, "total", "", ""] + shares(color, budget => budget.total()))
+fn beam_rows(foil: Foil, embossing: Embossing) -> List<List<Text>> {
+  claim result.size > 0
+    and result[1..] == embossing.colors.flat_map(color => color_rows(foil, color))
+
+  titles: List<Text> = ["color", "light", "order", "angle", "brightness", "along", "across"]
+  [titles] + embossing.colors.flat_map(color => color_rows(foil, color))
+}
+
+fn color_rows(foil: Foil, color: Color) -> List<List<Text>> {
+  // There's a row for each beam, with its own brightness. The only others are the last two.
+  spec routes = color.along.routes()
+  claim result.size == routes.size + 2
+    and every row in result { row.size == 7 and row[0] == "{short(color.wavelength)} nm" }
+  claim result[routes.size][1] == "absorbed" and result[routes.size + 1][1] == "total"
+  claim every at, route in routes {
+    row = result[at]
+    row[1] == route.side.name
+      and row[2] == "{route.order}"
+      and row[4] == percent(color.brightness(route.side, route.order))
+      and row[5] == percent(color.along.brightness(route.side, route.order))
+      and row[6] == percent(color.across.brightness(route.side, route.order))
   }
 
-  unicode.format_table(rows, [:right, :left, :right, :right, :right, :right, :right])
+  name = "{short(color.wavelength)} nm"
+  var rows = color.along.beams.map(beam => {
+    angle = foil.angle_degrees(beam, color.wavelength)
+    labels: List<Text> = [name, beam.side.name, "{beam.order}", "{angle.to_fixed(1)}°"]
+    labels + shares(color, budget => budget.brightness(beam.side, beam.order))
+  })
+
+  rows.push([name, "absorbed", "", ""] + shares(color, budget => budget.absorbed))
+  rows.push([name, "total", "", ""] + shares(color, budget => budget.total()))
+  rows
 }
 
 // Shows a share for unpolarized light, and then for each polarization.
@@ -55,33 +89,48 @@ fn shares(color: Color, share: fn(Budget) -> Int) -> List<Text> {
 }
 
 fn wear_table(trials: [Trial], order: Int, chosen: Size?) -> Text {
-  var rows: List<List<Text>> = [["depth", "new", "worn", "sensitivity"]]
-  for at, trial in trials {
-    var notes = List<Text>()
-    sensitivity = match trial.verdict(order) {
-      :sensitivity(millionths) => percent(millionths)
-      :unbalanced => {
-        notes.push(imbalance(trial))
-        "-"
-      }
-      :too_dim => {
-        notes.push("too dim to choose")
-        "-"
-      }
-    }
+  unicode.format_table(wear_rows(trials, order, chosen), [:right, :right, :right, :right, :left])
+}
 
-    if chosen == at { notes.push("chosen") }
-    if not trial.has_settled() { notes.push("stopped by max_wait_fs") }
-    rows.push([
-      "{short(trial.fresh.depth)} nm",
-      percent(mean_brightness(trial.fresh, order)),
-      percent(mean_brightness(trial.worn, order)),
-      sensitivity,
-      notes.join("; "),
-    ])
+fn wear_rows(trials: [Trial], order: Int, chosen: Size?) -> List<List<Text>> {
+  claim result.size == trials.size + 1
+    and every at, trial in trials { result[at + 1] == wear_row(trial, order, chosen == at) }
+
+  var rows: List<List<Text>> = [["depth", "new", "worn", "sensitivity"]]
+  for at, trial in trials { rows.push(wear_row(trial, order, chosen == at)) }
+  rows
+}
+
+fn wear_row(trial: Trial, order: Int, is_chosen: Bool) -> List<Text> {
+  claim result.size == 5 and result[0] == "{short(trial.fresh.depth)} nm"
+  claim if trial.verdict(order) is :sensitivity(millionths) {
+    result[3] == percent(millionths) and result[4].starts_with("chosen") == is_chosen
+  } else {
+    result[3] == "-"
   }
 
-  unicode.format_table(rows, [:right, :right, :right, :right, :left])
+  var notes = List<Text>()
+  sensitivity = match trial.verdict(order) {
+    :sensitivity(millionths) => percent(millionths)
+    :unbalanced => {
+      notes.push(imbalance(trial))
+      "-"
+    }
+    :too_dim => {
+      notes.push("too dim to choose")
+      "-"
+    }
+  }
+
+  if is_chosen { notes.push("chosen") }
+  if not trial.has_settled() { notes.push("stopped by max_wait_fs") }
+  [
+    "{short(trial.fresh.depth)} nm",
+    percent(mean_brightness(trial.fresh, order)),
+    percent(mean_brightness(trial.worn, order)),
+    sensitivity,
+    notes.join("; "),
+  ]
 }
 
 fn mean_brightness(embossing: Embossing, order: Int) -> Int {
