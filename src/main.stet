@@ -31,6 +31,12 @@ fn complain(exit_code: u8, message: Str) -> u8 {
 }
 
 fn main() -> u8 {
+  // The only results that are printed are for the foil that was read.
+  claim never uses Stdout except [print_results, cli.read, cli.report]
+  claim before print_results(planned, _) {
+    any foil.read(_) returned wanted { planned.foil == wanted }
+  }
+
   options = cli.read<Options>("grooves") catch e { return cli.report(e) }
   source = io.reader_or_stdin(options.foil.path()).read_all() catch e {
     return complain(refused, "{e}")
@@ -38,12 +44,35 @@ fn main() -> u8 {
 
   given = foil.read(source) catch e { return complain(refused, "{options.foil.text()}: {e}") }
   plan = Plan(given) catch refusal { return complain(refused, refusal.message()) }
+  print_results(plan, options.json)
+}
+
+// Returns the exit code.
+fn print_results(plan: Plan, is_json: Bool) -> u8 {
+  // What's printed is this plan's trials, with the choice that its own beam makes among them.
+  claim if result != output_lost and sweep.run(plan) returns trials {
+    chosen = wear.choose(trials, plan.foil.beam_order)
+    expected = if is_json {
+      export.text(plan, trials, chosen)
+    } else {
+      report.text(plan, trials, chosen)
+    }
+
+    io.printed() == expected.bytes and result == if chosen is none { 1 } else { 0 }
+  }
+
+  // Nobody is told that all went well if the light didn't add up at any depth.
+  claim if result == 0 {
+    sweep.run(plan) returns trials
+      and trials.any(trial => trial.fresh.is_balanced() and trial.worn.is_balanced())
+  }
+
   trials = sweep.run(plan) catch detector.Diverged(_) {
     return complain(nothing_chosen, "the fields grew without bound, so no depth can be chosen")
   }
 
   chosen = wear.choose(trials, plan.foil.beam_order)
-  output = if options.json {
+  output = if is_json {
     export.text(plan, trials, chosen)
   } else {
     report.text(plan, trials, chosen)
