@@ -13,6 +13,8 @@ const foils: List<(Foil, F64)> = [
   (Foil { shape: :square, period: 810, depth: 144, coatings: [silver] }, 1.0),
   // This one has a resonance in blue.
   (Foil { shape: :sine, period: 620, depth: 140, coatings: [silver], cover_index: 1.5 }, 1.8),
+  // This one's crest is between two columns.
+  (Foil { shape: :triangle, period: 635, depth: 221, coatings: [silver], cover_index: 1.5 }, 1.0),
   (Foil { shape: :triangle, period: 570, depth: 330, coatings: [aluminum] }, 1.25),
   (Foil { shape: :lopsided, period: 700, depth: 150, coatings: [aluminum, zinc_sulfide] }, 0.6),
   (Foil { shape: :square, period: 590, depth: 110, coatings: [aluminum], cover_index: 1.5 }, 0.5),

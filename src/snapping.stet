@@ -50,14 +50,7 @@ fn spots(boundary: [Point]) -> List<Spot> {
   for at in 1..boundary.size {
     (start, step) = (boundary[at - 1], boundary[at] - boundary[at - 1])
     bend = before.cross(step).atan2(before.dot(step)).abs()
-    if bend > least_corner {
-      spots.push(Spot {
-        point: start,
-        rank: -bend,
-        rise: before.y / before.length() + step.y / step.length(),
-      })
-    }
-
+    if bend > least_corner { spots.append(corner_spots(start, before, step, -bend)) }
     for along in crossings(start.x, step.x) + crossings(start.y, step.y) {
       point = start + step * along
       miss = point - Point { x: point.x.round(), y: point.y.round() }
@@ -68,6 +61,18 @@ fn spots(boundary: [Point]) -> List<Spot> {
   }
 
   spots
+}
+
+// A corner that goes to neither column is cut off as short as it can be, with a center on each
+// side.
+fn corner_spots(point: Point, before: Point, after: Point, rank: F64) -> List<Spot> {
+  rise = before.y / before.length() + after.y / after.length()
+  if cell_of(point, rise) is not none { return [Spot { point, rank, rise }] }
+  [-before, after].map(side => Spot {
+    point: point + side * min(0.25 / side.x.abs(), 1.0),
+    rank,
+    rise,
+  })
 }
 
 // Lists how far through a step, from 0 to 1, a coordinate is at each whole number that it meets.
