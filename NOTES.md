@@ -16,6 +16,9 @@ SPEC.md is a brief, so these were decided here.
    any material, counting a metal's skin. Such a run would balance and still be wrong.
 6. **Does a coating cover vertical walls?** No. It's evaporated straight down, so it has the same
    height everywhere. A lacquer that fills the grooves is the cover.
+7. **Is a foil refused if no grid can get it right?** No. In blue light, silver at a perfectly sharp
+   wall can be off by several points on any practical grid. It's run like any other foil, and only
+   README.md warns of it. Rounding the corners, as a real stamp does, would need a radius to use.
 
 ## Rules that must always hold
 1. Every beam that the spacing and the color allow is listed, and no other.

@@ -24,16 +24,16 @@ The report lists every beam at every depth, and ends with the choice:
 Depth 160 nm
  color  light        order   angle  brightness    along   across
 ...
-532 nm  reflected       -1  -32.1°      35.13%   40.20%   30.06%
-532 nm  reflected        0    0.0°      13.43%    9.97%   16.89%
-532 nm  reflected        1   32.1°      35.13%   40.20%   30.06%
+532 nm  reflected       -1  -32.1°      36.32%   40.20%   32.44%
+532 nm  reflected        0    0.0°      12.31%    9.97%   14.65%
+532 nm  reflected        1   32.1°      36.32%   40.20%   32.44%
 ...
 Reflected order 1, averaged over the colors, as the stamp loses 10% of its depth
  depth     new    worn  sensitivity
 ...
-140 nm  32.98%  30.49%        7.53%
-160 nm  34.60%  33.48%        5.17%  chosen
-180 nm  34.06%  34.63%        7.84%
+140 nm  33.21%  30.63%        7.77%
+160 nm  34.99%  33.75%        5.58%  chosen
+180 nm  34.47%  35.05%        7.76%
 ...
 Least sensitive to wear: 160 nm
 ```
@@ -74,36 +74,65 @@ A material is `"aluminum"`, `"silver"` or `"zinc_sulfide"`, which are approximat
 
 ## How far to trust it
 
-These errors are for single beams on the default grid, in points of the incoming light. They were
-measured on grooves 800 nm apart, against a grid three times as fine or an independent method.
+These errors are for the worst beam of a color on the default grid, in points of the incoming light.
+They were measured on 175 drawn foils, 500 to 1200 nm in period and 60 to 250 nm deep, in the three
+default colors, against Chandezon's method or coupled-wave analysis. Each pair is the error that nine
+colors in ten were within, and the largest. Another foil can be worse. `slow/survey.sh` measures them
+again.
 
-| Case | Error |
-|-|-|
-| Clear coatings, or aluminum with the field along the grooves | under 0.2 |
-| Aluminum with the field across them | up to 2, or 0.4 with `grid_nm` at 2 |
-| Silver with the field across them | a few, in blue light |
+| Coating | Grooves | Along | Across |
+|-|-|-|-|
+| 50 nm of zinc sulfide | any | 0.1, 1.7 | 0.2, 9.3 |
+| 30 nm of aluminum | any | 0.1, 0.4 | 0.3, 0.8 |
+| 40 nm of silver | no walls | 0.1, 0.3 | 1.0, 2.6 |
+| 40 nm of silver | square or sawtooth | 0.1, 0.3 | 2.3, 8.4 |
 
-So with a metal, take sensitivities within a point of each other as a tie, or halve `grid_nm`, which
-takes eight times as long. A balance shows that the light was all counted, and not that the grid was
-fine enough.
+- A clear coating's large errors are rare. The largest was on a sharp resonance, which the grid shifts
+  a little, and its run was marked "stopped by max_wait_fs".
+- Silver's are in blue light, at sharp corners. A finer grid hardly helps with a wall's, and the
+  reference is itself unsure there, most of all for a sawtooth.
+- With a metal, take sensitivities within a point of each other as a tie.
 
-**Proved:**
-- The list of orders for a spacing, a color and an index has exactly those that the grating equation
-  allows, each once.
+To check a foil, halve `grid_nm`, which takes eight times as long. On a smooth groove that leaves
+about a quarter of the error. A balance shows that the light was all counted, and not that the grid
+was fine enough.
+
+**Proved,** for any foil that's accepted and any run that finishes:
+- Every depth in the range is run new and worn. The worn depth is `wear_percent` less, rounded down
+  to a picometer.
+- Each color has exactly the beams that the grating equation allows in the cover and in the base, each
+  once. `--json` has just those, each with its own brightness. The report has a row for each of the
+  new stamp's, in a table that has no other beam.
+- Unpolarized brightness is the mean of the two polarizations, and sensitivity is the formula above.
+  Both are rounded down to a millionth.
 - The depth that's picked has light that adds up to within 1% in every color and polarization, both
   new and worn, and a beam of at least 0.1% in some color. No other such depth has a lower
   sensitivity, and one is picked whenever there is one.
-- Every plan that the solver can be given has a time step within Courant's limit, with a term for its
-  densest metal. Each of its coatings, and its shallowest worn groove, is at least two cells high.
+- That's the depth that the report marks and ends with, and that `--json` names. Both show each
+  depth's own sensitivity. Unless the output is lost, a sweep exits with 0 just when a depth is picked.
+- Every plan has a time step within Courant's limit, with a term for its densest metal.
+- At every depth that's simulated, the groove is at least two cells deep, and each coating is at least
+  two cells high and two cells thick across every slope. Every ridge is two cells wide at its foot,
+  and every groove at its mouth. The checks of coatings and depths refuse only what breaks those
+  rules, and so does the check of widths in a period of two cells or more.
+
+The proofs start from the foil as it was read, and from its profile as a list of straight segments.
+They stop at the rows of each table and at the JSON's values, and take each beam's brightness as the
+solver gives it.
 
 **Only tested:**
 - The brightness itself. It's compared with Fresnel's formula, and with Rayleigh's method on flat
-  layers and smooth grooves. Grooves with corners are checked only for balance, symmetry, the
-  direction of a blaze and a smooth change with depth.
-- That Courant's limit is really where this solver blows up, and that good foils aren't refused.
-- The refusal of coatings that are too thin on a slope, of narrow ridges, and of coarse grids.
-- The angles, the mean of the two polarizations, the sensitivity's formula, and carrying the orders
-  and the choice into the report.
+  layers and gentle grooves. `test/accuracy.sh` compares every beam of 11 foils with the two methods
+  above, for each named profile and material. They're all in reference/, and share no code with the
+  solver. A profile of more than two points is only compared as a smooth, clear groove.
+- That Courant's limit is really where this solver blows up. With a metal and the field across the
+  grooves, the grid is bent to follow the foil, and that it's then stable at the same step is tested
+  on drawn profiles.
+- Reading the file, turning a profile into segments, and laying the plan's layers out on the grid.
+- The refusal of coarse grids and of a `beam_order` that no color has, that a stable step isn't
+  refused, and the figures in a refusal's message.
+- The angles, the printed totals and absorbed light, the averages over the colors, writing a number
+  as text, and lining up the tables.
 
 **Checked at run time:** the range of each input, and each run's balance. The absorbed light is
 measured from the currents in the metal, and isn't just what the beams leave over.
