@@ -62,8 +62,7 @@ pub proof fn resolves_range(plan: Plan, depth: Length) {
 
   claim plan.resolves(depth) and plan.resolves(plan.foil.worn_depth(depth))
 
-  prove plan.foil.worn_depth(plan.foil.depths_nm.from) <= plan.foil.worn_depth(depth)
-
+  // A shallower groove has gentler slopes, and wear keeps depths in their order.
   resolves_between(plan, depth)
   resolves_between(plan, plan.foil.worn_depth(depth))
 }

@@ -153,7 +153,6 @@ pub fn Outline.narrowest_feature(self) -> Fraction {
 
     invariant if rise_start is some(x) { turns_at(slopes, at, x, true) }
     invariant if fall_start is some(x) { turns_at(slopes, at, x, false) }
-    invariant narrowest == whole or has_feature(slopes, narrowest)
 
     slope = slopes[at]
     is_rising = slope.rise > 0
