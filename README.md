@@ -89,7 +89,7 @@ again.
 
 - A clear coating's large errors are rare. The largest was on a sharp resonance, which the grid shifts
   a little, and its run was marked "stopped by max_wait_fs".
-- Silver's are in blue light, at sharp corners. A finer grid hardly helps with a wall's, and the
+- Silver's largest are in blue light, at sharp corners. A finer grid hardly helps with a wall's, and the
   reference is itself unsure there, most of all for a sawtooth.
 - With a metal, take sensitivities within a point of each other as a tie.
 
@@ -114,7 +114,7 @@ was fine enough.
 - At every depth that's simulated, the groove is at least two cells deep, and each coating is at least
   two cells high and two cells thick across every slope. Every ridge is two cells wide at its foot,
   and every groove at its mouth. The checks of coatings and depths refuse only what breaks those
-  rules, and so does the check of widths in a period of two cells or more.
+  rules, and a width that's refused is that of a real ridge, a real groove or the whole period.
 
 The proofs start from the foil as it was read, and from its profile as a list of straight segments.
 They stop at the rows of each table and at the JSON's values, and take each beam's brightness as the
@@ -124,7 +124,7 @@ solver gives it.
 - The brightness itself. It's compared with Fresnel's formula, and with Rayleigh's method on flat
   layers and gentle grooves. `test/accuracy.sh` compares every beam of 11 foils with the two methods
   above, for each named profile and material. They're all in reference/, and share no code with the
-  solver. A profile of more than two points is only compared as a smooth, clear groove.
+  solver. A list of more than two `points` is only compared as a smooth, clear groove.
 - That Courant's limit is really where this solver blows up. With a metal and the field across the
   grooves, the grid is bent to follow the foil, and that it's then stable at the same step is tested
   on drawn profiles.

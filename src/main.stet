@@ -37,6 +37,8 @@ fn main() -> u8 {
     any foil.read(_) returned wanted { planned.foil == wanted }
   }
 
+  claim every print_results(_, _) returned exit_code { result == exit_code }
+
   options = cli.read<Options>("grooves") catch e { return cli.report(e) }
   source = io.reader_or_stdin(options.foil.path()).read_all() catch e {
     return complain(refused, "{e}")

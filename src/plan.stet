@@ -180,9 +180,10 @@ fn is_resolved(size: Nanometers, foil: Foil, columns: Columns) -> Bool {
 }
 
 fn check_layers(foil: Foil, columns: Columns) {
+  spec two_cells = 2 * foil.period_nm.units
   claim succeeds
-    == (foil.coatings.all(coating => is_resolved(coating.thickness_nm, foil, columns))
-      and is_resolved(foil.worn_depth(foil.depths_nm.from), foil, columns))
+    == (foil.coatings.all(coating => coating.thickness_nm.units * columns >= two_cells)
+      and foil.worn_depth(foil.depths_nm.from).units * columns >= two_cells)
 
   for at, coating in foil.coatings {
     if not is_resolved(coating.thickness_nm, foil, columns) {
