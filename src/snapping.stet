@@ -1,5 +1,4 @@
 // Moves the centers that are nearest to a boundary onto it. None leaves its own cell.
-import arrays
 import ./section { Point, Section }
 
 // A bend of under this many radians is part of a curve, and doesn't need a center of its own.
@@ -25,8 +24,8 @@ pub fn Cell.wrapped(self, columns: Size) -> Cell {
 }
 
 // Lists the eight cells around this one, and itself.
-pub fn Cell.neighborhood(self) -> [Cell; 9] {
-  arrays.filled_by(at => @moved(at % 3 - 1, at / 3 - 1))
+pub fn Cell.neighborhood(self) -> List<Cell> {
+  List.filled_by(9, at => @moved(at % 3 - 1, at / 3 - 1))
 }
 
 // A point on a boundary that asks for its cell's center. The lowest rank wins, which is the

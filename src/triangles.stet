@@ -4,7 +4,6 @@
 // slope. So where a center has been moved onto a boundary, the squares between it and its neighbors
 // are cut into triangles, with one layer in each. The field at the centers is taken to be linear
 // over a triangle, as in the finite-element method. On a plain square that gives just Yee's grid.
-import arrays
 import math
 import ./section { Point, Section }
 import ./snapping { Cell }
@@ -60,8 +59,8 @@ fn Triangle.flaws(self, section: Section) -> F64 {
 }
 
 // Cuts a square along its better diagonal. If they tie, it's cut both ways, so as not to lean.
-fn triangles_of(section: Section, corners: [Corner; 4]) -> List<Triangle> {
-  [a, b, c, d] = corners
+fn triangles_of(section: Section, corners: [Corner]) -> List<Triangle> {
+  [a, b, c, d] = corners else panic("a square has four corners")
   rising: List<Triangle> = [Triangle { corners: [a, b, c] }, Triangle { corners: [a, c, d] }]
   falling: List<Triangle> = [Triangle { corners: [a, b, d] }, Triangle { corners: [b, c, d] }]
   excess = math.sum_of(rising, half => half.flaws(section))
@@ -81,7 +80,7 @@ pub fn Fit.new(section: Section) -> Fit {
 
   var fit = Fit { section, gains: Map(), areas: Map() }
   for lower_left in lower_lefts {
-    fit.cut(arrays.map(square(lower_left), cell => Corner {
+    fit.cut(square(lower_left).map(cell => Corner {
       cell,
       point: cell.center()
         + (shifts.get(cell.wrapped(section.columns)) else Point { x: 0.0, y: 0.0 }),
@@ -92,7 +91,7 @@ pub fn Fit.new(section: Section) -> Fit {
 }
 
 // Replaces a plain square, which gave half a weight to each side and a quarter to each area.
-fn Fit.cut(edit self, corners: [Corner; 4]) {
+fn Fit.cut(edit self, corners: [Corner]) {
   triangles = triangles_of(@section, corners)
   share = 2.0 / F64(triangles.size)
   area = triangles[0].area() + triangles[1].area()

@@ -1,4 +1,3 @@
-import arrays
 import math
 import ./profile { Profile }
 
@@ -29,11 +28,11 @@ fn all_bonds(fit: Fit) -> List<Bond> {
 
 // Returns the way from one end of a bond to the other.
 fn span(bond: Bond, shifts: Map<Cell, Point>, columns: Size) -> Point {
-  [from, to] = arrays.map([bond.pair.from, bond.pair.to], cell => {
+  ends = [bond.pair.from, bond.pair.to].map(cell => {
     cell.center() + (shifts.get(cell.wrapped(columns)) else Point { x: 0.0, y: 0.0 })
   })
 
-  to - from
+  ends[1] - ends[0]
 }
 
 test "a coating's bonds give a uniform field the energy of its true area, in any direction" {
