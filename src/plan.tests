@@ -1,3 +1,4 @@
+import json
 import ./foil { Coating, Depths }
 import ./profile
 import ./samples { hologram, only }
@@ -67,6 +68,26 @@ fn slit(width: profile.Fraction) -> Foil {
 test "a groove needs two cells of width" {
   expect Plan(slit(0.0125)) succeeds
   expect Plan(slit(0.0124)) fails :narrow_feature(_)
+}
+
+test "a slit or a fin needs two cells of width, even on ground that slopes" {
+  points = each(
+    // A crack 3 nm wide, and a fin 1 nm wide.
+    `[[0, 1], [0.5, 0.99], [0.5, 0], [0.53, 0.99]]`,
+    `[[0, 0], [0.5, 0.01], [0.5, 1], [0.51, 1], [0.51, 0.01]]`,
+    // A fin with no width at all.
+    `[[0, 0], [0.5, 0.01], [0.5, 1], [0.5, 0.01]]`,
+    // A crack that's only two cells wide at its very mouth.
+    `[[0.46, 1], [0.5, 0], [0.54, 1]]`,
+  )
+  expect Plan(Foil {
+    ..hologram(),
+    period_nm: 100,
+    profile: :points(json.decode<profile.Points>(points)),
+    depths_nm: only(40),
+    coatings: [Coating { material: :aluminum, thickness_nm: 120 }],
+    grid_nm: 4,
+  }) fails :narrow_feature(_)
 }
 
 test "the cells have to resolve the wave in every material" {
