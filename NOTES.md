@@ -11,7 +11,8 @@ SPEC.md is a brief, so these were decided here.
    hardly changes.
 3. **How close is a balance?** Within 1% of the incoming light, for each color and polarization.
 4. **How thin is too thin?** Under two cells. That also goes for a coating measured across the
-   steepest slope, the worn depth of a groove, and the width of a ridge or a groove.
+   steepest slope, the worn depth of a groove, and the width of a ridge or a groove. Only a tip may
+   be narrower, for two cells of its height or a twentieth of the depth, whichever is more.
 5. **Is a grid that's too coarse for the light refused too?** Yes, under ten cells to a wavelength in
    any material, counting a metal's skin. Such a run would balance and still be wrong.
 6. **Does a coating cover vertical walls?** No. It's evaporated straight down, so it has the same

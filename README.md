@@ -113,8 +113,7 @@ was fine enough.
 - Every plan has a time step within Courant's limit, with a term for its densest metal.
 - At every depth that's simulated, the groove is at least two cells deep, and each coating is at least
   two cells high and two cells thick across every slope. Every ridge is two cells wide at its foot,
-  and every groove at its mouth. The checks of coatings and depths refuse only what breaks those
-  rules, and a width that's refused is that of a real ridge, a real groove or the whole period.
+  and every groove at its mouth. Those checks refuse only what breaks their rules.
 
 The proofs start from the foil as it was read, and from its profile as a list of straight segments.
 They stop at the rows of each table and at the JSON's values, and take each beam's brightness as the
@@ -129,6 +128,7 @@ solver gives it.
   grooves, the grid is bent to follow the foil, and that it's then stable at the same step is tested
   on drawn profiles.
 - Reading the file, turning a profile into segments, and laying the plan's layers out on the grid.
+- That a ridge or a groove is refused if more than its tip is under two cells wide.
 - The refusal of coarse grids and of a `beam_order` that no color has, that a stable step isn't
   refused, and the figures in a refusal's message.
 - The angles, the printed totals and absorbed light, the averages over the colors, writing a number

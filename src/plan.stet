@@ -5,6 +5,7 @@ import ./material { Energy }
 import ./orders
 import ./profile { Outline, Segment }
 import ./stability { Attoseconds, Columns, Conditions, TimeStep }
+import ./thin_spots { Relief }
 import ./units { Length, Nanometers, nanometers, short }
 
 const min_cells_per_layer = 2
@@ -140,6 +141,7 @@ pub fn Plan.new(take foil: Foil) -> Plan {
   outline = foil.profile.outline()
   check_layers(foil, columns)
   check_features(foil, outline, columns)
+  check_spikes(foil, outline, columns)
   check_slopes(foil, outline, columns)
   check_wavelengths(foil, columns)
   check_beam(foil)
@@ -202,6 +204,19 @@ fn check_features(foil: Foil, outline: Outline, columns: Columns) {
   width = outline.narrowest_feature()
   if width * columns < min_cells_per_layer {
     fail Refusal.narrow_feature(F64(width.units) / 1e6 * nanometers(foil.period_nm))
+  }
+}
+
+fn relief_at(depth: Nanometers, foil: Foil, outline: Outline, columns: Columns) -> Relief {
+  least = F64(min_cells_per_layer) * cell_size(foil, columns)
+  Relief(outline, nanometers(foil.period_nm), nanometers(depth), least)
+}
+
+// A ridge can be wide at its foot and still be mostly a thin fin. That's tallest in the deepest
+// groove.
+fn check_spikes(foil: Foil, outline: Outline, columns: Columns) {
+  if relief_at(foil.depths_nm.deepest(), foil, outline, columns).narrow_spike() is some(width) {
+    fail Refusal.narrow_feature(width)
   }
 }
 
