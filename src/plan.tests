@@ -52,6 +52,27 @@ test "the thickest coating on the finest grid is accepted" {
   }) succeeds
 }
 
+test "a wall can't leave a metal with a neck or a gap of under two cells" {
+  square = Foil { ..hologram(), profile: :square, grid_nm: 4 }
+
+  // The aluminum is 30 nm thick, and 40 nm wears down to 36.
+  expect Plan(Foil { ..square, depths_nm: only(each(22.001, 29, 30, 31, 40)) }) fails _
+  expect Plan(Foil { ..square, depths_nm: only(each(22, 42.223)) }) succeeds
+}
+
+test "a clear coating can be as thick as a wall is high" {
+  expect Plan(Foil { ..hologram(), profile: :square, coatings: [zinc_sulfide(100)] }) succeeds
+}
+
+test "a coating needs two cells across a slope that's written as stairs" {
+  stairs: profile.Points = [(0.25, 0), (0.25, 0.5), (0.251, 0.5), (0.251, 1), (0.75, 1), (0.75, 0)]
+  expect Plan(Foil {
+    ..hologram(),
+    profile: :points(stairs),
+    coatings: each(hologram().coatings, [zinc_sulfide(30)]),
+  }) fails _
+}
+
 test "a groove needs two cells of depth, even when the stamp is worn" {
   expect Plan(Foil { ..hologram(), depths_nm: only(20), wear_percent: 50 }) succeeds
   expect Plan(Foil {
