@@ -1,8 +1,8 @@
 // Tries the refusals on drawn profiles, and checks them by sampling the foil's height. Lengths are
 // in nanometers, and two cells are 8 of them.
-import ./foil { Depths, Foil }
+import ./foil { Coating, Depths, Foil }
 import ./plan { Plan }
-import ./profile { Millionths, Points }
+import ./profile { Fraction, Millionths, Points }
 import ./samples { hologram }
 import ./units { Nanometers }
 
@@ -97,4 +97,92 @@ test "a ridge or a groove is refused just when more than its tip is under two ce
   }
 
   expect not has_spike(ground, two_cells, tip + 1e-6)
+}
+
+type Tilt = Int where -1 <= it <= 1
+type Thickness = Int where 8 <= it <= 48
+type Depth = Int where 20 <= it <= 70
+
+// Each stride is a tread, which may tilt a little, and then a wall.
+fn stairs_of(strides: [Stride], valley: Advance, crest: Advance, tilt: Tilt) -> Points {
+  var points = List<(Fraction, Fraction)>(), x = 0, before = 10
+  for (advance, tenths) in copy strides.first_items(3) + [(valley, 0), (crest, 10)] {
+    x += advance.width.clamp(1, 20)
+    for thousandths in [(before * 100 + tilt * 30).clamp(0, 1000), tenths * 100] {
+      points.push((Millionths.units(x * 10_000), Millionths.units(thousandths * 1000)))
+    }
+
+    before = tenths
+  }
+
+  points
+}
+
+// Whether a point of the ground is this near to one of the same ground when it's lifted.
+fn are_faces_near(ground: [Sample], lift: F64, distance: F64) -> Bool {
+  for at in 0..ground.size / 2 by 2 {
+    for other in at..at + 80 by 2 {
+      (run, rise) = (ground[other].x - ground[at].x, (ground[other].y - ground[at].y).abs())
+      if run * run + (rise - lift) * (rise - lift) < distance * distance { return true }
+    }
+  }
+
+  false
+}
+
+// Whether a wall is this near to another wall when that's lifted.
+fn are_walls_near(corners: [Sample], lift: F64, distance: F64) -> Bool {
+  walls = corners.chunks(2).filter(ends => ends[0].y != ends[1].y)
+  walls.any(one => walls.any(other => {
+    above = lift + min(other[0].y, other[1].y) - max(one[0].y, one[1].y)
+    below = min(one[0].y, one[1].y) - max(other[0].y, other[1].y) - lift
+    one[0].x != other[0].x and (one[0].x - other[0].x).hypot(max(max(above, below), 0.0)) < distance
+  }))
+}
+
+// Whether the two sides of any coating are this near, or a metal's underside and any metal's top.
+fn has_pinch(foil: Foil, points: Points, depth: F64, distance: F64) -> Bool {
+  var bottoms = List<F64>(), tops = List<F64>(), level = 0.0
+  for coating in foil.coatings {
+    thickness = units.nanometers(coating.thickness_nm)
+    if are_walls_near(corners_of(points, depth), thickness, distance) { return true }
+    if coating.material == :aluminum {
+      bottoms.push(level)
+      tops.push(level + thickness)
+    }
+
+    level += thickness
+  }
+
+  ground = samples_of(foil, depth)
+  bottoms.any(bottom => tops.any(top => {
+    top != bottom and are_faces_near(ground, (top - bottom).abs(), distance)
+  }))
+}
+
+test "a coating is refused just when it's pinched under two cells, at any depth, new or worn" (
+  strides: List<Stride>,
+  valley: Advance,
+  crest: Advance,
+  tilt: Tilt,
+  layers: List<(Bool, Thickness)>,
+  shallower: Depth,
+) {
+  coatings = layers.first_items(3).map(((is_metal, thickness)) => Coating {
+    material: if is_metal { :aluminum } else { :zinc_sulfide },
+    thickness_nm: Nanometers.units(thickness * 1000),
+  })
+
+  // Most drawn stairs are refused for something else, so a plain ridge is tried too.
+  points = each(stairs_of(strides, valley, crest, tilt), stairs_of([], :long, :long, tilt))
+  foil = Foil { ..foil_of(points, shallower, shallower + 10), coatings }
+  depths = [shallower, shallower + 10].flat_map(depth => [F64(depth), 0.9 * F64(depth)])
+  _ = Plan(foil) catch refusal {
+    // Samples can miss the nearest points by a little.
+    expect refusal is :narrow_feature(_) | :thin_on_slope(_, _)
+      or depths.any(depth => has_pinch(foil, points, depth, two_cells + 0.5))
+    return
+  }
+
+  expect not depths.any(depth => has_pinch(foil, points, depth, two_cells - 1e-5))
 }
