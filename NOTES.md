@@ -13,6 +13,9 @@ SPEC.md is a brief, so these were decided here.
 4. **How thin is too thin?** Under two cells. That also goes for a coating measured across the
    steepest slope, the worn depth of a groove, and the width of a ridge or a groove. Only a tip may
    be narrower, for two cells of its height or a twentieth of the depth, whichever is more.
+   It goes too for the neck or the gap that a wall leaves in a metal that's about as thick as the
+   wall is high, and for any coating between two walls. One such depth, new or worn, refuses the
+   whole range. The alternative is to skip that depth and run the rest.
 5. **Is a grid that's too coarse for the light refused too?** Yes, under ten cells to a wavelength in
    any material, counting a metal's skin. Such a run would balance and still be wrong.
 6. **Does a coating cover vertical walls?** No. It's evaporated straight down, so it has the same

@@ -128,7 +128,8 @@ solver gives it.
   grooves, the grid is bent to follow the foil, and that it's then stable at the same step is tested
   on drawn profiles.
 - Reading the file, turning a profile into segments, and laying the plan's layers out on the grid.
-- That a ridge or a groove is refused if more than its tip is under two cells wide.
+- That a ridge or a groove is refused if more than its tip is under two cells wide, and so is a
+  wall that pinches a metal, or a pair of walls that pinch any coating, to under two cells.
 - The refusal of coarse grids and of a `beam_order` that no color has, that a stable step isn't
   refused, and the figures in a refusal's message.
 - The angles, the printed totals and absorbed light, the averages over the colors, writing a number

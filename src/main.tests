@@ -109,6 +109,7 @@ test "a grazing beam is named when a run doesn't balance" with scenarios {
 
 test "a refusal says what would be accepted" with scenarios {
   coated = `[{"material": {"clear": 1.2}, "thickness_nm": 79}],`
+  metallized = `[{"material": {"metal": {"plasma_ev": 1, "damping_ev": 1}}, "thickness_nm": 120}],`
   (right, wrong, message) = each(
     (
       `40`,
@@ -124,6 +125,16 @@ test "a refusal says what would be accepted" with scenarios {
       `[],`,
       coated,
       "coating 1 is 75.96 nm thick across the steepest slope, which the grid can't resolve: that takes a grid_nm of at most 37.98",
+    ),
+    (
+      `[],`,
+      metallized,
+      "at a depth of 100 nm, a wall leaves a neck or a gap of 20 nm in the coatings, which the grid can't resolve: that takes a grid_nm of at most 10",
+    ),
+    (
+      `[],`,
+      metallized.replace("120", "185")[..],
+      "at a depth of 200 nm, once the stamp is worn, a wall leaves a neck or a gap of 5 nm in the coatings, which the grid can't resolve: that takes a grid_nm of at most 2.5",
     ),
     (
       `"from": 100`,

@@ -89,11 +89,15 @@ proof fn shallower_is_gentler(rise: Int, shallow: Int, deep: Int) {
   claim (rise * shallow) * (rise * shallow) <= (rise * deep) * (rise * deep)
 }
 
+// `depth` is the new stamp's, and `size` is in nanometers.
+pub data Pinch { depth: Length, is_worn: Bool, size: F64 }
+
 // Coatings are numbered from 1, and `thickness` and `width` are in nanometers.
 pub type Refusal =
   | unstable_step(step: TimeStep, longest: TimeStep)
   | thin_coating(number: Int, thickness: Length)
   | thin_on_slope(number: Int, thickness: F64)
+  | thin_at_wall(Pinch)
   | shallow_groove(worn_depth: Nanometers)
   | narrow_feature(width: F64)
   | coarse_grid(wavelength: Length, largest_cell: F64)
@@ -108,6 +112,10 @@ pub fn Refusal.message(self) -> Text {
     :thin_on_slope(number, thickness) =>
       "coating {number} is {rounded_down(thickness)} nm thick across the steepest slope, "
         + too_fine(thickness)
+    :thin_at_wall(Pinch { depth, is_worn, size }) =>
+      "at a depth of {short(depth)} nm{if is_worn { ", once the stamp is worn" } else { "" }}, "
+        + "a wall leaves a neck or a gap of {rounded_down(size)} nm in the coatings, "
+        + too_fine(size)
     :shallow_groove(depth) =>
       "the shallowest groove wears down to {short(depth)} nm, " + too_fine(nanometers(depth))
     :narrow_feature(width) =>
@@ -145,6 +153,7 @@ pub fn Plan.new(take foil: Foil) -> Plan {
   check_slopes(foil, outline, columns)
   check_wavelengths(foil, columns)
   check_beam(foil)
+  check_walls(foil, outline, columns)
   time_step = choose_step(foil.time_step_as, conditions(foil, columns))
   Plan { foil, outline, columns, time_step }
 }
@@ -260,6 +269,22 @@ proof fn a_slope_is_shorter_than_its_sides(run: Int, rise: Int, length: Int) {
   require run >= 0, rise >= 0
 
   claim if length >= 2 * (run + rise) { length * length >= 2 * 2 * (run * run + rise * rise) }
+}
+
+// A pinch opens and closes as the depth changes, so every depth has to be tried.
+fn check_walls(foil: Foil, outline: Outline, columns: Columns) {
+  if foil.coatings.is_empty() or not outline.has_wall() { return }
+
+  var pinches = List<Pinch>()
+  for depth in foil.depths_nm.list() {
+    for is_worn in [false, true] {
+      relief =
+        relief_at(if is_worn { foil.worn_depth(depth) } else { depth }, foil, outline, columns)
+      if relief.pinch(foil.coatings) is some(size) { pinches.push(Pinch { depth, is_worn, size }) }
+    }
+  }
+
+  if pinches.min_by(pinch => pinch.size) is some(thinnest) { fail Refusal.thin_at_wall(thinnest) }
 }
 
 // Energy balances even on a grid that's too coarse for the wave, so only this can catch one. In a

@@ -56,7 +56,9 @@ test "a wall can't leave a metal with a neck or a gap of under two cells" {
   square = Foil { ..hologram(), profile: :square, grid_nm: 4 }
 
   // The aluminum is 30 nm thick, and 40 nm wears down to 36.
-  expect Plan(Foil { ..square, depths_nm: only(each(22.001, 29, 30, 31, 40)) }) fails _
+  expect Plan(Foil { ..square, depths_nm: only(each(22.001, 29, 30, 31, 40)) }) fails :thin_at_wall(
+    _
+  )
   expect Plan(Foil { ..square, depths_nm: only(each(22, 42.223)) }) succeeds
 }
 
@@ -70,7 +72,7 @@ test "a coating needs two cells across a slope that's written as stairs" {
     ..hologram(),
     profile: :points(stairs),
     coatings: each(hologram().coatings, [zinc_sulfide(30)]),
-  }) fails _
+  }) fails :thin_at_wall(_)
 }
 
 test "a groove needs two cells of depth, even when the stamp is worn" {

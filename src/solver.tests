@@ -200,7 +200,10 @@ test "a groove's mirror image swaps left and right, and both balance" (
   polarization: Polarization,
 ) {
   drude = Drude { index: 1.2, plasma_ev: if is_metal { 4 } else { 0 }, damping_ev: 0.3 }
-  coating = Coating { material: :metal(drude), thickness_nm: Nanometers.units(thickness * 1000) }
+
+  // A metal is also refused unless it's two cells thicker than the wall at either extreme is high.
+  height = if is_metal and crest % 10 == 0 { thickness + 77 } else { thickness }
+  coating = Coating { material: :metal(drude), thickness_nm: Nanometers.units(height * 1000) }
   foil = Foil { ..bare_film(), coatings: [coating], wavelengths_nm: [650], depths_nm: only(150) }
   budgets = [crest, 10 - crest].map(tenths => {
     points: profile.Points = [(0, 0), (profile.Millionths.units(tenths * 100_000), 1), (1, 0)]

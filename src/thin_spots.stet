@@ -1,6 +1,8 @@
 // Finds the places where a foil at one depth is too thin for the grid. Lengths are in nanometers.
+import ./foil { Coating }
 import ./profile { Outline }
 import ./section { Point }
+import ./units { Nanometers, nanometers }
 
 // Added to every size that's measured, so that rounding never makes one seem under its limit.
 const slack = 1e-6
@@ -63,4 +65,96 @@ fn Relief.flank(self, start: Size, step: Int, upward: F64, drop: F64) -> F64? {
   }
 
   none
+}
+
+// A straight stretch of the outline.
+data Line { from: Point, to: Point }
+
+fn Line.lifted(self, height: F64) -> Line {
+  lift = Point { x: 0.0, y: height }
+  Line { from: @from + lift, to: @to + lift }
+}
+
+fn Line.distance_from(self, point: Point) -> F64 {
+  (step, offset) = (@to - @from, point - @from)
+  (offset - step * (offset.dot(step) / step.dot(step)).clamp(0.0, 1.0)).length()
+}
+
+// Returns how near two lines come if either one is lifted. They mustn't cross.
+fn clearance(left: Line, right: Line, lift: F64) -> F64 {
+  var nearest = F64.infinity()
+  for moved in [right.lifted(lift), right.lifted(-lift)] {
+    for end in [left.from, left.to] { nearest = min(nearest, moved.distance_from(end)) }
+    for end in [moved.from, moved.to] { nearest = min(nearest, left.distance_from(end)) }
+  }
+
+  nearest + slack
+}
+
+// The outline as walls, and the faces between them, each from left to right.
+data Sides { walls: List<Line>, faces: List<Line> }
+
+fn Relief.sides(self) -> Sides {
+  var sides = Sides { walls: [], faces: [] }, arrival = @corners[0]
+  for at in 1..@corners.size {
+    face = Line { from: @corners[at - 1], to: @corners[at] }
+    if face.from.x == face.to.x { continue }
+    if face.from.y != arrival.y { sides.walls.push(Line { from: arrival, to: face.from }) }
+    sides.faces.push(face)
+    arrival = face.to
+  }
+
+  sides
+}
+
+// Returns those of the lines that reach between these two values of x.
+fn between(lines: [Line], left: F64, right: F64) -> [Line] {
+  lines[
+    lines.partition_point(line => line.to.x <= left)..lines.partition_point(
+      line => line.from.x < right
+    )
+  ]
+}
+
+// Returns the size of the thinnest pinch that the walls make in the coatings, if any is too thin.
+//
+// A wall breaks each coating, and lifts one side past the other. That can leave a neck or a gap in
+// a metal, which the light crowds into. Between two walls, any coating can be left as a sliver.
+pub fn Relief.pinch(self, coatings: [Coating]) -> F64? {
+  Sides { walls, faces } = @sides()
+  spans = metal_spans(coatings)
+  var thinnest = F64.infinity()
+  for wall in walls {
+    x = wall.from.x
+    for other in between(walls, x, x + @least) {
+      for coating in coatings {
+        thinnest = min(thinnest, clearance(wall, other, nanometers(coating.thickness_nm)))
+      }
+    }
+
+    for left in between(faces, x - @least, x) {
+      for right in between(faces, x, x + @least) {
+        for span in spans {
+          thinnest = min(thinnest, clearance(left, right, nanometers(span)))
+        }
+      }
+    }
+  }
+
+  if thinnest < @least { thinnest } else { none }
+}
+
+// Lists how far each metal's underside is from each metal's top, unless they're the same boundary.
+fn metal_spans(coatings: [Coating]) -> List<Nanometers> {
+  var bottoms = List<Nanometers>(), tops = List<Nanometers>(), level: Nanometers = 0
+  for coating in coatings {
+    if coating.material.drude().is_metal() {
+      bottoms.push(level)
+      tops.push(level + coating.thickness_nm)
+    }
+
+    level += coating.thickness_nm
+  }
+
+  bottoms.flat_map(bottom => tops.map(top => (top - bottom).abs())).filter(span => span > 0)
 }

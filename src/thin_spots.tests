@@ -1,10 +1,9 @@
 // Tries the refusals on drawn profiles, and checks them by sampling the foil's height. Lengths are
 // in nanometers, and two cells are 8 of them.
-import ./foil { Coating, Depths, Foil }
+import ./foil { Depths, Foil }
 import ./plan { Plan }
 import ./profile { Fraction, Millionths, Points }
 import ./samples { hologram }
-import ./units { Nanometers }
 
 const period = 100
 const two_cells = 8.0
@@ -144,7 +143,7 @@ fn are_walls_near(corners: [Sample], lift: F64, distance: F64) -> Bool {
 fn has_pinch(foil: Foil, points: Points, depth: F64, distance: F64) -> Bool {
   var bottoms = List<F64>(), tops = List<F64>(), level = 0.0
   for coating in foil.coatings {
-    thickness = units.nanometers(coating.thickness_nm)
+    thickness = nanometers(coating.thickness_nm)
     if are_walls_near(corners_of(points, depth), thickness, distance) { return true }
     if coating.material == :aluminum {
       bottoms.push(level)
