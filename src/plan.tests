@@ -62,6 +62,17 @@ test "a wall can't leave a metal with a neck or a gap of under two cells" {
   expect Plan(Foil { ..square, depths_nm: only(each(22, 42.223)) }) succeeds
 }
 
+test "a refusal doesn't ask for a grid that can't be given" {
+  foil = each(Foil { ..hologram(), profile: :square, depths_nm: only(30) }, slit(0.0002))
+  _ = Plan(foil) catch refusal {
+    expect refusal.message()
+      .ends_with("that takes cells finer than the least grid_nm, which is 0.1")
+    return
+  }
+
+  panic("the foil was accepted")
+}
+
 test "a clear coating can be as thick as a wall is high" {
   expect Plan(Foil { ..hologram(), profile: :square, coatings: [zinc_sulfide(100)] }) succeeds
 }
