@@ -150,7 +150,12 @@ test "any foil is planned or refused, without a panic" (drawn: Foil) {
     Foil { ..hologram(), coatings: drawn.coatings, grid_nm: drawn.grid_nm },
   )
   plan = Plan(foil) catch refusal {
-    expect not refusal.message().is_empty()
+    message = refusal.message()
+    expect not message.is_empty()
+    if message.cut_text("grid_nm of at most ") is (_, some(advice)) {
+      expect json.decode<Length>(advice) succeeds
+    }
+
     return
   }
 
