@@ -132,7 +132,13 @@ fn too_fine(size: F64) -> Text {
   "which the grid can't resolve: " + needs_grid(size / F64(min_cells_per_layer))
 }
 
-fn needs_grid(cell: F64) -> Text { "that takes a grid_nm of at most {rounded_down(cell)}" }
+fn needs_grid(cell: F64) -> Text {
+  if cell < nanometers(units.shortest) {
+    "that takes cells finer than the least grid_nm, which is {short(units.shortest)}"
+  } else {
+    "that takes a grid_nm of at most {rounded_down(cell)}"
+  }
+}
 
 fn rounded_down(size: F64) -> Text { "{(size * 1000.0).floor() / 1000.0}" }
 

@@ -5,7 +5,8 @@ import math { tau }
 pub type Nanometers = Decimal(3)
 
 // From the size of an atom to far beyond the wavelength of any color.
-pub type Length = Nanometers where 0.1 <= it <= 100_000
+pub const shortest: Nanometers = 0.1
+pub type Length = Nanometers where shortest <= it <= 100_000
 
 pub type Ratio = Decimal(3)
 
