@@ -107,6 +107,20 @@ test "a grazing beam is named when a run doesn't balance" with scenarios {
   })
 }
 
+// This is the coarsest grid that's allowed. The first transmitted beam grazes the foil at 750 nm.
+const coarse_film = `
+  {"period_nm": 500, "profile": "square", "coatings": [], "wavelengths_nm": [756],
+  "depths_nm": {"from": 300, "to": 300, "step": 1}, "beam_order": 0, "grid_nm": 50}
+  `
+
+test "a beam that only a coarse grid lets out is named too" with scenarios {
+  with_tool(() => {
+    report = run_command("-", input: coarse_film).stdout
+    expect report.contains("doesn't balance: 756 nm")
+    expect report.contains("\nAt 756 nm, transmitted order 1 ")
+  })
+}
+
 test "a refusal says what would be accepted" with scenarios {
   coated = `[{"material": {"clear": 1.2}, "thickness_nm": 79}],`
   metallized = `[{"material": {"metal": {"plasma_ev": 1, "damping_ev": 1}}, "thickness_nm": 120}],`
