@@ -121,6 +121,18 @@ test "a beam that only a coarse grid lets out is named too" with scenarios {
   })
 }
 
+// Bare film traps no light, so only a beam near the foil's surface can upset its balance.
+test "a bare film that doesn't balance always has a beam named, on any grid" with scenarios {
+  set_time_limit(120s)
+  (grid, wavelength) = (each(50, 42, 30), 750 + each(0..8) * 2)
+  foil = coarse_film.replace("756", "{wavelength}").replace(": 50}", ": {grid}}")
+  with_tool(() => {
+    report = run_command("-", input: foil).stdout
+    expect report.contains("doesn't balance")
+      == report.contains("\nAt {wavelength} nm, transmitted order 1 ")
+  })
+}
+
 test "a refusal says what would be accepted" with scenarios {
   coated = `[{"material": {"clear": 1.2}, "thickness_nm": 79}],`
   metallized = `[{"material": {"metal": {"plasma_ev": 1, "damping_ev": 1}}, "thickness_nm": 120}],`
