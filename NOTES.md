@@ -34,8 +34,8 @@ SPEC.md is a brief, so these were decided here.
    grid's accuracy.
 
 ## Other rules
-- A beam at exactly 90° isn't listed. A color within about 0.2% of having one may never balance, and
-  the report then names it.
+- A beam at exactly 90° isn't listed. A color within about 0.2% of having one may never balance, nor
+  one up to 2% beyond that on the coarsest grid. The report then names it.
 - A depth can't be chosen unless the runs for its new and its worn stamp all balance.
 - A depth can't be chosen if its beam is under 0.1% in every color. A tie goes to the shallower one.
 - A foil is refused if no color has a reflected beam of `beam_order`.

@@ -1,4 +1,5 @@
 // The grating equation: which beams leave a foil that's lit head-on, and in which directions.
+import math { pi }
 import ./units { Index, Length }
 
 // Order m leaves at sin(angle) = m * wavelength / (index * period). A beam that would only graze
@@ -45,6 +46,22 @@ pub fn grazing(period: Length, wavelength: Length, index: Index) -> Int? {
   (span, wave) = (index.units * period.units, wavelength.units * 1000)
   nearest = (span + wave / 2) / wave
   if (nearest * wave - span).abs() * 500 <= span { nearest } else { none }
+}
+
+// Returns the first order that can't leave, if a grid of this many columns may let it out, or is
+// within 0.2% of that. Such a grid sees a ripple as a little longer than it is.
+pub fn stray(period: Length, wavelength: Length, index: Index, columns: Int) -> Int? {
+  next = highest(period, wavelength, index) + 1
+  seen = (pi * F64(next) / F64(columns)).sin() * F64(columns) / pi
+  reach = units.ratio(index) * units.nanometers(period) / units.nanometers(wavelength)
+  if seen <= 1.002 * reach { next } else { none }
+}
+
+test stray {
+  500, 756, 1.5, 10  => 1
+  500, 756, 1.5, 125 => none
+  500, 770, 1.5, 10  => none
+  1000, 505, 1, 20   => 2
 }
 
 test grazing {

@@ -21,7 +21,7 @@ pub fn text(plan: Plan, trials: [Trial], chosen: Size?) -> Text {
   report += "as the stamp loses {foil.wear_percent.text().without_trailing_zeros()}% of its depth\n"
   report += wear_table(trials, foil.beam_order, chosen)
   if trials.any(trial => trial.verdict(foil.beam_order) == :unbalanced) {
-    report += grazing_hints(foil)
+    report += grazing_hints(plan)
   }
 
   report + conclusion(chosen.map(at => trials[at].fresh.depth))
@@ -155,13 +155,20 @@ fn imbalance(trial: Trial) -> Text {
   panic("an unbalanced trial has an unbalanced color")
 }
 
-fn grazing_hints(foil: Foil) -> Text {
+fn grazing_hints(plan: Plan) -> Text {
+  foil = plan.foil
   var hints = ""
   for wavelength in foil.wavelengths_nm {
     for side in Side.all {
-      order = orders.grazing(foil.period_nm, wavelength, foil.index_on(side)) else continue
-      hints += "At {short(wavelength)} nm, {side.name} order {order} grazes the foil, which can upset "
-      hints += "the balance. Try a wavelength 1% away.\n"
+      index = foil.index_on(side)
+      beam = "At {short(wavelength)} nm, {side.name} order"
+      if orders.grazing(foil.period_nm, wavelength, index) is some(order) {
+        hints += "{beam} {order} grazes the foil, which can upset the balance. "
+        hints += "Try a wavelength 1% away.\n"
+      } else if orders.stray(foil.period_nm, wavelength, index, plan.columns) is some(order) {
+        hints += "{beam} {order} nearly grazes the foil, and this grid may lose light to it. "
+        hints += "Try a finer grid, or a longer wavelength.\n"
+      }
     }
   }
 
