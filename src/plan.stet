@@ -176,6 +176,11 @@ pub fn Plan.frequencies(self) -> List<F64> {
 fn cell_size(foil: Foil, columns: Columns) -> F64 { nanometers(foil.period_nm) / F64(columns) }
 
 fn conditions(foil: Foil, columns: Columns) -> Conditions {
+  claim result.period == foil.period_nm and result.columns == columns
+  claim every coating in foil.coatings {
+    coating.material.drude().plasma_ev <= result.highest_plasma
+  }
+
   Conditions { period: foil.period_nm, columns, highest_plasma: highest_plasma(foil) }
 }
 

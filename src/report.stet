@@ -28,6 +28,8 @@ pub fn text(plan: Plan, trials: [Trial], chosen: Size?) -> Text {
 }
 
 fn conclusion(chosen: Nanometers?) -> Text {
+  claim if chosen is some(depth) { result.ends_with(": {short(depth)} nm\n") }
+
   match chosen {
     some(depth) => "\nLeast sensitive to wear: {short(depth)} nm\n"
     none => "\nNo depth can be chosen.\n"
@@ -37,6 +39,8 @@ fn conclusion(chosen: Nanometers?) -> Text {
 fn percent(millionths: Int) -> Text { "{(F64(millionths) / 10_000.0).to_fixed(2)}%" }
 
 fn depth_section(foil: Foil, embossing: Embossing) -> Text {
+  claim result.starts_with("\nDepth {short(embossing.depth)} nm\n")
+
   "\nDepth {short(embossing.depth)} nm\n" + unicode.format_table(beam_rows(foil, embossing), [
     :right,
     :left,

@@ -31,6 +31,10 @@ pub fn run(plan: Plan) -> List<Trial> {
       and every at, trial in result { is_trial_of(trial, plan.foil, depths[at]) }
   }
 
+  claim if succeeds {
+    every at, trial in result { trial == try_depth(plan, depths[at]) }
+  }
+
   parallel.map(plan.foil.depths_nm.list(), depth => try_depth(plan, depth))
 }
 
@@ -38,6 +42,9 @@ fn try_depth(plan: Plan, depth: Length) -> Trial {
   proved require plan.foil.depths_nm.from <= depth <= plan.foil.depths_nm.deepest()
 
   claim if succeeds { is_trial_of(result, plan.foil, depth) }
+  claim if succeeds {
+    result.fresh == emboss(plan, depth) and result.worn == emboss(plan, plan.foil.worn_depth(depth))
+  }
 
   proof resolves_range(plan, depth)
   both: List<Nanometers> = [depth, plan.foil.worn_depth(depth)]
@@ -49,6 +56,15 @@ fn emboss(plan: Plan, depth: Nanometers) -> Embossing {
   proved require plan.resolves(depth)
 
   claim if succeeds { is_embossing_of(result, plan.foil, depth) }
+
+  // The beams are the solver's for this depth, each under its own color and polarization.
+  claim if succeeds and solver.run(plan, depth, :along) returns solved {
+    every at, color in result.colors { color.along == solved.budgets[at] }
+  }
+
+  claim if succeeds and solver.run(plan, depth, :across) returns solved {
+    every at, color in result.colors { color.across == solved.budgets[at] }
+  }
 
   runs = parallel.map(Polarization.all, polarization => solver.run(plan, depth, polarization))
   (along, across) = (runs[Int(Polarization.along)], runs[Int(Polarization.across)])

@@ -31,6 +31,8 @@ pub fn Color.brightness(self, side: Side, order: Int) -> Int {
 
 // Each polarization has to balance alone, or a gain in one could hide a loss in the other.
 pub fn Embossing.is_balanced(self) -> Bool {
+  claim result == every color in @colors { adds_up(color.along) and adds_up(color.across) }
+
   @colors.all(color => color.along.is_balanced() and color.across.is_balanced())
 }
 
