@@ -89,15 +89,12 @@ proof fn shallower_is_gentler(rise: Int, shallow: Int, deep: Int) {
   claim (rise * shallow) * (rise * shallow) <= (rise * deep) * (rise * deep)
 }
 
-// `depth` is the new stamp's, and `size` is in nanometers.
-pub data Pinch { depth: Length, is_worn: Bool, size: F64 }
-
 // Coatings are numbered from 1, and `thickness` and `width` are in nanometers.
 pub type Refusal =
   | unstable_step(step: TimeStep, longest: TimeStep)
   | thin_coating(number: Int, thickness: Length)
   | thin_on_slope(number: Int, thickness: F64)
-  | thin_at_wall(Pinch)
+  | thin_at_wall(new_depth: Length, is_worn: Bool, width: F64)
   | shallow_groove(worn_depth: Nanometers)
   | narrow_feature(width: F64)
   | coarse_grid(wavelength: Length, largest_cell: F64)
@@ -112,7 +109,7 @@ pub fn Refusal.message(self) -> Text {
     :thin_on_slope(number, thickness) =>
       "coating {number} is {rounded_down(thickness)} nm thick across the steepest slope, "
         + too_fine(thickness)
-    :thin_at_wall(Pinch { depth, is_worn, size }) =>
+    :thin_at_wall(depth, is_worn, size) =>
       "at a depth of {short(depth)} nm{if is_worn { ", once the stamp is worn" } else { "" }}, "
         + "a wall leaves a neck or a gap of {rounded_down(size)} nm in the coatings, "
         + too_fine(size)
@@ -227,9 +224,12 @@ fn check_features(foil: Foil, outline: Outline, columns: Columns) {
   }
 }
 
+fn least_size(foil: Foil, columns: Columns) -> F64 {
+  F64(min_cells_per_layer) * cell_size(foil, columns)
+}
+
 fn relief_at(depth: Nanometers, foil: Foil, outline: Outline, columns: Columns) -> Relief {
-  least = F64(min_cells_per_layer) * cell_size(foil, columns)
-  Relief(outline, nanometers(foil.period_nm), nanometers(depth), least)
+  Relief(outline, nanometers(foil.period_nm), nanometers(depth), least_size(foil, columns))
 }
 
 // A ridge can be wide at its foot and still be mostly a thin fin. That's tallest in the deepest
@@ -282,20 +282,30 @@ proof fn a_slope_is_shorter_than_its_sides(run: Int, rise: Int, length: Int) {
   claim if length >= 2 * (run + rise) { length * length >= 2 * 2 * (run * run + rise * rise) }
 }
 
-// A pinch opens and closes as the depth changes, so every depth has to be tried.
+// A pinch opens and closes as the depth changes, so the two ends of the range aren't enough. But it
+// closes no faster than the depth changes, so one with room to spare clears the next depths too.
 fn check_walls(foil: Foil, outline: Outline, columns: Columns) {
-  if foil.coatings.is_empty() or not outline.has_wall() { return }
+  depths = foil.depths_nm.list()
+  var thinnest = least_size(foil, columns), refusal: Refusal? = none
+  for is_worn in [false, true] {
+    var clear_until = 0.0
+    for depth in depths {
+      embossed = if is_worn { foil.worn_depth(depth) } else { depth }
+      if nanometers(embossed) < clear_until { continue }
+      size = relief_at(embossed, foil, outline, columns).thinnest_pinch(foil.coatings)
+      if size < thinnest {
+        pinch = Refusal.thin_at_wall(depth, is_worn, size)
 
-  var pinches = List<Pinch>()
-  for depth in foil.depths_nm.list() {
-    for is_worn in [false, true] {
-      relief =
-        relief_at(if is_worn { foil.worn_depth(depth) } else { depth }, foil, outline, columns)
-      if relief.pinch(foil.coatings) is some(size) { pinches.push(Pinch { depth, is_worn, size }) }
+        // The thinnest is named, so that its grid does for them all. But no grid would do for this.
+        if size < F64(min_cells_per_layer) * nanometers(units.shortest) { fail pinch }
+        (thinnest, refusal) = (size, pinch)
+      }
+
+      clear_until = nanometers(embossed) + size - thinnest
     }
   }
 
-  if pinches.min_by(pinch => pinch.size) is some(thinnest) { fail Refusal.thin_at_wall(thinnest) }
+  if refusal is some(pinch) { fail pinch }
 }
 
 // Energy balances even on a grid that's too coarse for the wave, so only this can catch one. In a

@@ -56,9 +56,8 @@ test "a wall can't leave a metal with a neck or a gap of under two cells" {
   square = Foil { ..hologram(), profile: :square, grid_nm: 4 }
 
   // The aluminum is 30 nm thick, and 40 nm wears down to 36.
-  expect Plan(Foil { ..square, depths_nm: only(each(22.001, 29, 30, 31, 40)) }) fails :thin_at_wall(
-    _
-  )
+  pinched = only(each(22.001, 29, 30, 31, 40))
+  expect Plan(Foil { ..square, depths_nm: pinched }) fails :thin_at_wall(_, _, _)
   expect Plan(Foil { ..square, depths_nm: only(each(22, 42.223)) }) succeeds
 }
 
@@ -83,7 +82,30 @@ test "a coating needs two cells across a slope that's written as stairs" {
     ..hologram(),
     profile: :points(stairs),
     coatings: each(hologram().coatings, [zinc_sulfide(30)]),
-  }) fails :thin_at_wall(_)
+  }) fails :thin_at_wall(_, _, _)
+}
+
+test "a gentle slope in thousands of tiny stairs is accepted, without a long wait" {
+  points: List<(profile.Fraction, profile.Fraction)> = List.filled_by(2 * 4000, at => {
+    height = 1_000_000 - ((at + 1) / 2 * 500 - 1_000_000).abs()
+    (profile.Millionths.units(at / 2 * 250), profile.Millionths.units(height))
+  })
+
+  expect Plan(Foil { ..hologram(), profile: :points(points) }) succeeds
+}
+
+test "half a million depths are refused or accepted without a long wait" {
+  foil = Foil {
+    ..hologram(),
+    period_nm: 14_738.254,
+    profile: :points([(0.1, 0), (0.4, 1), (0.4, 0.5)]),
+    depths_nm: Depths { from: 1.5, to: 56_690.818, step: 0.101 },
+    coatings: List.filled(149, Coating { material: :aluminum, thickness_nm: 30 }),
+    grid_nm: 0.101,
+  }
+
+  expect Plan(foil) fails :thin_at_wall(_, _, _)
+  expect Plan(Foil { ..foil, depths_nm: Depths { ..foil.depths_nm, from: 11_000 } }) succeeds
 }
 
 test "a groove needs two cells of depth, even when the stamp is worn" {

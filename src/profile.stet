@@ -76,10 +76,6 @@ pub fn Outline.segments(self, periods: Size) -> List<Segment> {
   })
 }
 
-pub fn Outline.has_wall(self) -> Bool {
-  @segments(1).any(segment => segment.start == segment.end and segment.rise != 0)
-}
-
 // Returns the steepest rise or fall, in depths per period. Vertical walls don't count.
 pub fn Outline.steepest_slope(self) -> F64 {
   var steepest = 0.0

@@ -109,22 +109,20 @@ fn Relief.sides(self) -> Sides {
 
 // Returns those of the lines that reach between these two values of x.
 fn between(lines: [Line], left: F64, right: F64) -> [Line] {
-  lines[
-    lines.partition_point(line => line.to.x <= left)..lines.partition_point(
-      line => line.from.x < right
-    )
-  ]
+  first = lines.partition_point(line => line.to.x <= left)
+  lines[first..lines.partition_point(line => line.from.x < right)]
 }
 
-// Returns the size of the thinnest pinch that the walls make in the coatings, if any is too thin.
+// Returns the size of the thinnest pinch that the walls make in the coatings. Only what's within
+// `least` to either side is measured, so it's infinite if there's no wall.
 //
 // A wall breaks each coating, and lifts one side past the other. That can leave a neck or a gap in
 // a metal, which the light crowds into. Between two walls, any coating can be left as a sliver.
-pub fn Relief.pinch(self, coatings: [Coating]) -> F64? {
+pub fn Relief.thinnest_pinch(self, coatings: [Coating]) -> F64 {
   Sides { walls, faces } = @sides()
   spans = metal_spans(coatings)
   var thinnest = F64.infinity()
-  for wall in walls {
+  for at, wall in walls {
     x = wall.from.x
     for other in between(walls, x, x + @least) {
       for coating in coatings {
@@ -132,7 +130,9 @@ pub fn Relief.pinch(self, coatings: [Coating]) -> F64? {
       }
     }
 
-    for left in between(faces, x - @least, x) {
+    // The faces before an earlier wall have been measured already.
+    start = if at > 0 { max(walls[at - 1].from.x, x - @least) } else { x - @least }
+    for left in between(faces, start, x) {
       for right in between(faces, x, x + @least) {
         for span in spans {
           thinnest = min(thinnest, clearance(left, right, nanometers(span)))
@@ -141,7 +141,7 @@ pub fn Relief.pinch(self, coatings: [Coating]) -> F64? {
     }
   }
 
-  if thinnest < @least { thinnest } else { none }
+  thinnest
 }
 
 // Lists how far each metal's underside is from each metal's top, unless they're the same boundary.
@@ -156,5 +156,6 @@ fn metal_spans(coatings: [Coating]) -> List<Nanometers> {
     level += coating.thickness_nm
   }
 
-  bottoms.flat_map(bottom => tops.map(top => (top - bottom).abs())).filter(span => span > 0)
+  spans = bottoms.flat_map(bottom => tops.map(top => (top - bottom).abs()))
+  Set.of(spans).keys().filter(span => span > 0)
 }

@@ -174,8 +174,9 @@ test "a coating is refused just when it's pinched under two cells, at any depth,
 
   // Most drawn stairs are refused for something else, so a plain ridge is tried too.
   points = each(stairs_of(strides, valley, crest, tilt), stairs_of([], :long, :long, tilt))
-  foil = Foil { ..foil_of(points, shallower, shallower + 10), coatings }
-  depths = [shallower, shallower + 10].flat_map(depth => [F64(depth), 0.9 * F64(depth)])
+  foil = Foil { ..foil_of(points, shallower, shallower + 20), coatings }
+  depths =
+    [shallower, shallower + 10, shallower + 20].flat_map(depth => [F64(depth), 0.9 * F64(depth)])
   _ = Plan(foil) catch refusal {
     // Samples can miss the nearest points by a little.
     expect refusal is :narrow_feature(_) | :thin_on_slope(_, _)
