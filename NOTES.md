@@ -21,8 +21,14 @@ SPEC.md is a brief, so these were decided here.
 6. **Does a coating cover vertical walls?** No. It's evaporated straight down, so it has the same
    height everywhere. A lacquer that fills the grooves is the cover.
 7. **Is a foil refused if no grid can get it right?** No. In blue light, silver at a perfectly sharp
-   wall can be off by several points on any practical grid. It's run like any other foil, and only
-   README.md warns of it. Rounding the corners, as a real stamp does, would need a radius to use.
+   wall can be off by several points on any practical grid, and a neck of it that's just two cells
+   thick by over 20 on the default one. It's run like any other foil, and only README.md warns of
+   it. Rounding the corners, as a real stamp does, would need a radius to use.
+8. **Can a run that `max_wait_fs` stops be chosen?** Yes, if it balances, since that's the only bar
+   that SPEC.md sets. It's marked, but after a short wait it can be several points off. Ruling it out
+   would also rule out runs near a grazing beam or a resonance, which are often right.
+9. **Is a named material refused outside 400 to 700 nm?** No. Its fit is used in any color, with no
+   warning, though it's only meant for those. The alternative is to ask for a `clear` or a `metal`.
 
 ## Rules that must always hold
 1. Every beam that the spacing and the color allow is listed, and no other.
@@ -39,7 +45,6 @@ SPEC.md is a brief, so these were decided here.
 - A depth can't be chosen unless the runs for its new and its worn stamp all balance.
 - A depth can't be chosen if its beam is under 0.1% in every color. A tie goes to the shallower one.
 - A foil is refused if no color has a reflected beam of `beam_order`.
-- A run that `max_wait_fs` stops is marked, and can still be chosen if it balances.
 - If a run's fields ever grow without bound, the command prints no report and exits with 1.
 - The stable limit is the one for a vacuum, even if the foil has none in it.
 - Cells are squares, and shrink from `grid_nm` until a whole number of them spans the period.

@@ -46,7 +46,7 @@ Least sensitive to wear: 160 nm
 
 `--json` prints the results for another program, and `-` in place of a file reads standard input. The
 exit code is 0 if a depth is chosen, 1 if none can be, 2 if the foil is refused, and 3 if the output
-couldn't be written.
+couldn't be written. It's 141 if a pipe's reader went away, and 102 if memory ran out.
 
 ## The foil's file
 
@@ -91,15 +91,20 @@ again.
   a little, and its run was marked "stopped by max_wait_fs".
 - Silver's largest are in blue light, at sharp corners. A finer grid hardly helps with a wall's, and the
   reference is itself unsure there, most of all for a sawtooth.
-- With a metal, take sensitivities within a point of each other as a tie.
+- Silver is worse still, in any color, where a wall is nearly as high as the silver is thick. A square
+  groove 32 nm deep under 40 nm of it was off by 23 points, and by 4 on a 1 nm grid.
+- A run that's "stopped by max_wait_fs" can balance and still be unfinished. With a wait of 1 fs, one
+  was 6 points from where it ended up. Raise the wait until the figures hold still.
+- With a metal, take sensitivities within a point of each other as a tie, or two points if they're
+  over 50%.
 
 To check a foil, halve `grid_nm`, which takes eight times as long. On a smooth groove that leaves
 about a quarter of the error. A balance shows that the light was all counted, and not that the grid
 was fine enough.
 
 **Proved,** for any foil that's accepted and any run that finishes:
-- Every depth in the range is run new and worn. The worn depth is `wear_percent` less, rounded down
-  to a picometer.
+- Every depth in the range is run new and worn, in both polarizations, and shown with its own runs'
+  beams. The worn depth is `wear_percent` less, rounded down to a picometer.
 - Each color has exactly the beams that the grating equation allows in the cover and in the base, each
   once. `--json` has just those, each with its own brightness. The report has a row for each of the
   new stamp's, in a table that has no other beam.
@@ -133,7 +138,7 @@ solver gives it.
 - The refusal of coarse grids and of a `beam_order` that no color has, that a stable step isn't
   refused, and the figures in a refusal's message.
 - The angles, the printed totals and absorbed light, the averages over the colors, writing a number
-  as text, and lining up the tables.
+  as text or as a fraction, lining up the tables, and the hints about grazing beams.
 
 **Checked at run time:** the range of each input, and each run's balance. The absorbed light is
 measured from the currents in the metal, and isn't just what the beams leave over.
