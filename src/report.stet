@@ -15,7 +15,12 @@ pub fn text(plan: Plan, trials: [Trial], chosen: Size?) -> Text {
   foil = plan.foil
   var report = "Cells of {plan.cell().to_fixed(3)} nm, and time steps of {plan.time_step} as.\n"
   report += "Along and across are the electric field's direction, relative to the grooves.\n"
-  for trial in trials { report += depth_section(foil, trial.fresh) }
+  for at, trial in trials {
+    // The prover can find this alone, but only by a long search.
+    invariant every done in 0..at { report.contains(depth_section(foil, trials[done].fresh)) }
+
+    report += depth_section(foil, trial.fresh)
+  }
 
   report += "\nReflected order {foil.beam_order}, averaged over the colors, "
   report += "as the stamp loses {foil.wear_percent.text().without_trailing_zeros()}% of its depth\n"
