@@ -1,0 +1,14 @@
+#!/bin/sh
+# Runs the built program on each foil in reports/, on its real grid, and compares all that it prints.
+set -eu
+
+# check NAME EXIT_CODE [OPTION]
+check() {
+  sample="$(dirname "$0")/reports/$1"
+  code=0
+  "$PROGRAM" ${3-} - < "$sample.json" > out || code=$?
+  diff "$sample.out" out
+  test "$code" = "$2" || { echo "$1 exited with $code"; exit 1; }
+}
+
+check silver_neck 0
