@@ -5,12 +5,20 @@ import ./foil { Foil }
 import ./orders
 import ./plan { Plan }
 import ./units { Nanometers, short }
+import ./warnings
 import ./wear { Color, Embossing, Trial }
 
 pub fn text(plan: Plan, trials: [Trial], chosen: Size?) -> Text {
   claim every trial in trials { result.contains(depth_section(plan.foil, trial.fresh)) }
   claim result.contains(wear_table(trials, plan.foil.beam_order, chosen))
   claim result.ends_with(conclusion(chosen.map(at => trials[at].fresh.depth)))
+
+  // No doubtful figure is shown without its warning.
+  claim every at, coating in plan.foil.coatings {
+    if warnings.is_metal_at_wall(plan.foil, coating.material) {
+      result.contains(warning_line(warnings.metal_at_wall(at + 1)))
+    }
+  }
 
   foil = plan.foil
   var report = "Cells of {plan.cell().to_fixed(3)} nm, and time steps of {plan.time_step} as.\n"
@@ -31,6 +39,8 @@ pub fn text(plan: Plan, trials: [Trial], chosen: Size?) -> Text {
 
   report + conclusion(chosen.map(at => trials[at].fresh.depth))
 }
+
+fn warning_line(warning: Str) -> Text { "Warning: {warning}\n" }
 
 fn conclusion(chosen: Nanometers?) -> Text {
   claim if chosen is some(depth) { result.ends_with(": {short(depth)} nm\n") }
