@@ -16,6 +16,7 @@
 7. A depth that a wall pinches is never simulated and never chosen.
 8. Every depth in my range is shown exactly once, as run or as skipped, and only a pinched one is
    skipped.
+9. A foil with silver or my own metal at a wall never gets a report without its warning.
 
 ## Other rules
 Wear and the choice:
@@ -59,4 +60,7 @@ The foil and its runs:
 
 Doubtful figures:
 - A foil isn't refused just because no practical grid gets it right, as with silver at a sharp wall.
+  It keeps its figures, and gets a warning.
+- For that warning, a wall is any two points in a row with the same x and different heights, however
+  small the step. A slope isn't one, however steep.
 - A named material's fit is used in any color, even outside 400 to 700 nm.

@@ -43,6 +43,8 @@ Least sensitive to wear: 160 nm
 - **Angles** are from the normal, inside the cover or the base. Positive ones lean toward larger x.
 - **Sensitivity** is how much one reflected beam changes with a worn stamp: the sum of its change in
   each color, up or down, over the sum of its brightness.
+- **Warnings** come just before the last line, and in `--json`'s `warnings`. They say why to doubt the
+  figures (see [How far to trust it](#how-far-to-trust-it)), and change no figure, choice or exit code.
 
 `--json` prints the results for another program, and `-` in place of a file reads standard input. The
 exit code is 0 if a depth is chosen, 1 if none can be, 2 if the foil is refused, and 3 if the output
@@ -93,6 +95,11 @@ again.
   reference is itself unsure there, most of all for a sawtooth.
 - Silver is worse still, in any color, where a wall is nearly as high as the silver is thick. A square
   groove 32 nm deep under 40 nm of it was off by 23 points, and by 4 on a 1 nm grid.
+- So if the profile has a vertical wall, each coating that's `"silver"`, or a `metal` with `plasma_ev`
+  above 0, gets a warning that a beam can be off by 20 points or more. That's a rule, and not a
+  measure of the foil's own error. A slope gets no warning, however steep it is.
+- `"aluminum"` never gets that warning, though it too is worse at a thin neck or gap. On 32 foils with
+  walls 22 or 43 nm high under 30 nm of it, the largest error was 1.6 points.
 - A run that's "stopped by max_wait_fs" can balance and still be unfinished. With a wait of 1 fs, one
   was 6 points from where it ended up. Raise the wait until the figures hold still.
 - With a metal, take sensitivities within a point of each other as a tie, or two points if they're
@@ -115,6 +122,7 @@ was fine enough.
   sensitivity, and one is picked whenever there is one.
 - That's the depth that the report marks and ends with, and that `--json` names. Both show each
   depth's own sensitivity. Unless the output is lost, a sweep exits with 0 just when a depth is picked.
+- Silver or a `metal` at a wall always has its warning, in the report and in `--json`.
 - Every plan has a time step within Courant's limit, with a term for its densest metal.
 - At every depth that's simulated, the groove is at least two cells deep, and each coating is at least
   two cells high and two cells thick across every slope. Every ridge is two cells wide at its foot,

@@ -5,6 +5,7 @@ import ./foil { Foil }
 import ./plan { Plan }
 import ./stability { TimeStep }
 import ./units { Length, Nanometers }
+import ./warnings
 import ./wear { Trial }
 
 data Results {
@@ -13,6 +14,7 @@ data Results {
   beam_order: Int,
   chosen_depth_nm: Nanometers?,
   depths: List<Depth>,
+  warnings: List<Text>,
 }
 
 data Depth { status: Status, sensitivity: F64?, new: Embossing, worn: Embossing }
@@ -46,6 +48,7 @@ fn results(plan: Plan, trials: [Trial], chosen: Size?) -> Results {
   claim result.depths.size == trials.size
     and every at, shown in result.depths { shows_trial(shown, trials[at], result.beam_order) }
 
+  claim result.warnings == warnings.list(plan.foil)
   claim result.beam_order == plan.foil.beam_order
   claim match chosen {
     some(at) => result.chosen_depth_nm == result.depths[at].new.depth_nm
@@ -58,6 +61,7 @@ fn results(plan: Plan, trials: [Trial], chosen: Size?) -> Results {
     beam_order: plan.foil.beam_order,
     chosen_depth_nm: chosen.map(at => trials[at].fresh.depth),
     depths: trials.map(trial => depth(plan.foil, trial)),
+    warnings: warnings.list(plan.foil),
   }
 }
 

@@ -76,6 +76,11 @@ pub fn Outline.segments(self, periods: Size) -> List<Segment> {
   })
 }
 
+// A wall may be where two periods join. A point that's only repeated doesn't make one.
+pub fn Outline.has_wall(self) -> Bool {
+  @segments(1).any(segment => segment.start == segment.end and segment.rise != 0)
+}
+
 // Returns the steepest rise or fall, in depths per period. Vertical walls don't count.
 pub fn Outline.steepest_slope(self) -> F64 {
   var steepest = 0.0

@@ -37,7 +37,16 @@ pub fn text(plan: Plan, trials: [Trial], chosen: Size?) -> Text {
     report += grazing_hints(plan)
   }
 
+  report += warning_lines(warnings.list(foil))
   report + conclusion(chosen.map(at => trials[at].fresh.depth))
+}
+
+fn warning_lines(texts: [Text]) -> Text {
+  claim every warning in texts { result.contains(warning_line(warning)) }
+
+  var lines = ""
+  for warning in texts { lines += warning_line(warning) }
+  lines
 }
 
 fn warning_line(warning: Str) -> Text { "Warning: {warning}\n" }

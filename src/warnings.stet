@@ -15,3 +15,28 @@ pub fn metal_at_wall(number: Int) -> Text {
   "coating {number} is a metal at a wall, which can put a beam off by 20 points or more. "
     + "Check it on a finer grid."
 }
+
+// Lists the warnings in the coatings' order.
+pub fn list(foil: Foil) -> List<Text> {
+  claim every at, coating in foil.coatings {
+    if is_metal_at_wall(foil, coating.material) { result.has(metal_at_wall(at + 1)) }
+  }
+
+  has_wall = foil.profile.outline().has_wall()
+  var warnings = List<Text>()
+  for at, coating in foil.coatings {
+    if has_wall and is_doubtful_at_wall(coating.material) { warnings.push(metal_at_wall(at + 1)) }
+  }
+
+  warnings
+}
+
+// Light crowds into silver's sharp corners, where no practical grid settles it. Any other metal but
+// aluminum, which has been measured, is taken to be as bad.
+fn is_doubtful_at_wall(material: Material) -> Bool {
+  match material {
+    :silver => true
+    :metal(drude) => drude.is_metal()
+    :aluminum | :zinc_sulfide | :clear(_) => false
+  }
+}
