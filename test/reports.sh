@@ -12,3 +12,4 @@ check() {
 }
 
 check silver_neck 0
+check infrared 0
