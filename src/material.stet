@@ -27,6 +27,16 @@ pub fn Material.drude(self) -> Drude {
   }
 }
 
+// Returns a named material's name, as a file spells it.
+pub fn Material.fit_name(self) -> Text? {
+  match self {
+    :aluminum => "aluminum"
+    :silver => "silver"
+    :zinc_sulfide => "zinc_sulfide"
+    :clear(_) | :metal(_) => none
+  }
+}
+
 pub fn Drude.is_metal(self) -> Bool { @plasma_ev > 0 }
 
 // The reduced Planck constant times the speed of light, in eV nm.

@@ -20,6 +20,13 @@ pub fn text(plan: Plan, trials: [Trial], chosen: Size?) -> Text {
     }
   }
 
+  claim every at, coating in plan.foil.coatings {
+    if warnings.is_outside_fit(plan.foil, coating.material) {
+      coating.material.fit_name() is some(name)
+        and result.contains(warning_line(warnings.outside_fit(at + 1, name)))
+    }
+  }
+
   foil = plan.foil
   var report = "Cells of {plan.cell().to_fixed(3)} nm, and time steps of {plan.time_step} as.\n"
   report += "Along and across are the electric field's direction, relative to the grooves.\n"

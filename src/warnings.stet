@@ -10,10 +10,20 @@ pub spec fn is_metal_at_wall(foil: Foil, material: Material) -> Bool {
     }
 }
 
+// Whether this is a named material, in a foil that has a color which its fit doesn't cover.
+pub spec fn is_outside_fit(foil: Foil, material: Material) -> Bool {
+  material is not :clear(_) | :metal(_)
+    and any wavelength in foil.wavelengths_nm { wavelength < 400 or wavelength > 700 }
+}
+
 // Coatings are numbered from 1.
 pub fn metal_at_wall(number: Int) -> Text {
   "coating {number} is a metal at a wall, which can put a beam off by 20 points or more. "
     + "Check it on a finer grid."
+}
+
+pub fn outside_fit(number: Int, name: Str) -> Text {
+  "coating {number} is {name}, which is only fitted from 400 to 700 nm."
 }
 
 // Lists the warnings in the coatings' order.
