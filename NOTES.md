@@ -63,4 +63,4 @@ Doubtful figures:
   It keeps its figures, and gets a warning.
 - For that warning, a wall is any two points in a row with the same x and different heights, however
   small the step. A slope isn't one, however steep.
-- A named material's fit is used in any color, even outside 400 to 700 nm.
+- A named material's fit is used in any color, with a warning outside 400 to 700 nm.

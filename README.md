@@ -100,6 +100,8 @@ again.
   measure of the foil's own error. A slope gets no warning, however steep it is.
 - `"aluminum"` never gets that warning, though it too is worse at a thin neck or gap. On 32 foils with
   walls 22 or 43 nm high under 30 nm of it, the largest error was 1.6 points.
+- If any color is under 400 or over 700 nm, each coating of a named material gets a warning. Its fit
+  is still used.
 - A run that's "stopped by max_wait_fs" can balance and still be unfinished. With a wait of 1 fs, one
   was 6 points from where it ended up. Raise the wait until the figures hold still.
 - With a metal, take sensitivities within a point of each other as a tie, or two points if they're
@@ -122,7 +124,8 @@ was fine enough.
   sensitivity, and one is picked whenever there is one.
 - That's the depth that the report marks and ends with, and that `--json` names. Both show each
   depth's own sensitivity. Unless the output is lost, a sweep exits with 0 just when a depth is picked.
-- Silver or a `metal` at a wall always has its warning, in the report and in `--json`.
+- Silver or a `metal` at a wall always has its warning, in the report and in `--json`. So does a
+  named material if any color is outside 400 to 700 nm.
 - Every plan has a time step within Courant's limit, with a term for its densest metal.
 - At every depth that's simulated, the groove is at least two cells deep, and each coating is at least
   two cells high and two cells thick across every slope. Every ridge is two cells wide at its foot,

@@ -17,6 +17,8 @@ pub Material is Json
 pub fn clear(index: Index) -> Drude { Drude { index, plasma_ev: 0, damping_ev: 0 } }
 
 // The named materials are approximate fits for visible light, from 400 to 700 nm.
+pub fn fits_cover(wavelength: units.Length) -> Bool { 400 <= wavelength <= 700 }
+
 pub fn Material.drude(self) -> Drude {
   match self {
     :aluminum => Drude { plasma_ev: 15.6, damping_ev: 0.69 }

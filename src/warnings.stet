@@ -1,6 +1,6 @@
 // The reasons to doubt a foil's figures, even when its runs balance.
 import ./foil { Foil }
-import ./material { Material }
+import ./material { Material, fits_cover }
 
 // Whether this is silver or the maker's own metal, on a profile that has a wall anywhere.
 pub spec fn is_metal_at_wall(foil: Foil, material: Material) -> Bool {
@@ -26,16 +26,26 @@ pub fn outside_fit(number: Int, name: Str) -> Text {
   "coating {number} is {name}, which is only fitted from 400 to 700 nm."
 }
 
-// Lists the warnings in the coatings' order.
+// Lists the warnings in the coatings' order, with a coating's wall first.
 pub fn list(foil: Foil) -> List<Text> {
   claim every at, coating in foil.coatings {
     if is_metal_at_wall(foil, coating.material) { result.has(metal_at_wall(at + 1)) }
   }
 
+  claim every at, coating in foil.coatings {
+    if is_outside_fit(foil, coating.material) {
+      coating.material.fit_name() is some(name) and result.has(outside_fit(at + 1, name))
+    }
+  }
+
   has_wall = foil.profile.outline().has_wall()
+  is_fitted = foil.wavelengths_nm.all(fits_cover)
   var warnings = List<Text>()
   for at, coating in foil.coatings {
     if has_wall and is_doubtful_at_wall(coating.material) { warnings.push(metal_at_wall(at + 1)) }
+    if not is_fitted and coating.material.fit_name() is some(name) {
+      warnings.push(outside_fit(at + 1, name))
+    }
   }
 
   warnings

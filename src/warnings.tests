@@ -1,5 +1,5 @@
 import json
-import ./foil { Coating }
+import ./foil { Coating, Wavelengths }
 import ./material { Drude }
 import ./profile { Profile }
 import ./samples { hologram }
@@ -38,4 +38,24 @@ test "a wall is any vertical step, even where two periods join" {
     (`{"points": [[0, 0], [0.999999, 1]]}`, 0),
   )
   expect list(coated(json.decode<Profile>(profile), [:silver])).size == count
+}
+
+test "each named material gets one warning if any color is outside 400 to 700 nm" {
+  own = Material.metal(Material.silver.drude())
+  foil = coated(:sine, [:aluminum, :clear(2.38), :silver, own, :zinc_sulfide])
+  expect list(Foil { ..foil, wavelengths_nm: [400, 700] }).is_empty()
+
+  outside: List<Wavelengths> = [[399.999], [700.001], [500, 800, 300, 600]]
+  for wavelengths_nm in outside {
+    expect list(Foil { ..foil, wavelengths_nm }) == [
+      "coating 1 is aluminum, which is only fitted from 400 to 700 nm.",
+      "coating 3 is silver, which is only fitted from 400 to 700 nm.",
+      "coating 5 is zinc_sulfide, which is only fitted from 400 to 700 nm.",
+    ]
+  }
+}
+
+test "warnings are in the coatings' order, with a coating's wall first" {
+  expect list(Foil { ..coated(:square, [:silver, :silver]), wavelengths_nm: [750] })
+    == [metal_at_wall(1), outside_fit(1, "silver"), metal_at_wall(2), outside_fit(2, "silver")]
 }
