@@ -9,7 +9,10 @@ import ./units { Index, Length, Nanometers }
 
 pub data Coating { material: Material, thickness_nm: Length }
 
-pub data Depths { from: Length, to: Length, step: Length }
+// Two depths may be closer together than the shortest length.
+pub type DepthStep = Nanometers where 0.001 <= it <= 100_000
+
+pub data Depths { from: Length, to: Length, step: DepthStep }
   where from <= to, "`from` can't be deeper than `to`"
 
 pub type Wavelengths = List<Length>

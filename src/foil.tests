@@ -27,6 +27,11 @@ test "a file is read, with defaults for what it leaves out" {
   ]
 }
 
+test "depths may be a picometer apart" {
+  foil = read(sample.replace(`"to": 125, "step": 20`, `"to": 80.002, "step": 0.001`))
+  expect foil.depths_nm.list() == [80, 80.001, 80.002]
+}
+
 test "a mistake is reported with its place" {
   (right, wrong, path) = each(
     (`1000`, `-1000`, "period_nm"),
