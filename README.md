@@ -43,12 +43,20 @@ Least sensitive to wear: 160 nm
 - **Angles** are from the normal, inside the cover or the base. Positive ones lean toward larger x.
 - **Sensitivity** is how much one reflected beam changes with a worn stamp: the sum of its change in
   each color, up or down, over the sum of its brightness.
+- **Skipped depths** are those at which a wall pinches the coatings to under two cells, new or worn,
+  as when a metal is about as thick as the wall is high. One has no table of beams and can't be
+  chosen, and its row says why: `not run: a wall leaves a neck or a gap of 6 nm when worn`. If every
+  depth would be skipped, the foil is refused.
 - **Warnings** come just before the last line, and in `--json`'s `warnings`. They say why to doubt the
   figures (see [How far to trust it](#how-far-to-trust-it)), and change no figure, choice or exit code.
 
 `--json` prints the results for another program, and `-` in place of a file reads standard input. The
 exit code is 0 if a depth is chosen, 1 if none can be, 2 if the foil is refused, and 3 if the output
 couldn't be written. It's 141 if a pipe's reader went away, and 102 if memory ran out.
+
+In the JSON, `depths` has only the depths that ran. `skipped` lists the others from the shallowest, as
+in `{"depth_nm":40.000,"stamp":"worn","pinch_nm":6.000}`, where `depth_nm` is always the new stamp's.
+It and `warnings` are there even when they're empty.
 
 ## The foil's file
 

@@ -2,8 +2,9 @@
 import json { Json }
 import ./energy { Budget, Route, Side }
 import ./foil { Foil }
-import ./plan { Plan }
+import ./plan { Pinch, Plan, Stamp }
 import ./stability { TimeStep }
+import ./sweep { Outcome }
 import ./units { Length, Nanometers }
 import ./warnings
 import ./wear { Trial }
@@ -14,12 +15,15 @@ data Results {
   beam_order: Int,
   chosen_depth_nm: Nanometers?,
   depths: List<Depth>,
+  skipped: List<Skipped>,
   warnings: List<Text>,
 }
 
 data Depth { status: Status, sensitivity: F64?, new: Embossing, worn: Embossing }
 
 type Status = usable | unbalanced | too_dim
+
+data Skipped { depth_nm: Length, stamp: Stamp, pinch_nm: Nanometers }
 
 data Embossing { depth_nm: Nanometers, is_balanced: Bool, has_settled: Bool, colors: List<Color> }
 
@@ -38,15 +42,23 @@ data Light { unpolarized: F64, along: F64, across: F64 }
 Results is Json { writes_null = true }
 Depth is Json { writes_null = true }
 
-pub fn text(plan: Plan, trials: [Trial], chosen: Size?) -> Text {
-  claim json.means(result, results(plan, trials, chosen))
+// `chosen` is a position among the depths that ran.
+pub fn text(plan: Plan, outcomes: [Outcome], chosen: Size?) -> Text {
+  claim json.means(result, results(plan, outcomes, chosen))
 
-  json.encode(results(plan, trials, chosen)) + "\n"
+  json.encode(results(plan, outcomes, chosen)) + "\n"
 }
 
-fn results(plan: Plan, trials: [Trial], chosen: Size?) -> Results {
-  claim result.depths.size == trials.size
-    and every at, shown in result.depths { shows_trial(shown, trials[at], result.beam_order) }
+fn results(plan: Plan, outcomes: [Outcome], chosen: Size?) -> Results {
+  spec ran = sweep.trials(outcomes)
+  claim result.depths.size == ran.size
+    and every at, shown in result.depths { shows_trial(shown, ran[at], result.beam_order) }
+
+  claim result.skipped.map(shown => Pinch {
+    depth: shown.depth_nm,
+    stamp: shown.stamp,
+    size: shown.pinch_nm,
+  }) == sweep.pinches(outcomes)
 
   claim result.warnings == warnings.list(plan.foil)
   claim result.beam_order == plan.foil.beam_order
@@ -55,12 +67,15 @@ fn results(plan: Plan, trials: [Trial], chosen: Size?) -> Results {
     none => result.chosen_depth_nm is none
   }
 
+  trials = sweep.trials(outcomes)
   Results {
     cell_nm: plan.cell(),
     time_step_as: plan.time_step,
     beam_order: plan.foil.beam_order,
     chosen_depth_nm: chosen.map(at => trials[at].fresh.depth),
     depths: trials.map(trial => depth(plan.foil, trial)),
+    skipped: sweep.pinches(outcomes)
+      .map(pinch => Skipped { depth_nm: pinch.depth, stamp: pinch.stamp, pinch_nm: pinch.size }),
     warnings: warnings.list(plan.foil),
   }
 }

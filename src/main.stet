@@ -51,13 +51,13 @@ fn main() -> u8 {
 
 // Returns the exit code.
 fn print_results(plan: Plan, is_json: Bool) -> u8 {
-  // What's printed is this plan's trials, with the choice that its own beam makes among them.
-  claim if result != output_lost and sweep.run(plan) returns trials {
-    chosen = wear.choose(trials, plan.foil.beam_order)
+  // What's printed is this plan's outcomes, with the choice that its own beam makes among them.
+  claim if result != output_lost and sweep.run(plan) returns outcomes {
+    chosen = wear.choose(sweep.trials(outcomes), plan.foil.beam_order)
     expected = if is_json {
-      export.text(plan, trials, chosen)
+      export.text(plan, outcomes, chosen)
     } else {
-      report.text(plan, trials, chosen)
+      report.text(plan, outcomes, chosen)
     }
 
     io.printed() == expected.bytes and result == if chosen is none { 1 } else { 0 }
@@ -65,19 +65,20 @@ fn print_results(plan: Plan, is_json: Bool) -> u8 {
 
   // Nobody is told that all went well if the light didn't add up at any depth.
   claim if result == 0 {
-    sweep.run(plan) returns trials
-      and trials.any(trial => trial.fresh.is_balanced() and trial.worn.is_balanced())
+    sweep.run(plan) returns outcomes
+      and sweep.trials(outcomes)
+        .any(trial => trial.fresh.is_balanced() and trial.worn.is_balanced())
   }
 
-  trials = sweep.run(plan) catch detector.Diverged(_) {
+  outcomes = sweep.run(plan) catch detector.Diverged(_) {
     return complain(nothing_chosen, "the fields grew without bound, so no depth can be chosen")
   }
 
-  chosen = wear.choose(trials, plan.foil.beam_order)
+  chosen = wear.choose(sweep.trials(outcomes), plan.foil.beam_order)
   output = if is_json {
-    export.text(plan, trials, chosen)
+    export.text(plan, outcomes, chosen)
   } else {
-    report.text(plan, trials, chosen)
+    report.text(plan, outcomes, chosen)
   }
 
   io.with_stdout(print => print(output)) catch e {

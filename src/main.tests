@@ -158,11 +158,6 @@ test "a refusal says what would be accepted" with scenarios {
       "at a depth of 100 nm, a wall leaves a neck or a gap of 20 nm in the coatings, which the grid can't resolve: that takes a grid_nm of at most 10",
     ),
     (
-      `[],`,
-      metallized.replace("120", "185")[..],
-      "at a depth of 200 nm, once the stamp is worn, a wall leaves a neck or a gap of 5 nm in the coatings, which the grid can't resolve: that takes a grid_nm of at most 2.5",
-    ),
-    (
       `"from": 100`,
       `"from": 50`,
       "the shallowest groove wears down to 45 nm, which the grid can't resolve: that takes a grid_nm of at most 22.5",
@@ -182,6 +177,35 @@ test "a refusal says what would be accepted" with scenarios {
   with_tool(() => {
     expect run_command("-", input: film.replace(right, wrong))
       == CommandResult { exit_code: 2, stderr: "grooves: {message}\n" }
+  })
+}
+
+test "a pinched depth is skipped in a range, and refused alone" with scenarios {
+  metal = `[{"material": {"metal": {"plasma_ev": 1, "damping_ev": 1}}, "thickness_nm": 185}],`
+  foil = film.replace(`[],`, metal)
+  with_tool(() => {
+    report = run_command("-", input: foil).stdout
+    expect report.contains("not run: a wall leaves a neck or a gap of 5 nm when worn\n")
+    expect not report.contains("Depth 200 nm") and report.ends_with(": 100 nm\n")
+    expect run_command("--json -", input: foil).stdout
+      .contains(`"skipped":[{"depth_nm":200.000,"stamp":"worn","pinch_nm":5.000}]`)
+    expect run_command("-", input: foil.replace(`"from": 100`, `"from": 200`)) == CommandResult {
+      exit_code: 2,
+      stderr: "grooves: at a depth of 200 nm, once the stamp is worn, a wall leaves a neck or a gap of 5 nm in the coatings, which the grid can't resolve: that takes a grid_nm of at most 2.5\n",
+    }
+  })
+}
+
+test "a foil is refused if every depth would be skipped" with scenarios {
+  foil = `
+    {"period_nm": 600, "profile": "square", "coatings": [{"material": "aluminum", "thickness_nm": 30}],
+    "depths_nm": {"from": 30, "to": 40, "step": 10}, "wavelengths_nm": [532]}
+    `
+  with_tool(() => {
+    expect run_command("-", input: foil) == CommandResult {
+      exit_code: 2,
+      stderr: "grooves: at a depth of 30 nm, a wall leaves a neck or a gap of 0 nm in the coatings, which the grid can't resolve: that takes cells finer than the least grid_nm, which is 0.1\n",
+    }
   })
 }
 

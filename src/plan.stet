@@ -282,9 +282,57 @@ proof fn a_slope_is_shorter_than_its_sides(run: Int, rise: Int, length: Int) {
   claim if length >= 2 * (run + rise) { length * length >= 2 * 2 * (run * run + rise * rise) }
 }
 
+pub type Stamp = new | worn
+
+// Why a depth is skipped. `depth` is the new stamp's, and `size` is rounded down to a picometer.
+pub data Pinch { depth: Length, stamp: Stamp, size: Nanometers }
+
+// Returns the thinner of the two stamps' pinches, or none if this depth can be run.
+pub fn Plan.pinch(self, depth: Length) -> Pinch? { pinch_at(depth, @foil, @outline, @columns) }
+
+fn pinch_at(depth: Length, foil: Foil, outline: Outline, columns: Columns) -> Pinch? {
+  new = pinch_size(depth, foil, outline, columns)
+  worn = pinch_size(foil.worn_depth(depth), foil, outline, columns)
+  if worn is some(size) and (new is not some(new_size) or size < new_size) {
+    return Pinch { depth, stamp: :worn, size }
+  }
+
+  new.map(size => Pinch { depth, stamp: :new, size })
+}
+
+// Returns the thinnest neck or gap that a wall leaves, if that's under two cells.
+fn pinch_size(embossed: Nanometers, foil: Foil, outline: Outline, columns: Columns) -> Nanometers? {
+  size = relief_at(embossed, foil, outline, columns).thinnest_pinch(foil.coatings)
+  if size < least_size(foil, columns) {
+    Nanometers.units((size * 1000.0).floor().to_int() else panic("a pinch is under two cells"))
+  } else {
+    none
+  }
+}
+
 // A pinch opens and closes as the depth changes, so the two ends of the range aren't enough. But it
-// closes no faster than the depth changes, so one with room to spare clears the next depths too.
+// opens no faster than the depth changes, so a thin one settles the next depths too.
+fn is_pinched_throughout(foil: Foil, outline: Outline, columns: Columns) -> Bool {
+  var latest: Pinch? = none
+  for depth in foil.depths_nm.list() {
+    if latest is some(pinch) {
+      // The picometer makes up for rounding the size down.
+      widest = pinch.size + 0.001 + (depth - pinch.depth)
+      if not is_resolved(widest, foil, columns) { continue }
+    }
+
+    latest = pinch_at(depth, foil, outline, columns)
+    if latest is none { return false }
+  }
+
+  true
+}
+
+// Refuses the foil if every depth would be skipped.
 fn check_walls(foil: Foil, outline: Outline, columns: Columns) {
+  if not is_pinched_throughout(foil, outline, columns) { return }
+
+  // A pinch closes no faster than the depth changes, so the thinnest can't be just past a wide one.
   depths = foil.depths_nm.list()
   var thinnest = least_size(foil, columns), refusal: Refusal? = none
   for is_worn in [false, true] {
@@ -305,7 +353,7 @@ fn check_walls(foil: Foil, outline: Outline, columns: Columns) {
     }
   }
 
-  if refusal is some(pinch) { fail pinch }
+  fail refusal else panic("every depth is pinched")
 }
 
 // Energy balances even on a grid that's too coarse for the wave, so only this can catch one. In a

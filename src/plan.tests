@@ -1,5 +1,5 @@
 import json
-import ./foil { Coating, Depths }
+import ./foil { Coating, DepthStep, Depths, Wear }
 import ./profile
 import ./samples { hologram, only }
 
@@ -61,6 +61,74 @@ test "a wall can't leave a metal with a neck or a gap of under two cells" {
   expect Plan(Foil { ..square, depths_nm: only(each(22, 42.223)) }) succeeds
 }
 
+// Square grooves under aluminum, where two cells are 8 nm.
+fn walled(thickness_nm: Length, from: Length, to: Length, step: DepthStep) -> Foil {
+  Foil {
+    ..hologram(),
+    profile: :square,
+    depths_nm: Depths { from, to, step },
+    coatings: [Coating { material: :aluminum, thickness_nm }],
+    grid_nm: 4,
+  }
+}
+
+test "one pinched depth doesn't refuse the range" {
+  plan = Plan(walled(50, 50, 200, 25))
+  expect plan.foil.depths_nm.list().filter_map(depth => plan.pinch(depth))
+    == [Pinch { depth: 50, stamp: :new, size: 0 }]
+}
+
+test "a pinch names the stamp with the smaller size, and the new one in a tie" {
+  // 40 nm wears down to 36.
+  cases: List<(Length, Stamp, Nanometers)> = [
+    (28.001, :worn, 7.999),
+    (37.999, :worn, 1.999),
+    (38, :new, 2),
+    (38.001, :new, 1.999),
+    (47.999, :new, 7.999),
+  ]
+
+  for (thickness, stamp, size) in cases {
+    expect Plan(walled(thickness, 40, 80, 40)).pinch(40) == Pinch { depth: 40, stamp, size }
+  }
+}
+
+test "rounding never breaks a tie between the stamps" {
+  size = Nanometers.units(2000 + each(0..50))
+  depth: Length = size * 20
+  expect Plan(walled(size * 19, depth, 100, 40)).pinch(depth) == Pinch { depth, stamp: :new, size }
+}
+
+test "a range that's pinched at every depth is refused for its thinnest pinch" {
+  foil = walled(30, 24, 42, 9)
+  expect Plan(foil) fails :thin_at_wall(33, true, _)
+  expect Plan(Foil { ..foil, time_step_as: 20 }) fails :thin_at_wall(33, true, _)
+}
+
+test "a range in fine steps is refused just when it has no depth to run" {
+  // 30 nm of aluminum is pinched above 22 nm, and until the worn depth reaches 38 nm.
+  step = Nanometers.units(each(1, 7, 100, 2500))
+  (wear_percent, first_clear): (Wear, Length) = each((10, 42.223), (0.01, 38.004))
+  from = first_clear - step * ((first_clear - 22.001).units / step.units)
+  expect Plan(Foil { ..walled(30, from, first_clear, step), wear_percent }) succeeds
+  expect Plan(Foil {
+    ..walled(30, from, first_clear - 0.001, step),
+    wear_percent,
+  }) fails :thin_at_wall(_, _, _)
+}
+
+test "the other refusals are judged on skipped depths too" {
+  expect Plan(walled(10, 9, 100, 50)).pinch(9) is not none
+  expect Plan(walled(10, 8, 100, 50)) fails :shallow_groove(7.2)
+
+  // This sawtooth is only too sharp at 30 nm, where the wall pinches it too.
+  sharp = Foil { ..walled(30, 10, 30, 20), period_nm: 20, profile: :sawtooth }
+  expect Plan(sharp) fails :narrow_feature(_)
+  expect Plan(Foil { ..sharp, depths_nm: only(10) }) succeeds
+
+  expect Plan(Foil { ..walled(50, 50, 200, 25), time_step_as: 20 }) fails :unstable_step(_, _)
+}
+
 test "a refusal doesn't ask for a grid that can't be given" {
   foil = each(Foil { ..hologram(), profile: :square, depths_nm: only(30) }, slit(0.0002))
   _ = Plan(foil) catch refusal {
@@ -94,7 +162,7 @@ test "a gentle slope in thousands of tiny stairs is accepted, without a long wai
   expect Plan(Foil { ..hologram(), profile: :points(points) }) succeeds
 }
 
-test "half a million depths are refused or accepted without a long wait" {
+test "half a million depths are planned without a long wait" {
   foil = Foil {
     ..hologram(),
     period_nm: 14_738.254,
@@ -104,7 +172,7 @@ test "half a million depths are refused or accepted without a long wait" {
     grid_nm: 0.101,
   }
 
-  expect Plan(foil) fails :thin_at_wall(_, _, _)
+  expect Plan(foil).pinch(59.979) is not none
   expect Plan(Foil { ..foil, depths_nm: Depths { ..foil.depths_nm, from: 11_000 } }) succeeds
 }
 

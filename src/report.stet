@@ -3,15 +3,19 @@ import unicode { Align }
 import ./energy { Budget, Side }
 import ./foil { Foil }
 import ./orders
-import ./plan { Plan }
+import ./plan { Pinch, Plan }
+import ./sweep { Outcome }
 import ./units { Nanometers, short }
 import ./warnings
 import ./wear { Color, Embossing, Trial }
 
-pub fn text(plan: Plan, trials: [Trial], chosen: Size?) -> Text {
-  claim every trial in trials { result.contains(depth_section(plan.foil, trial.fresh)) }
-  claim result.contains(wear_table(trials, plan.foil.beam_order, chosen))
-  claim result.ends_with(conclusion(chosen.map(at => trials[at].fresh.depth)))
+// `chosen` is a position among the depths that ran.
+pub fn text(plan: Plan, outcomes: [Outcome], chosen: Size?) -> Text {
+  spec ran = sweep.trials(outcomes)
+  spec best = chosen.map(at => ran[at].fresh.depth)
+  claim every trial in ran { result.contains(depth_section(plan.foil, trial.fresh)) }
+  claim result.contains(wear_table(outcomes, plan.foil.beam_order, best))
+  claim result.ends_with(conclusion(best))
 
   // No doubtful figure is shown without its warning.
   claim every at, coating in plan.foil.coatings {
@@ -28,6 +32,8 @@ pub fn text(plan: Plan, trials: [Trial], chosen: Size?) -> Text {
   }
 
   foil = plan.foil
+  trials = sweep.trials(outcomes)
+  chosen_depth = chosen.map(at => trials[at].fresh.depth)
   var report = "Cells of {plan.cell().to_fixed(3)} nm, and time steps of {plan.time_step} as.\n"
   report += "Along and across are the electric field's direction, relative to the grooves.\n"
   for at, trial in trials {
@@ -39,13 +45,13 @@ pub fn text(plan: Plan, trials: [Trial], chosen: Size?) -> Text {
 
   report += "\nReflected order {foil.beam_order}, averaged over the colors, "
   report += "as the stamp loses {foil.wear_percent.text().without_trailing_zeros()}% of its depth\n"
-  report += wear_table(trials, foil.beam_order, chosen)
+  report += wear_table(outcomes, foil.beam_order, chosen_depth)
   if trials.any(trial => trial.verdict(foil.beam_order) == :unbalanced) {
     report += grazing_hints(plan)
   }
 
   report += warning_lines(warnings.list(foil))
-  report + conclusion(chosen.map(at => trials[at].fresh.depth))
+  report + conclusion(chosen_depth)
 }
 
 fn warning_lines(texts: [Text]) -> Text {
@@ -123,17 +129,35 @@ fn shares(color: Color, share: fn(Budget) -> Int) -> List<Text> {
   [percent(color.unpolarized(share)), percent(share(color.along)), percent(share(color.across))]
 }
 
-fn wear_table(trials: [Trial], order: Int, chosen: Size?) -> Text {
-  unicode.format_table(wear_rows(trials, order, chosen), [:right, :right, :right, :right, :left])
+fn wear_table(outcomes: [Outcome], order: Int, chosen: Nanometers?) -> Text {
+  unicode.format_table(wear_rows(outcomes, order, chosen), [:right, :right, :right, :right, :left])
 }
 
-fn wear_rows(trials: [Trial], order: Int, chosen: Size?) -> List<List<Text>> {
-  claim result.size == trials.size + 1
-    and every at, trial in trials { result[at + 1] == wear_row(trial, order, chosen == at) }
+fn wear_rows(outcomes: [Outcome], order: Int, chosen: Nanometers?) -> List<List<Text>> {
+  claim result.size == outcomes.size + 1 and every at, outcome in outcomes {
+    match outcome {
+      :ran(trial) => result[at + 1] == wear_row(trial, order, chosen == trial.fresh.depth)
+      :skipped(pinch) => result[at + 1] == skipped_row(pinch)
+    }
+  }
 
   var rows: List<List<Text>> = [["depth", "new", "worn", "sensitivity"]]
-  for at, trial in trials { rows.push(wear_row(trial, order, chosen == at)) }
+  for outcome in outcomes {
+    rows.push(match outcome {
+      :ran(trial) => wear_row(trial, order, chosen == trial.fresh.depth)
+      :skipped(pinch) => skipped_row(pinch)
+    })
+  }
+
   rows
+}
+
+fn skipped_row(pinch: Pinch) -> List<Text> {
+  claim result.size == 5 and result[0] == "{short(pinch.depth)} nm"
+  claim result[4].starts_with("not run") and every column in 1..4 { result[column] == "-" }
+
+  reason = "a wall leaves a neck or a gap of {short(pinch.size)} nm when {pinch.stamp.name}"
+  ["{short(pinch.depth)} nm", "-", "-", "-", "not run: {reason}"]
 }
 
 fn wear_row(trial: Trial, order: Int, is_chosen: Bool) -> List<Text> {

@@ -1,11 +1,22 @@
-// Simulates every depth in the range, with a new stamp and a worn one, on all the cores.
+// Simulates every depth that no wall pinches, with a new stamp and a worn one, on all the cores.
 import parallel
 import ./foil { Foil }
 import ./mesh { Polarization }
-import ./plan { Plan, resolves_range }
+import ./plan { Pinch, Plan, resolves_range }
 import ./solver
 import ./units { Length, Nanometers }
 import ./wear { Color, Embossing, Trial }
+
+// What became of one depth in the range.
+pub type Outcome = ran(Trial) | skipped(Pinch)
+
+pub fn trials(outcomes: [Outcome]) -> List<Trial> {
+  outcomes.filter_map(outcome => if outcome is :ran(trial) { trial } else { none })
+}
+
+pub fn pinches(outcomes: [Outcome]) -> List<Pinch> {
+  outcomes.filter_map(outcome => if outcome is :skipped(pinch) { pinch } else { none })
+}
 
 // Whether this is at the given depth, and has each of the foil's colors with just its beams.
 pub spec fn is_embossing_of(embossing: Embossing, foil: Foil, depth: Nanometers) -> Bool {
@@ -23,19 +34,31 @@ pub spec fn is_trial_of(trial: Trial, foil: Foil, depth: Length) -> Bool {
     and is_embossing_of(trial.worn, foil, foil.worn_depth(depth))
 }
 
-// Returns a trial for each depth, from the shallowest.
-pub fn run(plan: Plan) -> List<Trial> {
+// Returns an outcome for each depth, from the shallowest.
+pub fn run(plan: Plan) -> List<Outcome> {
   spec depths = plan.foil.depths_nm.list()
   claim if succeeds {
-    result.size == depths.size
-      and every at, trial in result { is_trial_of(trial, plan.foil, depths[at]) }
+    result.size == depths.size and every at, outcome in result {
+      match outcome {
+        :ran(trial) => plan.pinch(depths[at]) is none and is_trial_of(trial, plan.foil, depths[at])
+        :skipped(pinch) => plan.pinch(depths[at]) == pinch and pinch.depth == depths[at]
+      }
+    }
   }
 
   claim if succeeds {
-    every at, trial in result { trial == try_depth(plan, depths[at]) }
+    every at, outcome in result {
+      if outcome is :ran(trial) { trial == try_depth(plan, depths[at]) }
+    }
   }
 
-  parallel.map(plan.foil.depths_nm.list(), depth => try_depth(plan, depth))
+  parallel.map(plan.foil.depths_nm.list(), depth => run_or_skip(plan, depth))
+}
+
+fn run_or_skip(plan: Plan, depth: Length) -> Outcome {
+  proved require plan.foil.depths_nm.from <= depth <= plan.foil.depths_nm.deepest()
+
+  if plan.pinch(depth) is some(pinch) { :skipped(pinch) } else { :ran(try_depth(plan, depth)) }
 }
 
 fn try_depth(plan: Plan, depth: Length) -> Trial {

@@ -4,13 +4,30 @@ import ./samples { bare_film, only }
 
 test "each depth is run new and worn, in both polarizations" {
   plan = Plan(Foil { ..bare_film(), depths_nm: Depths { from: 100, to: 200, step: 100 } })
-  trials = run(plan)
-  expect trials.map(trial => (trial.fresh.depth, trial.worn.depth)) == [(100, 90), (200, 180)]
-  for embossing in trials.flat_map(trial => [trial.fresh, trial.worn]) {
+  ran = trials(run(plan))
+  expect ran.map(trial => (trial.fresh.depth, trial.worn.depth)) == [(100, 90), (200, 180)]
+  for embossing in ran.flat_map(trial => [trial.fresh, trial.worn]) {
     expect embossing.colors.map(color => color.wavelength) == [500, 650]
     expect embossing.colors[1].along == solver.run(plan, embossing.depth, :along).budgets[1]
     expect embossing.colors[1].across == solver.run(plan, embossing.depth, :across).budgets[1]
   }
+}
+
+test "a pinched depth is skipped, and the others get the figures that they'd get alone" {
+  metal = material.Drude { plasma_ev: 4, damping_ev: 0.3 }
+  foil = Foil {
+    ..bare_film(),
+    profile: :square,
+    depths_nm: Depths { from: 100, to: 300, step: 100 },
+    coatings: [Coating { material: :metal(metal), thickness_nm: 185 }],
+    wavelengths_nm: [650],
+  }
+
+  expect run(Plan(foil)) == [
+    :ran(try_depth(Plan(Foil { ..foil, depths_nm: only(100) }), 100)),
+    :skipped(Pinch { depth: 200, stamp: :worn, size: 5 }),
+    :ran(try_depth(Plan(Foil { ..foil, depths_nm: only(300) }), 300)),
+  ]
 }
 
 test "a sawtooth mirror throws its light the way that its facets face" {
@@ -51,5 +68,5 @@ test "a sine's steadiest depth is where its first order peaks" {
     grid_nm: 25,
   }
 
-  expect wear.choose(run(Plan(foil)), 1) == 1
+  expect wear.choose(trials(run(Plan(foil))), 1) == 1
 }

@@ -159,7 +159,12 @@ fn has_pinch(foil: Foil, points: Points, depth: F64, distance: F64) -> Bool {
   }))
 }
 
-test "a coating is refused just when it's pinched under two cells, at any depth, new or worn" (
+// Whether the new stamp or the worn one has such a pinch.
+fn either_has_pinch(foil: Foil, points: Points, depth: Nanometers, distance: F64) -> Bool {
+  [1.0, 0.9].any(share => has_pinch(foil, points, share * nanometers(depth), distance))
+}
+
+test "a depth is skipped just when a coating is pinched under two cells, new or worn" (
   strides: List<Stride>,
   valley: Advance,
   crest: Advance,
@@ -175,14 +180,23 @@ test "a coating is refused just when it's pinched under two cells, at any depth,
   // Most drawn stairs are refused for something else, so a plain ridge is tried too.
   points = each(stairs_of(strides, valley, crest, tilt), stairs_of([], :long, :long, tilt))
   foil = Foil { ..foil_of(points, shallower, shallower + 20), coatings }
-  depths =
-    [shallower, shallower + 10, shallower + 20].flat_map(depth => [F64(depth), 0.9 * F64(depth)])
-  _ = Plan(foil) catch refusal {
-    // Samples can miss the nearest points by a little.
+  depths = foil.depths_nm.list()
+
+  // Samples can miss the nearest points by a little.
+  loosely = two_cells + 0.5
+  plan = Plan(foil) catch refusal {
     expect refusal is :narrow_feature(_) | :thin_on_slope(_, _)
-      or depths.any(depth => has_pinch(foil, points, depth, two_cells + 0.5))
+      or depths.all(depth => either_has_pinch(foil, points, depth, loosely))
     return
   }
 
-  expect not depths.any(depth => has_pinch(foil, points, depth, two_cells - 1e-5))
+  expect depths.any(depth => plan.pinch(depth) is none)
+  for depth in depths {
+    if plan.pinch(depth) is some(pinch) {
+      expect either_has_pinch(foil, points, depth, loosely)
+      expect not either_has_pinch(foil, points, depth, max(nanometers(pinch.size) - 1e-5, 0.0))
+    } else {
+      expect not either_has_pinch(foil, points, depth, two_cells - 1e-5)
+    }
+  }
 }

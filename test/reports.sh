@@ -13,3 +13,8 @@ check() {
 
 check silver_neck 0
 check infrared 0
+check worn_pinch 0
+check picometer_pinch 0
+check grazing_silver 1
+check own_metal 0 --json
+check smooth_silver 0 --json
