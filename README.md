@@ -120,7 +120,10 @@ about a quarter of the error. A balance shows that the light was all counted, an
 was fine enough.
 
 **Proved,** for any foil that's accepted and any run that finishes:
-- Every depth in the range is run new and worn, in both polarizations, and shown with its own runs'
+- Every depth in the range has one row in the wear table, and one entry in `--json`, as run or as
+  skipped. It's skipped just when its thinnest pinch, new or worn, measures under two cells, and it's
+  then never simulated or picked. Measuring a pinch is only tested.
+- Every other depth is run new and worn, in both polarizations, and shown with its own runs'
   beams. The worn depth is `wear_percent` less, rounded down to a picometer.
 - Each color has exactly the beams that the grating equation allows in the cover and in the base, each
   once. `--json` has just those, each with its own brightness. The report has a row for each of the
@@ -131,7 +134,8 @@ was fine enough.
   new and worn, and a beam of at least 0.1% in some color. No other such depth has a lower
   sensitivity, and one is picked whenever there is one.
 - That's the depth that the report marks and ends with, and that `--json` names. Both show each
-  depth's own sensitivity. Unless the output is lost, a sweep exits with 0 just when a depth is picked.
+  depth that ran with its own sensitivity. Unless the output is lost, a sweep exits with 0 just when a
+  depth is picked.
 - Silver or a `metal` at a wall always has its warning, in the report and in `--json`. So does a
   named material if any color is outside 400 to 700 nm.
 - Every plan has a time step within Courant's limit, with a term for its densest metal.
@@ -152,8 +156,11 @@ solver gives it.
   grooves, the grid is bent to follow the foil, and that it's then stable at the same step is tested
   on drawn profiles.
 - Reading the file, turning a profile into segments, and laying the plan's layers out on the grid.
-- That a ridge or a groove is refused if more than its tip is under two cells wide, and so is a
-  wall that pinches a metal, or a pair of walls that pinch any coating, to under two cells.
+- That a ridge or a groove is refused if more than its tip is under two cells wide.
+- Measuring how thin a wall pinches a metal, or a pair of walls any coating, and which stamp's size is
+  shown. That a foil is refused just when every depth is pinched, and that the depths beside a skipped
+  one get the figures that they'd get alone.
+- The warnings' words, order and place, and that no other coating gets one.
 - The refusal of coarse grids and of a `beam_order` that no color has, that a stable step isn't
   refused, and the figures in a refusal's message.
 - The angles, the printed totals and absorbed light, the averages over the colors, writing a number

@@ -70,11 +70,26 @@ fn print_results(plan: Plan, is_json: Bool) -> u8 {
         .any(trial => trial.fresh.is_balanced() and trial.worn.is_balanced())
   }
 
+  // Nobody is told to emboss a depth that a wall pinches, new or worn.
+  claim if sweep.run(plan) returns outcomes {
+    trials = sweep.trials(outcomes)
+    if wear.choose(trials, plan.foil.beam_order) is some(at) {
+      not plan.is_pinched(trials[at].fresh.depth) and not plan.is_pinched(trials[at].worn.depth)
+    }
+  }
+
   outcomes = sweep.run(plan) catch detector.Diverged(_) {
     return complain(nothing_chosen, "the fields grew without bound, so no depth can be chosen")
   }
 
   chosen = wear.choose(sweep.trials(outcomes), plan.foil.beam_order)
+
+  // The prover can find this alone, but only by a long search.
+  prove if chosen is some(at) {
+    best = sweep.trials(outcomes)[at]
+    best.fresh.is_balanced() and best.worn.is_balanced() and outcomes.has(:ran(best))
+  }
+
   output = if is_json {
     export.text(plan, outcomes, chosen)
   } else {

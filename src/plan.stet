@@ -51,17 +51,28 @@ spec fn spans_slopes(foil: Foil, outline: Outline, columns: Int, depth: Nanomete
   }
 }
 
-// Whether the grid can see a groove of this depth, and each coating on each of its slopes.
+// Whether a groove of this depth may be simulated.
 pub spec fn Plan.resolves(self, depth: Nanometers) -> Bool {
+  @resolves_layers(depth) and not @is_pinched(depth)
+}
+
+// Whether a wall leaves a neck or a gap of under two cells in a groove of this depth.
+pub spec fn Plan.is_pinched(self, depth: Nanometers) -> Bool {
+  thinnest_pinch(depth, @foil, @outline, @columns) < 2.0 * @cell()
+}
+
+// Whether the grid can see a groove of this depth, and each coating on each of its slopes.
+pub spec fn Plan.resolves_layers(self, depth: Nanometers) -> Bool {
   depth.units * @columns >= 2 * @foil.period_nm.units
     and spans_slopes(@foil, @outline, @columns, depth)
 }
 
-// A plan is only checked at the two ends of its range, which covers every depth in it, new or worn.
+// Layers are only checked at the two ends of the range, which covers every depth in it, new or
+// worn.
 pub proof fn resolves_range(plan: Plan, depth: Length) {
   require plan.foil.depths_nm.from <= depth <= plan.foil.depths_nm.deepest()
 
-  claim plan.resolves(depth) and plan.resolves(plan.foil.worn_depth(depth))
+  claim plan.resolves_layers(depth) and plan.resolves_layers(plan.foil.worn_depth(depth))
 
   // A shallower groove has gentler slopes, and wear keeps depths in their order.
   resolves_between(plan, depth)
@@ -71,7 +82,7 @@ pub proof fn resolves_range(plan: Plan, depth: Length) {
 proof fn resolves_between(plan: Plan, depth: Nanometers) {
   require plan.foil.worn_depth(plan.foil.depths_nm.from) <= depth <= plan.foil.depths_nm.deepest()
 
-  claim plan.resolves(depth)
+  claim plan.resolves_layers(depth)
 
   foil = plan.foil
   prove every coating in foil.coatings {
@@ -288,7 +299,15 @@ pub type Stamp = new | worn
 pub data Pinch { depth: Length, stamp: Stamp, size: Nanometers }
 
 // Returns the thinner of the two stamps' pinches, or none if this depth can be run.
-pub fn Plan.pinch(self, depth: Length) -> Pinch? { pinch_at(depth, @foil, @outline, @columns) }
+pub fn Plan.pinch(self, depth: Length) -> Pinch? {
+  claim (result is not none) == (@is_pinched(depth) or @is_pinched(@foil.worn_depth(depth)))
+  claim if result is some(pinch) {
+    pinch.depth == depth
+      and @is_pinched(if pinch.stamp == :worn { @foil.worn_depth(depth) } else { depth })
+  }
+
+  pinch_at(depth, @foil, @outline, @columns)
+}
 
 fn pinch_at(depth: Length, foil: Foil, outline: Outline, columns: Columns) -> Pinch? {
   new = pinch_size(depth, foil, outline, columns)
@@ -300,9 +319,13 @@ fn pinch_at(depth: Length, foil: Foil, outline: Outline, columns: Columns) -> Pi
   new.map(size => Pinch { depth, stamp: :new, size })
 }
 
+fn thinnest_pinch(embossed: Nanometers, foil: Foil, outline: Outline, columns: Columns) -> F64 {
+  relief_at(embossed, foil, outline, columns).thinnest_pinch(foil.coatings)
+}
+
 // Returns the thinnest neck or gap that a wall leaves, if that's under two cells.
 fn pinch_size(embossed: Nanometers, foil: Foil, outline: Outline, columns: Columns) -> Nanometers? {
-  size = relief_at(embossed, foil, outline, columns).thinnest_pinch(foil.coatings)
+  size = thinnest_pinch(embossed, foil, outline, columns)
   if size < least_size(foil, columns) {
     Nanometers.units((size * 1000.0).floor().to_int() else panic("a pinch is under two cells"))
   } else {
@@ -340,7 +363,7 @@ fn check_walls(foil: Foil, outline: Outline, columns: Columns) {
     for depth in depths {
       embossed = if is_worn { foil.worn_depth(depth) } else { depth }
       if nanometers(embossed) < clear_until { continue }
-      size = relief_at(embossed, foil, outline, columns).thinnest_pinch(foil.coatings)
+      size = thinnest_pinch(embossed, foil, outline, columns)
       if size < thinnest {
         pinch = Refusal.thin_at_wall(depth, is_worn, size)
 

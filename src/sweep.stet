@@ -11,10 +11,22 @@ import ./wear { Color, Embossing, Trial }
 pub type Outcome = ran(Trial) | skipped(Pinch)
 
 pub fn trials(outcomes: [Outcome]) -> List<Trial> {
+  claim result.size == outcomes.count(outcome => outcome is :ran(_))
+  claim every trial in result { outcomes.has(:ran(trial)) }
+  claim every outcome in outcomes {
+    if outcome is :ran(trial) { result.has(trial) }
+  }
+
   outcomes.filter_map(outcome => if outcome is :ran(trial) { trial } else { none })
 }
 
 pub fn pinches(outcomes: [Outcome]) -> List<Pinch> {
+  claim result.size == outcomes.count(outcome => outcome is :skipped(_))
+  claim every pinch in result { outcomes.has(:skipped(pinch)) }
+  claim every outcome in outcomes {
+    if outcome is :skipped(pinch) { result.has(pinch) }
+  }
+
   outcomes.filter_map(outcome => if outcome is :skipped(pinch) { pinch } else { none })
 }
 
@@ -34,22 +46,25 @@ pub spec fn is_trial_of(trial: Trial, foil: Foil, depth: Length) -> Bool {
     and is_embossing_of(trial.worn, foil, foil.worn_depth(depth))
 }
 
+// Whether this is the depth's own trial, or else its own pinch.
+pub spec fn is_outcome_of(outcome: Outcome, plan: Plan, depth: Length) -> Bool {
+  is_pinched = plan.is_pinched(depth) or plan.is_pinched(plan.foil.worn_depth(depth))
+  match outcome {
+    :ran(trial) => not is_pinched and is_trial_of(trial, plan.foil, depth)
+    :skipped(pinch) => is_pinched and pinch.depth == depth
+  }
+}
+
 // Returns an outcome for each depth, from the shallowest.
 pub fn run(plan: Plan) -> List<Outcome> {
   spec depths = plan.foil.depths_nm.list()
   claim if succeeds {
-    result.size == depths.size and every at, outcome in result {
-      match outcome {
-        :ran(trial) => plan.pinch(depths[at]) is none and is_trial_of(trial, plan.foil, depths[at])
-        :skipped(pinch) => plan.pinch(depths[at]) == pinch and pinch.depth == depths[at]
-      }
-    }
+    result.size == depths.size
+      and every at, outcome in result { is_outcome_of(outcome, plan, depths[at]) }
   }
 
   claim if succeeds {
-    every at, outcome in result {
-      if outcome is :ran(trial) { trial == try_depth(plan, depths[at]) }
-    }
+    every at, outcome in result { outcome == run_or_skip(plan, depths[at]) }
   }
 
   parallel.map(plan.foil.depths_nm.list(), depth => run_or_skip(plan, depth))
@@ -58,11 +73,20 @@ pub fn run(plan: Plan) -> List<Outcome> {
 fn run_or_skip(plan: Plan, depth: Length) -> Outcome {
   proved require plan.foil.depths_nm.from <= depth <= plan.foil.depths_nm.deepest()
 
+  claim if succeeds { is_outcome_of(result, plan, depth) }
+  claim if succeeds {
+    match result {
+      :ran(trial) => trial == try_depth(plan, depth)
+      :skipped(pinch) => plan.pinch(depth) == pinch
+    }
+  }
+
   if plan.pinch(depth) is some(pinch) { :skipped(pinch) } else { :ran(try_depth(plan, depth)) }
 }
 
 fn try_depth(plan: Plan, depth: Length) -> Trial {
   proved require plan.foil.depths_nm.from <= depth <= plan.foil.depths_nm.deepest()
+  proved require not plan.is_pinched(depth) and not plan.is_pinched(plan.foil.worn_depth(depth))
 
   claim if succeeds { is_trial_of(result, plan.foil, depth) }
   claim if succeeds {
