@@ -136,8 +136,8 @@ was fine enough.
 - That's the depth that the report marks and ends with, and that `--json` names. Both show each
   depth that ran with its own sensitivity. Unless the output is lost, a sweep exits with 0 just when a
   depth is picked.
-- Silver or a `metal` at a wall always has its warning, in the report and in `--json`. So does a
-  named material if any color is outside 400 to 700 nm.
+- At a wall, silver or a `metal` with `plasma_ev` above 0 always has its warning, in the report and in
+  `--json`. So does a named material if any color is outside 400 to 700 nm.
 - Every plan has a time step within Courant's limit, with a term for its densest metal.
 - At every depth that's simulated, the groove is at least two cells deep, and each coating is at least
   two cells high and two cells thick across every slope. Every ridge is two cells wide at its foot,
