@@ -1,9 +1,7 @@
 # Notes
 
 ## Open questions
-1. **May a range's `step` be under 0.1 nm?** Here it may be as small as 0.001 nm, since one of the
-   owner's cases steps from 22 to 22.001 nm and gets a report. No written rule asks for that, and
-   every other length still starts at 0.1 nm.
+None.
 
 ## Rules that must always hold
 1. Every beam that the spacing and the color allow is listed, and no other.
@@ -17,6 +15,10 @@
 8. Every depth in my range is shown exactly once, as run or as skipped, and only a pinched one is
    skipped.
 9. A foil with silver or my own metal at a wall never gets a report without its warning.
+10. Every stage within a life above 0 was simulated, balanced and met both of my limits, and no life
+    is cut short.
+11. No depth has a longer life than the one that's named.
+12. Asking for life changes no figure or choice that I got without it.
 
 ## Other rules
 Wear and the choice:
@@ -37,10 +39,27 @@ Skipped depths:
 - The other depths get just the figures that they'd get alone.
 - If every depth would be skipped, the foil is refused.
 
+Life:
+- Only a depth that has a sensitivity at `wear_percent` is followed. Its stages are 0, the step, twice
+  the step and so on, without passing the limit.
+- A stage's groove, drift and brightness are the worn groove, sensitivity and averaged worn beam that
+  such a `wear_percent` gives. Stage 0 is the new stamp.
+- A stage fails for the first of these that applies: a wall pinches it, so it isn't simulated; a color
+  doesn't balance; its drift is over the tolerance; its brightness is under the least. Figures are
+  compared in millionths, and equal passes.
+- A life is the last stage before the first that fails, or else the last stage, and 0 if stage 0 fails.
+  Failing only ends the life, even if later stages would pass, and doesn't rule the depth out.
+- The longest life above 0 is named. A tie goes to the smaller worst drift among the stages passed, and
+  then to the shallower depth.
+- A life is marked if `max_wait_fs` stopped any of its stages, through the failing one. A stage that
+  doesn't balance brings the hints about grazing beams.
+
 Other refusals, each of which is for the whole foil, and is judged on skipped depths too:
 - A layer is too thin if it's under two cells. That also goes for a coating measured across the
   steepest slope, the worn depth of a groove, and the width of a ridge or a groove. Only a tip may
   be narrower, for two cells of its height or a twentieth of the depth, whichever is more.
+- With `life`, the shallowest groove also needs two cells at the last stage. The refusal gives its depth
+  there or at `wear_percent`, whichever is less, so that the grid that it asks for does for both.
 - A grid is too coarse if it has under ten cells to a wavelength in any material, counting a metal's
   skin. Such a run would balance and still be wrong.
 - A foil is refused if no color has a reflected beam of `beam_order`.
@@ -55,7 +74,8 @@ The foil and its runs:
 - Cells are squares, and shrink from `grid_nm` until a whole number of them spans the period.
 - A beam at exactly 90° isn't listed. A color within about 0.2% of having one may never balance, nor
   one up to 2% beyond that on the coarsest grid. The report then names it.
-- If a run's fields ever grow without bound, the command prints no report and exits with 1.
+- If a run's fields ever grow without bound, even at a stage of a life, the command prints no report
+  and exits with 1.
 - Nothing limits a grid's size or a sweep's length but the machine's memory and the user's patience.
 
 Doubtful figures:
