@@ -22,6 +22,20 @@ pub type Wavelengths = List<Length>
 pub type Percent = Decimal(2)
 pub type Wear = Percent where 0 < it < 100
 
+// The wear at a stage of a stamp's life, which is 0 while it's new.
+pub type Loss = Percent where 0 <= it < 100
+
+pub type Tolerance = Percent where 0 < it <= 100
+pub type Brightness = Percent where 0 <= it <= 100
+
+// What a stamp has to keep to as it wears, and the stages at which that's checked.
+pub data LifeLimits {
+  tolerance_percent: Tolerance,
+  least_brightness_percent: Brightness = 0,
+  step_percent: Wear = 2,
+  limit_percent: Wear = 30,
+} where step_percent <= limit_percent, "`step_percent` can't be more than `limit_percent`"
+
 pub type Femtoseconds = Int where 1 <= it <= 1_000_000
 
 pub data Foil {
@@ -44,6 +58,8 @@ pub data Foil {
   time_step_as: TimeStep? = none,
   // How long to wait after the pulse for the light to leave.
   max_wait_fs: Femtoseconds = 1000,
+  // Asks how much wear each depth can bear.
+  life: LifeLimits? = none,
 }
 
 pub Foil is Json
@@ -65,14 +81,50 @@ pub fn Depths.list(self) -> List<Length> {
   List.filled_by(@steps() + 1, at => @from + @step * at)
 }
 
-// Returns what a worn stamp embosses in place of this depth, rounded down to a picometer.
+fn LifeLimits.steps(self) -> Size { @limit_percent.units / @step_percent.units }
+
+pub fn LifeLimits.last_stage(self) -> Wear { @step_percent * @steps() }
+
+// Lists 0, and each whole step beyond it that doesn't pass the limit.
+pub fn LifeLimits.stages(self) -> List<Loss> {
+  claim result.size > 1 and result[result.size - 1] == @last_stage()
+  claim every at, wear in result { wear == @step_percent * at and wear <= @last_stage() }
+  claim @last_stage() <= @limit_percent < @last_stage() + @step_percent
+
+  List.filled_by(@steps() + 1, at => @step_percent * at)
+}
+
+// Returns what a stamp with this much wear embosses in place of a depth, rounded down to a
+// picometer.
+pub fn worn_by(depth: Length, wear: Loss) -> Nanometers {
+  claim 0 <= (depth.units - result.units) * 10_000 - depth.units * wear.units < 10_000
+
+  Nanometers.units(depth.units * (10_000 - wear.units) / 10_000)
+}
+
+// Returns what the stamp embosses in place of this depth at `wear_percent`.
 pub fn Foil.worn_depth(self, depth: Length) -> Nanometers {
   claim 0 <= result < depth
 
   // What's lost is `wear_percent` of the depth, and under a picometer more.
   claim 0 <= (depth.units - result.units) * 10_000 - depth.units * @wear_percent.units < 10_000
 
-  Nanometers.units(depth.units * (10_000 - @wear_percent.units) / 10_000)
+  worn_by(depth, @wear_percent)
+}
+
+// Returns the shallowest groove that a stamp embosses, at `wear_percent` or at any stage of life.
+pub fn Foil.shallowest_groove(self) -> Nanometers {
+  claim result <= @worn_depth(@depths_nm.from)
+  claim if @life is some(limits) { result <= worn_by(@depths_nm.from, limits.last_stage()) }
+  claim result == @worn_depth(@depths_nm.from)
+    or (@life is some(limits) and result == worn_by(@depths_nm.from, limits.last_stage()))
+
+  worn = @worn_depth(@depths_nm.from)
+  if @life is some(limits) {
+    min(worn, worn_by(@depths_nm.from, limits.last_stage()))
+  } else {
+    worn
+  }
 }
 
 // Returns the index of the medium that one side's beams travel in.

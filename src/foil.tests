@@ -51,3 +51,56 @@ test "a mistake is reported with its place" {
 
   panic("the mistake was accepted")
 }
+
+fn with_life(fields: Str) -> Foil {
+  read(sample.replace(`"profile"`, `"life": {` + fields + `}, "profile"`))
+}
+
+test "life needs only its tolerance" {
+  expect read(sample).life is none
+  expect with_life(`"tolerance_percent": 0.01`).life == LifeLimits {
+    tolerance_percent: 0.01,
+    least_brightness_percent: 0,
+    step_percent: 2,
+    limit_percent: 30,
+  }
+}
+
+test "life's fields are accepted up to their edges" {
+  fields = each(
+    `"least_brightness_percent": 0`,
+    `"least_brightness_percent": 100`,
+    `"step_percent": 0.01, "limit_percent": 0.01`,
+    `"step_percent": 99.99, "limit_percent": 99.99`,
+  )
+  expect with_life(`"tolerance_percent": 100, ` + fields) succeeds
+}
+
+test "a mistake in life is reported with its place" {
+  (fields, path) = each(
+    (`"step_percent": 2`, "life.tolerance_percent"),
+    (`"tolerance_percent": 0`, "life.tolerance_percent"),
+    (`"tolerance_percent": 100.01`, "life.tolerance_percent"),
+    (`"tolerance_percent": 5.001`, "life.tolerance_percent"),
+    (`"tolerance_percent": 5, "least_brightness_percent": -0.01`, "life.least_brightness_percent"),
+    (`"tolerance_percent": 5, "least_brightness_percent": 100.01`, "life.least_brightness_percent"),
+    (`"tolerance_percent": 5, "step_percent": 0`, "life.step_percent"),
+    (`"tolerance_percent": 5, "step_percent": 30.01`, "life"),
+    (`"tolerance_percent": 5, "limit_percent": 1.99`, "life"),
+    (`"tolerance_percent": 5, "limit_percent": 100`, "life.limit_percent"),
+    (`"tolerance_percent": 5, "step": 2`, "life.step"),
+  )
+  _ = with_life(fields) catch error {
+    expect error.path == path
+    return
+  }
+
+  panic("the mistake was accepted")
+}
+
+test "stages start at 0, and don't pass the limit" {
+  limits = LifeLimits { tolerance_percent: 5, step_percent: 2.5, limit_percent: 7.5 }
+  expect limits.stages() == [0, 2.5, 5, 7.5]
+  expect LifeLimits { ..limits, limit_percent: 7.49 }.stages() == [0, 2.5, 5]
+  expect LifeLimits { ..limits, limit_percent: 2.5 }.stages() == [0, 2.5]
+}

@@ -209,6 +209,20 @@ test "a foil is refused if every depth would be skipped" with scenarios {
   })
 }
 
+test "a foil is refused if a groove would wear too shallow during its life" with scenarios {
+  foil = `
+    {"period_nm": 600, "profile": "sine", "coatings": [{"material": "aluminum", "thickness_nm": 30}],
+    "depths_nm": {"from": 10, "to": 100, "step": 30}, "wavelengths_nm": [532],
+    "life": {"tolerance_percent": 5, "step_percent": 4}}
+    `
+  with_tool(() => {
+    expect run_command("-", input: foil) == CommandResult {
+      exit_code: 2,
+      stderr: "grooves: the shallowest groove wears down to 7.2 nm, which the grid can't resolve: that takes a grid_nm of at most 3.6\n",
+    }
+  })
+}
+
 test "a file that's missing or wrong is refused" with scenarios {
   with_tool(() => {
     expect run_command("x")

@@ -23,7 +23,7 @@ pub type Plan {
     coating.thickness_nm.units * @columns >= 2 * @foil.period_nm.units
   }
   // Even a worn stamp's shallowest groove is two cells deep.
-  claim @foil.worn_depth(@foil.depths_nm.from).units * @columns >= 2 * @foil.period_nm.units
+  claim @foil.shallowest_groove().units * @columns >= 2 * @foil.period_nm.units
   // Every ridge is two cells wide at its foot, and every groove at its mouth.
   claim @outline.narrowest_feature().units * @columns >= 2 * 1_000_000
   claim spans_slopes(@foil, @outline, @columns, @foil.depths_nm.deepest())
@@ -80,7 +80,7 @@ pub proof fn resolves_range(plan: Plan, depth: Length) {
 }
 
 proof fn resolves_between(plan: Plan, depth: Nanometers) {
-  require plan.foil.worn_depth(plan.foil.depths_nm.from) <= depth <= plan.foil.depths_nm.deepest()
+  require plan.foil.shallowest_groove() <= depth <= plan.foil.depths_nm.deepest()
 
   claim plan.resolves_layers(depth)
 
@@ -213,7 +213,7 @@ fn check_layers(foil: Foil, columns: Columns) {
   spec two_cells = 2 * foil.period_nm.units
   claim succeeds
     == (foil.coatings.all(coating => coating.thickness_nm.units * columns >= two_cells)
-      and foil.worn_depth(foil.depths_nm.from).units * columns >= two_cells)
+      and foil.shallowest_groove().units * columns >= two_cells)
 
   for at, coating in foil.coatings {
     if not is_resolved(coating.thickness_nm, foil, columns) {
@@ -221,7 +221,7 @@ fn check_layers(foil: Foil, columns: Columns) {
     }
   }
 
-  shallowest = foil.worn_depth(foil.depths_nm.from)
+  shallowest = foil.shallowest_groove()
   if not is_resolved(shallowest, foil, columns) { fail Refusal.shallow_groove(shallowest) }
 }
 

@@ -1,5 +1,5 @@
 import json
-import ./foil { Coating, DepthStep, Depths, Wear }
+import ./foil { Coating, DepthStep, Depths, LifeLimits, Wear }
 import ./profile
 import ./samples { hologram, only }
 
@@ -185,6 +185,22 @@ test "a groove needs two cells of depth, even when the stamp is worn" {
   }) fails :shallow_groove(9.995)
 }
 
+test "a groove needs two cells of depth at the last stage of its life, and not at the limit" {
+  life = LifeLimits { tolerance_percent: 5, step_percent: 25, limit_percent: 74 }
+  expect Plan(Foil { ..hologram(), depths_nm: only(20), life }) succeeds
+  expect Plan(Foil { ..hologram(), depths_nm: only(19.99), life }) fails :shallow_groove(9.995)
+
+  // The shallowest depth counts even if it's skipped.
+  expect Plan(Foil { ..walled(10, 9, 100, 50), life }) fails :shallow_groove(4.5)
+}
+
+test "a groove that's too shallow both when worn and at the last stage is refused for the worse" {
+  life = LifeLimits { tolerance_percent: 5, step_percent: 25, limit_percent: 50 }
+  shallow = Foil { ..hologram(), depths_nm: only(12), life }
+  expect Plan(Foil { ..shallow, wear_percent: 25 }) fails :shallow_groove(6)
+  expect Plan(Foil { ..shallow, wear_percent: 75 }) fails :shallow_groove(3)
+}
+
 fn slit(width: profile.Fraction) -> Foil {
   Foil { ..hologram(), profile: :points([(0, 1), (0, 0), (width, 0), (width, 1)]) }
 }
@@ -238,6 +254,7 @@ test "any foil is planned or refused, without a panic" (drawn: Foil) {
     Foil { ..hologram(), profile: drawn.profile, wear_percent: drawn.wear_percent },
     Foil { ..hologram(), period_nm: drawn.period_nm, time_step_as: drawn.time_step_as },
     Foil { ..hologram(), coatings: drawn.coatings, grid_nm: drawn.grid_nm },
+    Foil { ..hologram(), life: drawn.life },
   )
   plan = Plan(foil) catch refusal {
     message = refusal.message()
