@@ -309,6 +309,13 @@ pub fn Plan.pinch(self, depth: Length) -> Pinch? {
   pinch_at(depth, @foil, @outline, @columns)
 }
 
+// Returns the thinnest neck or gap that a wall leaves in one groove, if that's under two cells.
+pub fn Plan.pinch_in(self, groove: Nanometers) -> Nanometers? {
+  claim (result is not none) == @is_pinched(groove)
+
+  pinch_size(groove, @foil, @outline, @columns)
+}
+
 fn pinch_at(depth: Length, foil: Foil, outline: Outline, columns: Columns) -> Pinch? {
   new = pinch_size(depth, foil, outline, columns)
   worn = pinch_size(foil.worn_depth(depth), foil, outline, columns)

@@ -185,15 +185,11 @@ fn wear_row(trial: Trial, order: Int, is_chosen: Bool) -> List<Text> {
   if not trial.has_settled() { notes.push("stopped by max_wait_fs") }
   [
     "{short(trial.fresh.depth)} nm",
-    percent(mean_brightness(trial.fresh, order)),
-    percent(mean_brightness(trial.worn, order)),
+    percent(trial.fresh.mean_brightness(order)),
+    percent(trial.worn.mean_brightness(order)),
     sensitivity,
     notes.join("; "),
   ]
-}
-
-fn mean_brightness(embossing: Embossing, order: Int) -> Int {
-  embossing.colors.sum(color => color.brightness(:reflected, order)) / embossing.colors.size
 }
 
 // Names the first color that rules a depth out. The worn stamp's totals are shown nowhere else.

@@ -1,6 +1,8 @@
-// Simulates every depth that no wall pinches, with a new stamp and a worn one, on all the cores.
+// Simulates every depth that no wall pinches, with a new stamp and a worn one, on all the cores. If
+// the foil asks for life, it then follows each depth through its stages of wear.
 import parallel
-import ./foil { Foil }
+import ./foil { Foil, LifeLimits, Loss, worn_by }
+import ./life { Finding, Life, Reading, Stage }
 import ./mesh { Polarization }
 import ./plan { Pinch, Plan, resolves_range }
 import ./solver
@@ -97,6 +99,53 @@ fn try_depth(plan: Plan, depth: Length) -> Trial {
   both: List<Nanometers> = [depth, plan.foil.worn_depth(depth)]
   embossings = parallel.map(both, each_depth => emboss(plan, each_depth))
   Trial { fresh: embossings[0], worn: embossings[1] }
+}
+
+// Returns a life for each depth that has a sensitivity, from the shallowest. There are none unless
+// the foil asks for them.
+pub fn lives(plan: Plan, outcomes: [Outcome]) -> List<Life> {
+  limits = plan.foil.life else return []
+  usable = trials(outcomes).filter(trial => trial.verdict(plan.foil.beam_order) is :sensitivity(_))
+  parallel.map(usable, trial => follow(plan, limits, trial))
+}
+
+// The stages are run one at a time, since none is needed after the first that fails.
+fn follow(plan: Plan, limits: LifeLimits, trial: Trial) -> Life {
+  var stages = List<Stage>()
+  for loss in limits.stages() {
+    stage = try_stage(plan, trial, loss)
+    stages.push(stage)
+    if stage.failure(limits) is some(reason) {
+      return Life { depth: trial.fresh.depth, stages, ended_by: reason }
+    }
+  }
+
+  Life { depth: trial.fresh.depth, stages, ended_by: none }
+}
+
+fn try_stage(plan: Plan, trial: Trial, loss: Loss) -> Stage {
+  groove = worn_by(trial.fresh.depth, loss)
+  if plan.pinch_in(groove) is some(size) {
+    return Stage { wear: loss, finding: :pinched(size), has_settled: true }
+  }
+
+  // The trial has already run two of the grooves.
+  worn = if groove == trial.fresh.depth {
+    trial.fresh
+  } else if groove == trial.worn.depth {
+    trial.worn
+  } else {
+    emboss(plan, groove)
+  }
+
+  order = plan.foil.beam_order
+  finding: Finding = match Trial { fresh: trial.fresh, worn }.verdict(order) {
+    :sensitivity(drift) => :measured(Reading { drift, brightness: worn.mean_brightness(order) })
+    :unbalanced => :unbalanced
+    :too_dim => panic("a depth that's too dim isn't followed")
+  }
+
+  Stage { wear: loss, finding, has_settled: worn.has_settled }
 }
 
 fn emboss(plan: Plan, depth: Nanometers) -> Embossing {

@@ -1,4 +1,5 @@
-import ./foil { Coating, Depths }
+import ./foil { Coating, Depths, Percent }
+import ./life { Reason }
 import ./material
 import ./samples { bare_film, only }
 
@@ -69,4 +70,79 @@ test "a sine's steadiest depth is where its first order peaks" {
   }
 
   expect wear.choose(trials(run(Plan(foil))), 1) == 1
+}
+
+fn lives_of(foil: Foil) -> List<Life> {
+  plan = Plan(foil)
+  lives(plan, run(plan))
+}
+
+// A slow model of one stage, which runs the depth alone with that `wear_percent` and no `life`.
+fn reading_alone(foil: Foil, depth: Length, loss: Loss) -> Reading {
+  alone = Foil { ..foil, depths_nm: only(depth), wear_percent: max(loss, 0.01), life: none }
+  trial = trials(run(Plan(alone)))[0]
+  :sensitivity(drift) = trial.verdict(1) else panic("bare film balances")
+  embossing = if loss == 0 { trial.fresh } else { trial.worn }
+  beams = embossing.colors.map(color => color.brightness(:reflected, 1))
+  Reading { drift: if loss == 0 { 0 } else { drift }, brightness: beams.sum() / beams.size }
+}
+
+test "each stage has the figures that such a wear_percent gives" {
+  life = LifeLimits { tolerance_percent: 100, step_percent: 5, limit_percent: 19.99 }
+  foil = Foil { ..bare_film(), depths_nm: Depths { from: 100.001, to: 250, step: 100 }, life }
+  followed = lives_of(foil)
+  expect followed.map(each_life => each_life.depth) == [100.001, 200.001]
+  for each_life in followed {
+    expect each_life.stages.map(stage => stage.wear) == [0, 5, 10, 15]
+    expect each_life.ended_by is none
+    for stage in each_life.stages {
+      expect stage.reading() == reading_alone(foil, each_life.depth, stage.wear)
+    }
+  }
+}
+
+test "a life ends at the first stage that's beyond a limit" {
+  // A groove this shallow dims steadily as it wears.
+  foil = Foil { ..bare_film(), depths_nm: only(100) }
+  reading = reading_alone(foil, 100, 6)
+  (drift, brightness) =
+    (Percent.units(reading.drift / 100), Percent.units(reading.brightness / 100))
+  (life, reason): (LifeLimits, Reason) = each(
+    (LifeLimits { tolerance_percent: drift - 0.01 }, Reason.drift(reading.drift)),
+    (
+      LifeLimits { tolerance_percent: 100, least_brightness_percent: brightness + 0.01 },
+      Reason.brightness(reading.brightness),
+    ),
+  )
+  [ended] = lives_of(Foil { ..foil, life }) else panic("there's one depth")
+  expect ended.stages.map(stage => stage.wear) == [0, 2, 4, 6]
+  expect ended.ended_by == reason and ended.length() == 4
+}
+
+test "a pinch ends a life though later stages are clear, and a skipped depth has none" {
+  metal = material.Drude { plasma_ev: 4, damping_ev: 0.3 }
+  foil = Foil {
+    ..bare_film(),
+    profile: :square,
+    depths_nm: Depths { from: 200, to: 300, step: 100 },
+    coatings: [Coating { material: :metal(metal), thickness_nm: 185 }],
+    wavelengths_nm: [650],
+    grid_nm: 25,
+    life: LifeLimits { tolerance_percent: 100, step_percent: 35, limit_percent: 70 },
+  }
+
+  [ended] = lives_of(foil) else panic("one depth is skipped")
+  expect ended.depth == 300 and ended.ended_by == :pinch(10) and ended.stages.size == 2
+  expect Plan(foil).pinch_in(90) is none
+}
+
+test "no depth is followed without life, or without a sensitivity" {
+  life = LifeLimits { tolerance_percent: 100 }
+  unbalanced = Foil { ..bare_film(), period_nm: 500, wavelengths_nm: [756], beam_order: 0, life }
+  foil = each(
+    bare_film(),
+    Foil { ..bare_film(), base_index: 1, life },
+    Foil { ..unbalanced, profile: :square, depths_nm: only(300), grid_nm: 50 },
+  )
+  expect lives_of(foil).is_empty()
 }

@@ -36,6 +36,11 @@ pub fn Embossing.is_balanced(self) -> Bool {
   @colors.all(color => color.along.is_balanced() and color.across.is_balanced())
 }
 
+// Returns a reflected beam's brightness, averaged over the colors.
+pub fn Embossing.mean_brightness(self, order: Int) -> Int {
+  @colors.sum(color => color.brightness(:reflected, order)) / @colors.size
+}
+
 pub fn Trial.has_settled(self) -> Bool { @fresh.has_settled and @worn.has_settled }
 
 // How far one color's reflected beam moves with wear, up or down.
