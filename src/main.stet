@@ -8,6 +8,7 @@ import system
 import ./detector
 import ./export
 import ./foil
+import ./life
 import ./plan { Plan }
 import ./report
 import ./sweep
@@ -28,6 +29,10 @@ const output_lost = 3
 
 fn complain(exit_code: u8, message: Str) -> u8 {
   io.report(exit_code, "grooves: {system.unquoted_line(message)}")
+}
+
+fn complain_of_divergence() -> u8 {
+  complain(nothing_chosen, "the fields grew without bound, so no depth can be chosen")
 }
 
 fn main() -> u8 {
@@ -52,15 +57,18 @@ fn main() -> u8 {
 // Returns the exit code.
 fn print_results(plan: Plan, is_json: Bool) -> u8 {
   // What's printed is this plan's outcomes, with the choice that its own beam makes among them.
-  claim if result != output_lost and sweep.run(plan) returns outcomes {
+  claim if result != output_lost
+      and sweep.run(plan) returns outcomes
+      and sweep.lives(plan, outcomes) returns lives {
     chosen = wear.choose(sweep.trials(outcomes), plan.foil.beam_order)
     expected = if is_json {
       export.text(plan, outcomes, chosen)
     } else {
-      report.text(plan, outcomes, chosen)
+      report.text(plan, outcomes, chosen, lives)
     }
 
-    io.printed() == expected.bytes and result == if chosen is none { 1 } else { 0 }
+    has_answer = chosen is not none and (plan.foil.life is none or life.longest(lives) is not none)
+    io.printed() == expected.bytes and result == if has_answer { 0 } else { 1 }
   }
 
   // Nobody is told that all went well if the light didn't add up at any depth.
@@ -78,10 +86,8 @@ fn print_results(plan: Plan, is_json: Bool) -> u8 {
     }
   }
 
-  outcomes = sweep.run(plan) catch detector.Diverged(_) {
-    return complain(nothing_chosen, "the fields grew without bound, so no depth can be chosen")
-  }
-
+  outcomes = sweep.run(plan) catch detector.Diverged(_) { return complain_of_divergence() }
+  lives = sweep.lives(plan, outcomes) catch detector.Diverged(_) { return complain_of_divergence() }
   chosen = wear.choose(sweep.trials(outcomes), plan.foil.beam_order)
 
   // The prover can find this alone, but only by a long search.
@@ -93,12 +99,13 @@ fn print_results(plan: Plan, is_json: Bool) -> u8 {
   output = if is_json {
     export.text(plan, outcomes, chosen)
   } else {
-    report.text(plan, outcomes, chosen)
+    report.text(plan, outcomes, chosen, lives)
   }
 
   io.with_stdout(print => print(output)) catch e {
     return complain(output_lost, "the output is incomplete: {e}")
   }
 
-  if chosen is none { nothing_chosen } else { 0 }
+  lacks_life = plan.foil.life is not none and life.longest(lives) is none
+  if chosen is none or lacks_life { nothing_chosen } else { 0 }
 }

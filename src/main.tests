@@ -209,6 +209,47 @@ test "a foil is refused if every depth would be skipped" with scenarios {
   })
 }
 
+fn with_life(foil: Str, fields: Str) -> Text {
+  foil.replace(`"profile"`, `"life": {` + fields + `}, "profile"`)
+}
+
+test "life adds its table and its last line, and changes nothing else" with scenarios {
+  foil = with_life(film, `"tolerance_percent": 20, "step_percent": 10, "limit_percent": 15`)
+  table = `
+    Life in steps of 10% up to 15%, with at most 20% drift and at least 0% brightness
+     depth  life   drift
+    100 nm    0%   0.00%  ends at 10%: drifts 21.86%
+    200 nm   10%  18.00%  lasts to the limit; longest
+    `
+  stdout =
+    film_report.replace("\nLeast", "\n{table}\n\nLeast") + "Longest life: 200 nm, to 10% wear\n"
+  with_tool(() => {
+    expect run_command("-", input: foil) == CommandResult { stdout }
+  })
+}
+
+test "the exit code is 1 if no depth lasts one step, though one is still chosen" with scenarios {
+  with_tool(() => {
+    result = run_command("-", input: with_life(film, `"tolerance_percent": 1, "limit_percent": 2`))
+    expect result.exit_code == 1
+    expect result.stdout.ends_with("\nLeast sensitive to wear: 200 nm\nNo depth lasts one step.\n")
+  })
+}
+
+test "with no depth to follow, life still has its headings, and the hints come once"
+    with scenarios {
+  headings = `
+    Life in steps of 2% up to 30%, with at most 5% drift and at least 0% brightness
+    depth  life  drift
+    `
+  with_tool(() => {
+    plain = run_command("-", input: coarse_film).stdout
+    stdout = plain.replace("\nAt 756", "\n\n{headings}\nAt 756") + "No depth lasts one step.\n"
+    expect run_command("-", input: with_life(coarse_film, `"tolerance_percent": 5`))
+      == CommandResult { exit_code: 1, stdout }
+  })
+}
+
 test "a foil is refused if a groove would wear too shallow during its life" with scenarios {
   foil = `
     {"period_nm": 600, "profile": "sine", "coatings": [{"material": "aluminum", "thickness_nm": 30}],

@@ -1,7 +1,8 @@
 // The results as tables, for a person to read.
 import unicode { Align }
 import ./energy { Budget, Side }
-import ./foil { Foil }
+import ./foil { Foil, LifeLimits, Percent }
+import ./life { Life, Reason }
 import ./orders
 import ./plan { Pinch, Plan }
 import ./sweep { Outcome }
@@ -9,13 +10,19 @@ import ./units { Nanometers, short }
 import ./warnings
 import ./wear { Color, Embossing, Trial }
 
+const stopped_note = "stopped by max_wait_fs"
+
 // `chosen` is a position among the depths that ran.
-pub fn text(plan: Plan, outcomes: [Outcome], chosen: Size?) -> Text {
+pub fn text(plan: Plan, outcomes: [Outcome], chosen: Size?, lives: [Life]) -> Text {
   spec ran = sweep.trials(outcomes)
   spec best = chosen.map(at => ran[at].fresh.depth)
   claim every trial in ran { result.contains(depth_section(plan.foil, trial.fresh)) }
   claim result.contains(wear_table(outcomes, plan.foil.beam_order, best))
-  claim result.ends_with(conclusion(best))
+  claim if plan.foil.life is none {
+    result.ends_with(conclusion(best))
+  } else {
+    result.ends_with(conclusion(best) + life_conclusion(lives))
+  }
 
   // No doubtful figure is shown without its warning.
   claim every at, coating in plan.foil.coatings {
@@ -44,14 +51,18 @@ pub fn text(plan: Plan, outcomes: [Outcome], chosen: Size?) -> Text {
   }
 
   report += "\nReflected order {foil.beam_order}, averaged over the colors, "
-  report += "as the stamp loses {foil.wear_percent.text().without_trailing_zeros()}% of its depth\n"
+  report += "as the stamp loses {short_percent(foil.wear_percent)} of its depth\n"
   report += wear_table(outcomes, foil.beam_order, chosen_depth)
-  if trials.any(trial => trial.verdict(foil.beam_order) == :unbalanced) {
+  if foil.life is some(limits) { report += life_section(limits, lives) }
+  if trials.any(trial => trial.verdict(foil.beam_order) == :unbalanced)
+      or lives.any(each_life => each_life.ended_by == :unbalanced) {
     report += grazing_hints(plan)
   }
 
   report += warning_lines(warnings.list(foil))
-  report + conclusion(chosen_depth)
+  report += conclusion(chosen_depth)
+  if foil.life is not none { report += life_conclusion(lives) }
+  report
 }
 
 fn warning_lines(texts: [Text]) -> Text {
@@ -72,6 +83,13 @@ fn conclusion(chosen: Nanometers?) -> Text {
     none => "\nNo depth can be chosen.\n"
   }
 }
+
+fn life_conclusion(lives: [Life]) -> Text {
+  at = life.longest(lives) else return "No depth lasts one step.\n"
+  "Longest life: {short(lives[at].depth)} nm, to {short_percent(lives[at].length())} wear\n"
+}
+
+fn short_percent(share: Percent) -> Text { "{share.text().without_trailing_zeros()}%" }
 
 fn percent(millionths: Int) -> Text { "{(F64(millionths) / 10_000.0).to_fixed(2)}%" }
 
@@ -156,9 +174,11 @@ fn skipped_row(pinch: Pinch) -> List<Text> {
   claim result.size == 5 and result[0] == "{short(pinch.depth)} nm"
   claim result[4].starts_with("not run") and every column in 1..4 { result[column] == "-" }
 
-  reason = "a wall leaves a neck or a gap of {short(pinch.size)} nm when {pinch.stamp.name}"
+  reason = "{pinch_note(pinch.size)} when {pinch.stamp.name}"
   ["{short(pinch.depth)} nm", "-", "-", "-", "not run: {reason}"]
 }
+
+fn pinch_note(size: Nanometers) -> Text { "a wall leaves a neck or a gap of {short(size)} nm" }
 
 fn wear_row(trial: Trial, order: Int, is_chosen: Bool) -> List<Text> {
   claim result.size == 5 and result[0] == "{short(trial.fresh.depth)} nm"
@@ -182,7 +202,7 @@ fn wear_row(trial: Trial, order: Int, is_chosen: Bool) -> List<Text> {
   }
 
   if is_chosen { notes.push("chosen") }
-  if not trial.has_settled() { notes.push("stopped by max_wait_fs") }
+  if not trial.has_settled() { notes.push(stopped_note) }
   [
     "{short(trial.fresh.depth)} nm",
     percent(trial.fresh.mean_brightness(order)),
@@ -208,6 +228,41 @@ fn imbalance(trial: Trial) -> Text {
   }
 
   panic("an unbalanced trial has an unbalanced color")
+}
+
+fn life_section(limits: LifeLimits, lives: [Life]) -> Text {
+  "\nLife in steps of {short_percent(limits.step_percent)} "
+    + "up to {short_percent(limits.limit_percent)}, "
+    + "with at most {short_percent(limits.tolerance_percent)} drift "
+    + "and at least {short_percent(limits.least_brightness_percent)} brightness\n"
+    + unicode.format_table(life_rows(lives), [:right, :right, :right, :left])
+}
+
+fn life_rows(lives: [Life]) -> List<List<Text>> {
+  longest = life.longest(lives)
+  var rows: List<List<Text>> = [["depth", "life", "drift"]]
+  for at, each_life in lives { rows.push(life_row(each_life, longest == at)) }
+  rows
+}
+
+fn life_row(shown: Life, is_longest: Bool) -> List<Text> {
+  var note = match shown.ended_by {
+    some(reason) => "ends at {short_percent(shown.last_stage().wear)}: {reason_note(reason)}"
+    none => "lasts to the limit"
+  }
+
+  if is_longest { note += "; longest" }
+  if not shown.has_settled() { note += "; {stopped_note}" }
+  ["{short(shown.depth)} nm", short_percent(shown.length()), percent(shown.worst_drift()), note]
+}
+
+fn reason_note(reason: Reason) -> Text {
+  match reason {
+    :pinch(size) => pinch_note(size)
+    :unbalanced => "doesn't balance"
+    :drift(millionths) => "drifts {percent(millionths)}"
+    :brightness(millionths) => "only {percent(millionths)} bright"
+  }
 }
 
 fn grazing_hints(plan: Plan) -> Text {

@@ -18,3 +18,9 @@ check picometer_pinch 0
 check grazing_silver 1
 check own_metal 0 --json
 check smooth_silver 0 --json
+check life_drift 0
+check life_brightness 0
+check life_pinch 0
+check life_unbalanced 0
+check life_to_limit 0
+check life_none 1
