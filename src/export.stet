@@ -1,7 +1,8 @@
 // The results as JSON, for another program to read. Shares are fractions of the incoming light.
 import json { Json }
 import ./energy { Budget, Route, Side }
-import ./foil { Foil }
+import ./foil { Foil, Loss }
+import ./life
 import ./plan { Pinch, Plan, Stamp }
 import ./stability { TimeStep }
 import ./sweep { Outcome }
@@ -17,6 +18,8 @@ data Results {
   depths: List<Depth>,
   skipped: List<Skipped>,
   warnings: List<Text>,
+  // It's left out unless the foil asks for it. A single optional would be written as null.
+  life: Lives??,
 }
 
 data Depth { status: Status, sensitivity: F64?, new: Embossing, worn: Embossing }
@@ -39,17 +42,33 @@ data Beam { side: Side, order: Int, angle_degrees: F64, brightness: Light }
 
 data Light { unpolarized: F64, along: F64, across: F64 }
 
-Results is Json { writes_null = true }
-Depth is Json { writes_null = true }
+data Lives { chosen_depth_nm: Nanometers?, depths: List<Life> }
 
-// `chosen` is a position among the depths that ran.
-pub fn text(plan: Plan, outcomes: [Outcome], chosen: Size?) -> Text {
-  claim json.means(result, results(plan, outcomes, chosen))
-
-  json.encode(results(plan, outcomes, chosen)) + "\n"
+data Life {
+  depth_nm: Nanometers,
+  life_percent: Loss,
+  ended_by: Reason?,
+  has_settled: Bool,
+  stages: List<Stage>,
 }
 
-fn results(plan: Plan, outcomes: [Outcome], chosen: Size?) -> Results {
+type Reason = pinch | unbalanced | drift | brightness
+
+data Stage { wear_percent: Loss, drift: F64, brightness: F64 }
+
+Results is Json { writes_null = true }
+Depth is Json { writes_null = true }
+Lives is Json { writes_null = true }
+Life is Json { writes_null = true }
+
+// `chosen` is a position among the depths that ran.
+pub fn text(plan: Plan, outcomes: [Outcome], chosen: Size?, lives: [life.Life]) -> Text {
+  claim json.means(result, results(plan, outcomes, chosen, lives))
+
+  json.encode(results(plan, outcomes, chosen, lives)) + "\n"
+}
+
+fn results(plan: Plan, outcomes: [Outcome], chosen: Size?, lives: [life.Life]) -> Results {
   spec ran = sweep.trials(outcomes)
   claim result.depths.size == ran.size
     and every at, shown in result.depths { shows_trial(shown, ran[at], result.beam_order) }
@@ -77,6 +96,7 @@ fn results(plan: Plan, outcomes: [Outcome], chosen: Size?) -> Results {
     skipped: sweep.pinches(outcomes)
       .map(pinch => Skipped { depth_nm: pinch.depth, stamp: pinch.stamp, pinch_nm: pinch.size }),
     warnings: warnings.list(plan.foil),
+    life: if plan.foil.life is none { none } else { some(some(all_lives(lives))) },
   }
 }
 
@@ -171,5 +191,41 @@ fn light(source: wear.Color, share: fn(Budget) -> Int) -> Light {
     unpolarized: fraction(source.unpolarized(share)),
     along: fraction(share(source.along)),
     across: fraction(share(source.across)),
+  }
+}
+
+fn all_lives(source: [life.Life]) -> Lives {
+  Lives {
+    chosen_depth_nm: life.longest(source).map(at => source[at].depth),
+    depths: source.map(one_life),
+  }
+}
+
+fn one_life(source: life.Life) -> Life {
+  Life {
+    depth_nm: source.depth,
+    life_percent: source.length(),
+    ended_by: source.ended_by.map(reason),
+    has_settled: source.has_settled(),
+    stages: source.stages.filter_map(stage),
+  }
+}
+
+fn reason(source: life.Reason) -> Reason {
+  match source {
+    :pinch(_) => :pinch
+    :unbalanced => :unbalanced
+    :drift(_) => :drift
+    :brightness(_) => :brightness
+  }
+}
+
+// Returns none for a stage that was pinched or didn't balance.
+fn stage(source: life.Stage) -> Stage? {
+  reading = try source.reading()
+  Stage {
+    wear_percent: source.wear,
+    drift: fraction(reading.drift),
+    brightness: fraction(reading.brightness),
   }
 }

@@ -62,7 +62,7 @@ fn print_results(plan: Plan, is_json: Bool) -> u8 {
       and sweep.lives(plan, outcomes) returns lives {
     chosen = wear.choose(sweep.trials(outcomes), plan.foil.beam_order)
     expected = if is_json {
-      export.text(plan, outcomes, chosen)
+      export.text(plan, outcomes, chosen, lives)
     } else {
       report.text(plan, outcomes, chosen, lives)
     }
@@ -97,7 +97,7 @@ fn print_results(plan: Plan, is_json: Bool) -> u8 {
   }
 
   output = if is_json {
-    export.text(plan, outcomes, chosen)
+    export.text(plan, outcomes, chosen, lives)
   } else {
     report.text(plan, outcomes, chosen, lives)
   }

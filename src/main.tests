@@ -250,6 +250,31 @@ test "with no depth to follow, life still has its headings, and the hints come o
   })
 }
 
+test "life only adds to the end of the JSON" with scenarios {
+  foil = each(film, coarse_film)
+  with_tool(() => {
+    plain = run_command("--json -", input: foil).stdout
+    expect not plain.contains("life")
+    asked = with_life(foil, `"tolerance_percent": 20, "step_percent": 7, "limit_percent": 14`)
+    expect run_command("--json -", input: asked).stdout
+      .starts_with(plain.trim_suffix("}\n") + `,"life":{"chosen_depth_nm":`)
+  })
+}
+
+test "JSON has null for a life that nothing ends, and if no life is named" with scenarios {
+  with_tool(() => {
+    lasting = with_life(film, `"tolerance_percent": 100, "limit_percent": 2`)
+    expect run_command("--json -", input: lasting).stdout
+        .count(`"life_percent":2.00,"ended_by":null`)
+      == 2
+
+    result = run_command("--json -", input: lasting.replace(`100, "limit`, `1, "limit`))
+    expect result.exit_code == 1 and result.stdout.contains(`"life":{"chosen_depth_nm":null,`)
+    expect result.stdout.count(`"life_percent":0.00,"ended_by":"drift"`) == 2
+    expect result.stdout.count(`"wear_percent":2.00`) == 2
+  })
+}
+
 test "a foil is refused if a groove would wear too shallow during its life" with scenarios {
   foil = `
     {"period_nm": 600, "profile": "sine", "coatings": [{"material": "aluminum", "thickness_nm": 30}],

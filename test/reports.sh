@@ -24,3 +24,4 @@ check life_pinch 0
 check life_unbalanced 0
 check life_to_limit 0
 check life_none 1
+check life_stages 0 --json
