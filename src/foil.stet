@@ -83,13 +83,16 @@ pub fn Depths.list(self) -> List<Length> {
 
 fn LifeLimits.steps(self) -> Size { @limit_percent.units / @step_percent.units }
 
-pub fn LifeLimits.last_stage(self) -> Wear { @step_percent * @steps() }
+pub fn LifeLimits.last_stage(self) -> Wear {
+  claim result <= @limit_percent < result + @step_percent
+
+  @step_percent * @steps()
+}
 
 // Lists 0, and each whole step beyond it that doesn't pass the limit.
 pub fn LifeLimits.stages(self) -> List<Loss> {
   claim result.size > 1 and result[result.size - 1] == @last_stage()
   claim every at, wear in result { wear == @step_percent * at and wear <= @last_stage() }
-  claim @last_stage() <= @limit_percent < @last_stage() + @step_percent
 
   List.filled_by(@steps() + 1, at => @step_percent * at)
 }

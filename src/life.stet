@@ -22,6 +22,14 @@ fn millionths(share: Percent) -> Int { share.units * 100 }
 
 // Returns the first reason that this stage fails for, or none if it passes.
 pub fn Stage.failure(self, limits: LifeLimits) -> Reason? {
+  // A hundredth of a percent is 100 millionths.
+  spec most_drift = limits.tolerance_percent.units * 100
+  spec least_brightness = limits.least_brightness_percent.units * 100
+  claim (result is none)
+    == (@finding is :measured(reading)
+      and reading.drift <= most_drift
+      and reading.brightness >= least_brightness)
+
   match @finding {
     :pinched(size) => :pinch(size)
     :unbalanced => :unbalanced
@@ -48,6 +56,14 @@ pub fn Life.length(self) -> Loss { @passed().last()?.wear else 0 }
 
 // Only the stages that passed count, so it's 0 if none did.
 pub fn Life.worst_drift(self) -> Int {
+  claim every stage in @passed() {
+    if stage.finding is :measured(reading) { reading.drift <= result }
+  }
+
+  claim result == 0 or any stage in @passed() {
+    stage.finding is :measured(reading) and reading.drift == result
+  }
+
   @passed().filter_map(stage => stage.reading()?.drift).max() else 0
 }
 
@@ -61,8 +77,33 @@ fn Life.beats(self, other: Life) -> Bool {
 
 // Returns the position of the life to name, or none if no depth lasts one step.
 pub fn longest(lives: [Life]) -> Size? {
+  claim (result is none) == every life in lives { life.length() == 0 }
+
+  // No depth outlasts the one that's named.
+  claim if result is some(named) {
+    named < lives.size and every life in lives { life.length() <= lives[named].length() }
+  }
+
+  // A tie goes to the smaller worst drift, and then to the shallower depth.
+  claim if result is some(named) {
+    every life in lives {
+      if life.length() == lives[named].length() {
+        (lives[named].worst_drift(), lives[named].depth) <= (life.worst_drift(), life.depth)
+      }
+    }
+  }
+
   var best: Size? = none
   for at, life in lives {
+    invariant if best is some(leader) { leader < at and lives[leader].length() > 0 }
+    invariant every earlier in 0..at {
+      if best is some(leader) {
+        not lives[earlier].beats(lives[leader])
+      } else {
+        lives[earlier].length() == 0
+      }
+    }
+
     if life.length() > 0 and (best is not some(leader) or life.beats(lives[leader])) { best = at }
   }
 

@@ -1,6 +1,6 @@
 // Chooses the grid and the time step for a foil, or refuses the foil. The solver takes only a Plan,
 // so it can't be given a foil that would have been refused.
-import ./foil { Foil }
+import ./foil { Foil, Loss, worn_by }
 import ./material { Energy }
 import ./orders
 import ./profile { Outline, Segment }
@@ -77,6 +77,16 @@ pub proof fn resolves_range(plan: Plan, depth: Length) {
   // A shallower groove has gentler slopes, and wear keeps depths in their order.
   resolves_between(plan, depth)
   resolves_between(plan, plan.foil.worn_depth(depth))
+}
+
+// The same two checks cover every stage of life.
+pub proof fn resolves_stage(plan: Plan, depth: Length, loss: Loss) {
+  require plan.foil.depths_nm.from <= depth <= plan.foil.depths_nm.deepest()
+  require plan.foil.life is some(limits) and loss <= limits.last_stage()
+
+  claim plan.resolves_layers(worn_by(depth, loss))
+
+  resolves_between(plan, worn_by(depth, loss))
 }
 
 proof fn resolves_between(plan: Plan, depth: Nanometers) {

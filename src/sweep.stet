@@ -4,7 +4,7 @@ import parallel
 import ./foil { Foil, LifeLimits, Loss, worn_by }
 import ./life { Finding, Life, Reading, Stage }
 import ./mesh { Polarization }
-import ./plan { Pinch, Plan, resolves_range }
+import ./plan { Pinch, Plan, resolves_range, resolves_stage }
 import ./solver
 import ./units { Length, Nanometers }
 import ./wear { Color, Embossing, Trial }
@@ -57,6 +57,24 @@ pub spec fn is_outcome_of(outcome: Outcome, plan: Plan, depth: Length) -> Bool {
   }
 }
 
+// Whether simulating a groove is allowed, and gives this embossing.
+spec fn is_simulated(embossing: Embossing, plan: Plan) -> Bool {
+  plan.resolves(embossing.depth) and emboss(plan, embossing.depth) returns run and run == embossing
+}
+
+// Whether this is at a depth in the plan's range, and both its embossings are the plan's own.
+spec fn is_own_trial(trial: Trial, plan: Plan) -> Bool {
+  plan.foil.depths_nm.from <= trial.fresh.depth <= plan.foil.depths_nm.deepest()
+    and is_simulated(trial.fresh, plan)
+    and is_simulated(trial.worn, plan)
+}
+
+pub spec fn has_own_trials(outcomes: [Outcome], plan: Plan) -> Bool {
+  every outcome in outcomes {
+    if outcome is :ran(trial) { is_own_trial(trial, plan) }
+  }
+}
+
 // Returns an outcome for each depth, from the shallowest.
 pub fn run(plan: Plan) -> List<Outcome> {
   spec depths = plan.foil.depths_nm.list()
@@ -68,6 +86,8 @@ pub fn run(plan: Plan) -> List<Outcome> {
   claim if succeeds {
     every at, outcome in result { outcome == run_or_skip(plan, depths[at]) }
   }
+
+  claim if succeeds { has_own_trials(result, plan) }
 
   parallel.map(plan.foil.depths_nm.list(), depth => run_or_skip(plan, depth))
 }
@@ -82,6 +102,8 @@ fn run_or_skip(plan: Plan, depth: Length) -> Outcome {
       :skipped(pinch) => plan.pinch(depth) == pinch
     }
   }
+
+  claim if succeeds and result is :ran(trial) { is_own_trial(trial, plan) }
 
   if plan.pinch(depth) is some(pinch) { :skipped(pinch) } else { :ran(try_depth(plan, depth)) }
 }
@@ -104,15 +126,80 @@ fn try_depth(plan: Plan, depth: Length) -> Trial {
 // Returns a life for each depth that has a sensitivity, from the shallowest. There are none unless
 // the foil asks for them.
 pub fn lives(plan: Plan, outcomes: [Outcome]) -> List<Life> {
+  proved require has_own_trials(outcomes, plan)
+
+  spec followed =
+    trials(outcomes).filter(trial => trial.verdict(plan.foil.beam_order) is :sensitivity(_))
+  claim if plan.foil.life is none { succeeds and result.is_empty() }
+  claim if succeeds and plan.foil.life is some(asked) {
+    result.size == followed.size
+      and every at, found in result { found == follow(plan, asked, followed[at]) }
+  }
+
   limits = plan.foil.life else return []
   usable = trials(outcomes).filter(trial => trial.verdict(plan.foil.beam_order) is :sensitivity(_))
+  prove every trial in usable { outcomes.has(:ran(trial)) }
+  prove every trial in usable { is_own_trial(trial, plan) }
   parallel.map(usable, trial => follow(plan, limits, trial))
+}
+
+// Whether the groove that this much wear leaves can be simulated, balances and meets both limits.
+spec fn bears(plan: Plan, limits: LifeLimits, fresh: Embossing, loss: Loss) -> Bool {
+  (groove, order) = (worn_by(fresh.depth, loss), plan.foil.beam_order)
+  plan.resolves(groove)
+    and emboss(plan, groove) returns worn
+    and worn.colors.size == fresh.colors.size
+    and worn.is_balanced()
+    and Trial { fresh, worn }.verdict(order) is :sensitivity(drift)
+    and drift <= limits.tolerance_percent.units * 100
+    and worn.mean_brightness(order) >= limits.least_brightness_percent.units * 100
 }
 
 // The stages are run one at a time, since none is needed after the first that fails.
 fn follow(plan: Plan, limits: LifeLimits, trial: Trial) -> Life {
+  proved require is_own_trial(trial, plan) and plan.foil.life == limits
+
+  spec losses = limits.stages()
+  claim if succeeds {
+    result.depth == trial.fresh.depth
+      and result.stages.size <= losses.size
+      and every at, stage in result.stages { stage == try_stage(plan, trial, losses[at]) }
+  }
+
+  claim if succeeds { result.ended_by == result.last_stage().failure(limits) }
+  claim if succeeds {
+    every stage in result.passed() { stage.failure(limits) is none }
+  }
+
+  // Nobody is told that a stamp lasts through a stage that it doesn't bear.
+  claim if succeeds and result.length() > 0 {
+    every at, loss in losses {
+      if loss <= result.length() { at < result.passed().size and result.stages[at].wear == loss }
+    }
+  }
+
+  claim if succeeds {
+    every stage in result.passed() { bears(plan, limits, trial.fresh, stage.wear) }
+  }
+
+  // Nobody is told to retire a stamp early.
+  claim if succeeds and result.ended_by is none { result.length() == limits.last_stage() }
+  claim if succeeds and result.ended_by is not none {
+    failed = result.last_stage().wear
+    not bears(plan, limits, trial.fresh, failed)
+      and result.length() == max(failed - limits.step_percent, 0)
+  }
+
   var stages = List<Stage>()
-  for loss in limits.stages() {
+  for at, loss in limits.stages() {
+    invariant stages.size == at
+    invariant every done in 0..at {
+      stages[done] == try_stage(plan, trial, losses[done])
+        and stages[done].wear == losses[done]
+        and stages[done].failure(limits) is none
+        and bears(plan, limits, trial.fresh, stages[done].wear)
+    }
+
     stage = try_stage(plan, trial, loss)
     stages.push(stage)
     if stage.failure(limits) is some(reason) {
@@ -124,6 +211,29 @@ fn follow(plan: Plan, limits: LifeLimits, trial: Trial) -> Life {
 }
 
 fn try_stage(plan: Plan, trial: Trial, loss: Loss) -> Stage {
+  proved require is_own_trial(trial, plan)
+  proved require plan.foil.life is some(limits) and loss <= limits.last_stage()
+
+  claim if succeeds { result.wear == loss }
+  claim if succeeds and plan.foil.life is some(limits) {
+    (result.failure(limits) is none) == bears(plan, limits, trial.fresh, loss)
+  }
+
+  // The figures are those of a trial with this much wear.
+  spec worn_groove = worn_by(trial.fresh.depth, loss)
+  claim if succeeds {
+    (result.finding is :pinched(_)) == plan.is_pinched(worn_groove)
+  }
+
+  claim if succeeds and result.finding is :measured(reading) {
+    plan.resolves(worn_groove)
+      and emboss(plan, worn_groove) returns embossing
+      and Trial { fresh: trial.fresh, worn: embossing }.verdict(plan.foil.beam_order)
+        == :sensitivity(reading.drift)
+      and reading.brightness == embossing.mean_brightness(plan.foil.beam_order)
+  }
+
+  proof resolves_stage(plan, trial.fresh.depth, loss)
   groove = worn_by(trial.fresh.depth, loss)
   if plan.pinch_in(groove) is some(size) {
     return Stage { wear: loss, finding: :pinched(size), has_settled: true }

@@ -38,6 +38,10 @@ pub fn Embossing.is_balanced(self) -> Bool {
 
 // Returns a reflected beam's brightness, averaged over the colors.
 pub fn Embossing.mean_brightness(self, order: Int) -> Int {
+  // It's rounded down to a millionth.
+  spec total = @colors.sum(color => color.brightness(:reflected, order))
+  claim result * @colors.size <= total < (result + 1) * @colors.size
+
   @colors.sum(color => color.brightness(:reflected, order)) / @colors.size
 }
 
