@@ -86,6 +86,12 @@ fn results(plan: Plan, outcomes: [Outcome], chosen: Size?, lives: [life.Life]) -
     none => result.chosen_depth_nm is none
   }
 
+  claim if plan.foil.life is none {
+    result.life is none
+  } else {
+    result.life is some(some(shown)) and shows_lives(shown, lives)
+  }
+
   trials = sweep.trials(outcomes)
   Results {
     cell_nm: plan.cell(),
@@ -194,7 +200,21 @@ fn light(source: wear.Color, share: fn(Budget) -> Int) -> Light {
   }
 }
 
+// Whether it has each depth with its own life, and names the longest.
+spec fn shows_lives(shown: Lives, source: [life.Life]) -> Bool {
+  shown.depths.size == source.size
+    and every at, each_life in shown.depths {
+      each_life.depth_nm == source[at].depth and each_life.life_percent == source[at].length()
+    }
+    and match life.longest(source) {
+      some(named) => shown.chosen_depth_nm == source[named].depth
+      none => shown.chosen_depth_nm is none
+    }
+}
+
 fn all_lives(source: [life.Life]) -> Lives {
+  claim shows_lives(result, source)
+
   Lives {
     chosen_depth_nm: life.longest(source).map(at => source[at].depth),
     depths: source.map(one_life),

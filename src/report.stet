@@ -18,6 +18,7 @@ pub fn text(plan: Plan, outcomes: [Outcome], chosen: Size?, lives: [Life]) -> Te
   spec best = chosen.map(at => ran[at].fresh.depth)
   claim every trial in ran { result.contains(depth_section(plan.foil, trial.fresh)) }
   claim result.contains(wear_table(outcomes, plan.foil.beam_order, best))
+  claim if plan.foil.life is some(limits) { result.contains(life_section(limits, lives)) }
   claim if plan.foil.life is none {
     result.ends_with(conclusion(best))
   } else {
@@ -85,6 +86,14 @@ fn conclusion(chosen: Nanometers?) -> Text {
 }
 
 fn life_conclusion(lives: [Life]) -> Text {
+  claim if life.longest(lives) is some(named) {
+    result.ends_with(
+      ": {short(lives[named].depth)} nm, to {short_percent(lives[named].length())} wear\n"
+    )
+  } else {
+    result.starts_with("No depth")
+  }
+
   at = life.longest(lives) else return "No depth lasts one step.\n"
   "Longest life: {short(lives[at].depth)} nm, to {short_percent(lives[at].length())} wear\n"
 }
@@ -231,14 +240,24 @@ fn imbalance(trial: Trial) -> Text {
 }
 
 fn life_section(limits: LifeLimits, lives: [Life]) -> Text {
+  claim result.ends_with(life_table(lives))
+
   "\nLife in steps of {short_percent(limits.step_percent)} "
     + "up to {short_percent(limits.limit_percent)}, "
     + "with at most {short_percent(limits.tolerance_percent)} drift "
     + "and at least {short_percent(limits.least_brightness_percent)} brightness\n"
-    + unicode.format_table(life_rows(lives), [:right, :right, :right, :left])
+    + life_table(lives)
+}
+
+fn life_table(lives: [Life]) -> Text {
+  unicode.format_table(life_rows(lives), [:right, :right, :right, :left])
 }
 
 fn life_rows(lives: [Life]) -> List<List<Text>> {
+  claim result.size == lives.size + 1 and every at, each_life in lives {
+    result[at + 1] == life_row(each_life, life.longest(lives) == at)
+  }
+
   longest = life.longest(lives)
   var rows: List<List<Text>> = [["depth", "life", "drift"]]
   for at, each_life in lives { rows.push(life_row(each_life, longest == at)) }
@@ -246,6 +265,9 @@ fn life_rows(lives: [Life]) -> List<List<Text>> {
 }
 
 fn life_row(shown: Life, is_longest: Bool) -> List<Text> {
+  claim result.size == 4 and result[0] == "{short(shown.depth)} nm"
+  claim result[1] == short_percent(shown.length()) and result[2] == percent(shown.worst_drift())
+
   var note = match shown.ended_by {
     some(reason) => "ends at {short_percent(shown.last_stage().wear)}: {reason_note(reason)}"
     none => "lasts to the limit"
