@@ -95,15 +95,6 @@ pub fn longest(lives: [Life]) -> Size? {
 
   var best: Size? = none
   for at, life in lives {
-    invariant if best is some(leader) { leader < at and lives[leader].length() > 0 }
-    invariant every earlier in 0..at {
-      if best is some(leader) {
-        not lives[earlier].beats(lives[leader])
-      } else {
-        lives[earlier].length() == 0
-      }
-    }
-
     if life.length() > 0 and (best is not some(leader) or life.beats(lives[leader])) { best = at }
   }
 

@@ -87,7 +87,6 @@ fn print_results(plan: Plan, is_json: Bool) -> u8 {
   }
 
   outcomes = sweep.run(plan) catch detector.Diverged(_) { return complain_of_divergence() }
-  lives = sweep.lives(plan, outcomes) catch detector.Diverged(_) { return complain_of_divergence() }
   chosen = wear.choose(sweep.trials(outcomes), plan.foil.beam_order)
 
   // The prover can find this alone, but only by a long search.
@@ -96,6 +95,7 @@ fn print_results(plan: Plan, is_json: Bool) -> u8 {
     best.fresh.is_balanced() and best.worn.is_balanced() and outcomes.has(:ran(best))
   }
 
+  lives = sweep.lives(plan, outcomes) catch detector.Diverged(_) { return complain_of_divergence() }
   output = if is_json {
     export.text(plan, outcomes, chosen, lives)
   } else {
