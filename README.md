@@ -47,12 +47,13 @@ Least sensitive to wear: 160 nm
   as when a metal is about as thick as the wall is high. One has no table of beams and can't be
   chosen, and its row says why: `not run: a wall leaves a neck or a gap of 6 nm when worn`. If every
   depth would be skipped, the foil is refused.
-- **Warnings** come just before the last line, and in `--json`'s `warnings`. They say why to doubt the
+- **Warnings** come just before the choice, and in `--json`'s `warnings`. They say why to doubt the
   figures (see [How far to trust it](#how-far-to-trust-it)), and change no figure, choice or exit code.
 
 `--json` prints the results for another program, and `-` in place of a file reads standard input. The
-exit code is 0 if a depth is chosen, 1 if none can be, 2 if the foil is refused, and 3 if the output
-couldn't be written. It's 141 if a pipe's reader went away, and 102 if memory ran out.
+exit code is 0 if a depth is chosen, 1 if none can be or `life` names none, 2 if the foil is refused,
+and 3 if the output couldn't be written. It's 141 if a pipe's reader went away, and 102 if memory ran
+out.
 
 In the JSON, `depths` has only the depths that ran. `skipped` lists the others from the shallowest, as
 in `{"depth_nm":40.000,"stamp":"worn","pinch_nm":6.000}`, where `depth_nm` is always the new stamp's.
@@ -74,6 +75,7 @@ It and `warnings` are there even when they're empty.
 | `grid_nm` | The largest side of a cell | `4` |
 | `time_step_as` | The time step, in attoseconds | 99% of the stable limit |
 | `max_wait_fs` | How long to wait for the light to leave, in femtoseconds | `1000` |
+| `life` | Asks [how much wear each depth can bear](#how-much-wear-a-depth-can-bear) | not asked |
 
 A point is `[x, height]`, as fractions of the period and the depth. Heights have to reach both 0 and
 1, two points with the same x make a vertical wall, and the last point joins the next period's first.
@@ -81,6 +83,55 @@ A point is `[x, height]`, as fractions of the period and the depth. Heights have
 A material is `"aluminum"`, `"silver"` or `"zinc_sulfide"`, which are approximate fits from 400 to
 700 nm, or else `{"clear": 2.1}` with an index, or a Drude metal such as
 `{"metal": {"index": 1, "plasma_ev": 15.6, "damping_ev": 0.69}}`.
+
+## How much wear a depth can bear
+
+One amount of wear can mislead, since a beam may drift away and come back. To follow each depth as it
+wears, add `life` to the foil:
+
+```json
+"life": {"tolerance_percent": 10, "least_brightness_percent": 30, "step_percent": 2.5}
+```
+
+| Field | Meaning | Default |
+|-|-|-|
+| `tolerance_percent` | The most that the beam may drift: above 0, and at most 100 | required |
+| `least_brightness_percent` | The least that it may have, averaged over the colors: 0 to 100 | `0` |
+| `step_percent` | The wear between stages: above 0, and at most the limit | `2` |
+| `limit_percent` | The wear that no stage passes: under 100 | `30` |
+
+Each has at most two decimals. With that line, the example's report gains a table and a last line:
+
+```text
+Life in steps of 2.5% up to 30%, with at most 10% drift and at least 30% brightness
+ depth   life  drift
+...
+120 nm     0%  0.00%  ends at 0%: only 29.23% bright
+140 nm    10%  7.77%  ends at 12.5%: drifts 10.18%
+160 nm    15%  8.60%  ends at 17.5%: drifts 10.11%; longest
+...
+Least sensitive to wear: 160 nm
+Longest life: 160 nm, to 15% wear
+```
+
+- Each depth that has a sensitivity is followed from the new stamp, a step at a time. A stage's
+  **drift** is its sensitivity to that much wear. The table has the worst among the stages passed.
+- A stage fails if a wall pinches it, a color doesn't balance, it drifts too far or it's too dim. A
+  depth's **life** is the last stage before the first that fails. Nothing between stages is checked.
+- The longest life above 0 is named. A tie goes to the smaller drift, and then to the shallower depth.
+- The shallowest groove has to be two cells deep at the last stage, or the foil is refused.
+- Each stage is another simulation, so a depth that lasts all 15 of the default steps takes about eight
+  times the work that it does without `life`.
+
+The JSON then ends with `life`, which has `chosen_depth_nm`, null if none is named, and `depths`:
+
+```json
+{"depth_nm":102.000,"life_percent":0.00,"ended_by":"brightness","has_settled":true,
+ "stages":[{"wear_percent":0.00,"drift":0,"brightness":0.240299}]}
+```
+
+`ended_by` is `pinch`, `unbalanced`, `drift` or `brightness`, or null if no stage fails. `stages` has
+those that were simulated and balanced, through the failing one.
 
 ## How far to trust it
 
@@ -133,9 +184,14 @@ was fine enough.
 - The depth that's picked has light that adds up to within 1% in every color and polarization, both
   new and worn, and a beam of at least 0.1% in some color. No other such depth has a lower
   sensitivity, and one is picked whenever there is one.
-- That's the depth that the report marks and ends with, and that `--json` names. Both show each
+- That's the depth that the report marks and concludes with, and that `--json` names. Both show each
   depth that ran with its own sensitivity. Unless the output is lost, a sweep exits with 0 just when a
-  depth is picked.
+  depth is picked and, with `life`, a life is named too.
+- With `life`, just the depths that have a sensitivity are followed. Every stage within a life above 0
+  was simulated, balanced and met both limits. A life stops short of the last stage only if the next
+  one fails or the new stamp does, and a pinched stage is never simulated.
+- A life is named just when one is above 0. None is longer, and a tie is settled as above. The report's
+  last line and `--json` name that depth, and both show each followed depth with its own life.
 - At a wall, silver or a `metal` with `plasma_ev` above 0 always has its warning, in the report and in
   `--json`. So does a named material if any color is outside 400 to 700 nm.
 - Every plan has a time step within Courant's limit, with a term for its densest metal.
@@ -160,10 +216,13 @@ solver gives it.
 - Measuring how thin a wall pinches a metal, or a pair of walls any coating, and which stamp's size is
   shown. That a foil is refused just when every depth is pinched, and that the depths beside a skipped
   one get the figures that they'd get alone.
+- That asking for `life` changes no other figure or choice. Which reason a stage fails for, the life
+  table's notes and heading, the hints for an unbalanced stage, and the JSON's `stages`, `ended_by` and
+  `has_settled`.
 - The warnings' words, order and place, and that no other coating gets one.
 - The refusal of coarse grids and of a `beam_order` that no color has, that a stable step isn't
   refused, and the figures in a refusal's message.
-- The angles, the printed totals and absorbed light, the averages over the colors, writing a number
+- The angles, the printed totals and absorbed light, the wear table's averages, writing a number
   as text or as a fraction, lining up the tables, and the hints about grazing beams.
 
 **Checked at run time:** the range of each input, and each run's balance. The absorbed light is
