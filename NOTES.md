@@ -1,7 +1,9 @@
 # Notes
 
 ## Open questions
-None.
+- Should a list be allowed to give the same depth twice? For now it may, since two stamps can measure
+  the same, and the ticket gives each entry its place in the report. Rule 8's "exactly once" is taken
+  to count a list's entries. If it should count depths, a repeat would have to be refused or dropped.
 
 ## Rules that must always hold
 1. Every beam that the spacing and the color allow is listed, and no other.
@@ -12,15 +14,25 @@ None.
 6. The brightness that I'm shown is what Maxwell's equations give for my foil, to within the
    grid's accuracy.
 7. A depth that a wall pinches is never simulated and never chosen.
-8. Every depth in my range is shown exactly once, as run or as skipped, and only a pinched one is
-   skipped.
+8. Every depth in my range, or entry in my list, is shown exactly once, as run or as skipped, and only
+   a pinched one is skipped.
 9. A foil with silver or my own metal at a wall never gets a report without its warning.
 10. Every stage within a life above 0 was simulated, balanced and met both of my limits, and no life
     is cut short.
 11. No depth has a longer life than the one that's named.
 12. Asking for life changes no figure or choice that I got without it.
+13. A listed depth gets just the figures that it would get alone.
+14. Reordering my list changes no figure, and neither the depth that's chosen nor the one that's named
+    for its life.
 
 ## Other rules
+A list of depths:
+- The tables, and the JSON's `depths`, `skipped` and lives, follow the list's order.
+- A tie goes to the shallower depth, wherever it stands in the list.
+- If a depth is listed twice, only its first row is marked `chosen` or `longest`.
+- A list is refused if it's empty, or an entry isn't a length. The other refusals judge it as they do a
+  range, and say the same in any order.
+
 Wear and the choice:
 - Wear makes every groove shallower by a percentage. It doesn't round corners.
 - "Least sensitive" is the smallest change in one reflected beam, as a share of that beam's own
