@@ -102,13 +102,13 @@ spec fn adds_up(budget: Budget) -> Bool {
 pub fn choose(trials: [Trial], order: Int) -> Size? {
   claim (result is none) == every trial in trials { trial.verdict(order) is not :sensitivity(_) }
 
-  // None is less sensitive, and a tie goes to the earliest.
+  // None is less sensitive, and a tie goes to the shallower depth, and then to the earliest.
   claim if result is some(chosen) {
     chosen < trials.size
       and trials[chosen].verdict(order) is :sensitivity(least)
       and every at, trial in trials {
         if trial.verdict(order) is :sensitivity(other) {
-          least < other or (least == other and chosen <= at)
+          (least, trials[chosen].fresh.depth, chosen) <= (other, trial.fresh.depth, at)
         }
       }
   }
@@ -135,12 +135,15 @@ pub fn choose(trials: [Trial], order: Int) -> Size? {
     // No trial so far beats the chosen one, or ties with it from an earlier place.
     invariant every earlier in 0..at {
       if trials[earlier].verdict(order) is :sensitivity(other) {
-        chosen is some(best) and (least < other or (least == other and best <= earlier))
+        chosen is some(best)
+          and (least, trials[best].fresh.depth, best)
+            <= (other, trials[earlier].fresh.depth, earlier)
       }
     }
 
     if trial.verdict(order) is :sensitivity(sensitivity)
-        and (chosen is none or sensitivity < least) {
+        and (chosen is not some(leader)
+          or (sensitivity, trial.fresh.depth) < (least, trials[leader].fresh.depth)) {
       (chosen, least) = (at, sensitivity)
     }
   }

@@ -49,6 +49,18 @@ test "a tie goes to the first, and no trials give no choice" {
   expect choose([], 1) is none
 }
 
+fn at_depth(source: Trial, depth: Nanometers) -> Trial {
+  Trial { ..source, fresh: Embossing { ..source.fresh, depth } }
+}
+
+test "a tie goes to the shallower depth wherever it stands, but only a tie" {
+  steady = trial([300_000], [290_000])
+  (shallow, deep) = (at_depth(steady, 100), at_depth(steady, 100.001))
+  expect choose([shallow, deep], 1) == 0
+  expect choose([deep, shallow, deep], 1) == 1
+  expect choose([deep, at_depth(trial([300_000], [289_999]), 50)], 1) == 0
+}
+
 test "one unbalanced color, in either polarization and either stamp, rules a depth out" {
   var best = trial([300_000, 300_000], [300_000, 300_000])
   lossy = budget(300_000, missing: each(10_001, -10_001))
