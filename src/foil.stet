@@ -12,8 +12,15 @@ pub data Coating { material: Material, thickness_nm: Length }
 // Two depths may be closer together than the shortest length.
 pub type DepthStep = Nanometers where 0.001 <= it <= 100_000
 
-pub data Depths { from: Length, to: Length, step: DepthStep }
+pub data DepthRange { from: Length, to: Length, step: DepthStep }
   where from <= to, "`from` can't be deeper than `to`"
+
+// The maker's own stamps, in any order. Two of them may have the same depth.
+pub type DepthList = List<Length> where not it.is_empty(), "needs at least one depth"
+
+pub type Depths = range(DepthRange) | listed(DepthList)
+
+pub Depths is Json { tag = :untagged }
 
 pub type Wavelengths = List<Length>
   where not it.is_empty(), "needs at least one wavelength",
@@ -67,18 +74,56 @@ pub Foil is Json
 // A misspelled name fails, since its field would otherwise take its default unnoticed.
 pub fn read(source: [u8]) -> Foil { json.decode_strict<Foil>(source) }
 
-fn Depths.steps(self) -> Size { (@to - @from).units / @step.units }
+fn DepthRange.steps(self) -> Size { (@to - @from).units / @step.units }
 
-pub fn Depths.deepest(self) -> Length { @from + @step * @steps() }
+fn DepthRange.deepest(self) -> Length { @from + @step * @steps() }
 
 // Lists `from`, and each whole step beyond it that doesn't pass `to`.
-pub fn Depths.list(self) -> List<Length> {
+fn DepthRange.list(self) -> List<Length> {
   claim result.size > 0 and result[0] == @from and result[result.size - 1] == @deepest()
   claim every at in 1..result.size { result[at] == result[at - 1] + @step }
   claim every depth in result { @from <= depth <= @deepest() }
   claim result[result.size - 1] <= @to < result[result.size - 1] + @step
 
   List.filled_by(@steps() + 1, at => @from + @step * at)
+}
+
+// Lists the depths in the order that they're shown.
+pub fn Depths.list(self) -> List<Length> {
+  claim match self {
+    :range(range) => result == range.list()
+    :listed(entries) => result == entries
+  }
+
+  claim result.has(@shallowest()) and result.has(@deepest())
+  claim every depth in result { @shallowest() <= depth <= @deepest() }
+
+  match self {
+    :range(range) => range.list()
+    :listed(entries) => entries
+  }
+}
+
+// Lists the depths from the shallowest.
+pub fn Depths.ascending(self) -> List<Length> {
+  match self {
+    :range(range) => range.list()
+    :listed(entries) => entries.sorted()
+  }
+}
+
+pub fn Depths.shallowest(self) -> Length {
+  match self {
+    :range(range) => range.from
+    :listed(entries) => entries.min() else panic("no depths")
+  }
+}
+
+pub fn Depths.deepest(self) -> Length {
+  match self {
+    :range(range) => range.deepest()
+    :listed(entries) => entries.max() else panic("no depths")
+  }
 }
 
 fn LifeLimits.steps(self) -> Size { @limit_percent.units / @step_percent.units }
@@ -117,14 +162,17 @@ pub fn Foil.worn_depth(self, depth: Length) -> Nanometers {
 
 // Returns the shallowest groove that a stamp embosses, at `wear_percent` or at any stage of life.
 pub fn Foil.shallowest_groove(self) -> Nanometers {
-  claim result <= @worn_depth(@depths_nm.from)
-  claim if @life is some(limits) { result <= worn_by(@depths_nm.from, limits.last_stage()) }
-  claim result == @worn_depth(@depths_nm.from)
-    or (@life is some(limits) and result == worn_by(@depths_nm.from, limits.last_stage()))
+  claim result <= @worn_depth(@depths_nm.shallowest())
+  claim if @life is some(limits) {
+    result <= worn_by(@depths_nm.shallowest(), limits.last_stage())
+  }
 
-  worn = @worn_depth(@depths_nm.from)
+  claim result == @worn_depth(@depths_nm.shallowest())
+    or (@life is some(limits) and result == worn_by(@depths_nm.shallowest(), limits.last_stage()))
+
+  worn = @worn_depth(@depths_nm.shallowest())
   if @life is some(limits) {
-    min(worn, worn_by(@depths_nm.from, limits.last_stage()))
+    min(worn, worn_by(@depths_nm.shallowest(), limits.last_stage()))
   } else {
     worn
   }

@@ -32,6 +32,39 @@ test "depths may be a picometer apart" {
   expect foil.depths_nm.list() == [80, 80.001, 80.002]
 }
 
+fn with_depths(depths: Str) -> Foil {
+  read(sample.replace(`{"from": 80, "to": 125, "step": 20}`, depths))
+}
+
+test "a list keeps its order and its repeats" {
+  depths = with_depths("[171.5, 100000, 120, 0.1, 148.255, 120]").depths_nm
+  expect depths.list() == [171.5, 100_000, 120, 0.1, 148.255, 120]
+  expect depths.ascending() == [0.1, 120, 120, 148.255, 171.5, 100_000]
+  expect depths.shallowest() == 0.1 and depths.deepest() == 100_000
+  expect with_depths("[133.333]").depths_nm.list() == [133.333]
+}
+
+test "a mistake in a list is reported with its place" {
+  (depths, path) = each(
+    ("[]", "depths_nm"),
+    ("120", "depths_nm"),
+    ("null", "depths_nm"),
+    ("[0.099, 120]", "depths_nm[0]"),
+    ("[120, -120]", "depths_nm[1]"),
+    ("[120, 100000.001]", "depths_nm[1]"),
+    ("[120, 148.2505]", "depths_nm[1]"),
+    ("[120, null]", "depths_nm[1]"),
+    (`[120, "deep"]`, "depths_nm[1]"),
+    ("[[120]]", "depths_nm[0]"),
+  )
+  _ = with_depths(depths) catch error {
+    expect error.path == path
+    return
+  }
+
+  panic("the mistake was accepted")
+}
+
 test "a mistake is reported with its place" {
   (right, wrong, path) = each(
     (`1000`, `-1000`, "period_nm"),

@@ -289,6 +289,21 @@ test "a foil is refused if a groove would wear too shallow during its life" with
   })
 }
 
+test "an empty list, or an entry that's no length, is refused by name" with scenarios {
+  foil = `
+    {"period_nm": 600, "profile": "sine", "coatings": [{"material": "aluminum", "thickness_nm": 30}],
+    "depths_nm": [], "wavelengths_nm": [532], "grid_nm": 6}
+    `
+  (depths, message) = each(
+    ("[]", `"depths_nm": needs at least one depth`),
+    ("[120, 148.2505]", `"depths_nm[1]": must have at most 3 digits after the point`),
+  )
+  with_tool(() => {
+    expect run_command("-", input: foil.replace("[]", depths))
+      == CommandResult { exit_code: 2, stderr: "grooves: -: {message}\n" }
+  })
+}
+
 test "a file that's missing or wrong is refused" with scenarios {
   with_tool(() => {
     expect run_command("x")

@@ -67,10 +67,10 @@ pub spec fn Plan.resolves_layers(self, depth: Nanometers) -> Bool {
     and spans_slopes(@foil, @outline, @columns, depth)
 }
 
-// Layers are only checked at the two ends of the range, which covers every depth in it, new or
-// worn.
+// Layers are only checked at the shallowest depth and the deepest, which covers every depth between
+// them, new or worn.
 pub proof fn resolves_range(plan: Plan, depth: Length) {
-  require plan.foil.depths_nm.from <= depth <= plan.foil.depths_nm.deepest()
+  require plan.foil.depths_nm.shallowest() <= depth <= plan.foil.depths_nm.deepest()
 
   claim plan.resolves_layers(depth) and plan.resolves_layers(plan.foil.worn_depth(depth))
 
@@ -81,7 +81,7 @@ pub proof fn resolves_range(plan: Plan, depth: Length) {
 
 // The same two checks cover every stage of life.
 pub proof fn resolves_stage(plan: Plan, depth: Length, loss: Loss) {
-  require plan.foil.depths_nm.from <= depth <= plan.foil.depths_nm.deepest()
+  require plan.foil.depths_nm.shallowest() <= depth <= plan.foil.depths_nm.deepest()
   require plan.foil.life is some(limits) and loss <= limits.last_stage()
 
   claim plan.resolves_layers(worn_by(depth, loss))
@@ -350,11 +350,11 @@ fn pinch_size(embossed: Nanometers, foil: Foil, outline: Outline, columns: Colum
   }
 }
 
-// A pinch opens and closes as the depth changes, so the two ends of the range aren't enough. But it
-// opens no faster than the depth changes, so a thin one settles the next depths too.
+// A pinch opens and closes as the depth changes, so the shallowest and the deepest aren't enough.
+// But it opens no faster than the depth changes, so a thin one settles the next deeper ones too.
 fn is_pinched_throughout(foil: Foil, outline: Outline, columns: Columns) -> Bool {
   var latest: Pinch? = none
-  for depth in foil.depths_nm.list() {
+  for depth in foil.depths_nm.ascending() {
     if latest is some(pinch) {
       // The picometer makes up for rounding the size down.
       widest = pinch.size + 0.001 + (depth - pinch.depth)
@@ -373,7 +373,7 @@ fn check_walls(foil: Foil, outline: Outline, columns: Columns) {
   if not is_pinched_throughout(foil, outline, columns) { return }
 
   // A pinch closes no faster than the depth changes, so the thinnest can't be just past a wide one.
-  depths = foil.depths_nm.list()
+  depths = foil.depths_nm.ascending()
   var thinnest = least_size(foil, columns), refusal: Refusal? = none
   for is_worn in [false, true] {
     var clear_until = 0.0

@@ -1,5 +1,5 @@
 import json
-import ./foil { Coating, DepthStep, Depths, LifeLimits, Wear }
+import ./foil { Coating, DepthList, DepthStep, DepthRange, Depths, LifeLimits, Wear }
 import ./profile
 import ./samples { hologram, only }
 
@@ -35,7 +35,7 @@ test "each coating needs two cells" {
 
 test "a coating needs two cells across the steepest slope of the deepest groove" {
   // At a depth of 300, the slope is 3 in 4, so a coating is 4/5 as thick as it is high.
-  depths_nm = Depths { from: 100, to: 399, step: 100 }
+  depths_nm = Depths.range(DepthRange { from: 100, to: 399, step: 100 })
   triangle = Foil { ..hologram(), profile: :triangle, depths_nm }
   expect Plan(Foil { ..triangle, coatings: [zinc_sulfide(12.5)] }) succeeds
   expect Plan(Foil { ..triangle, coatings: [zinc_sulfide(12.499)] }) fails :thin_on_slope(1, _)
@@ -66,7 +66,7 @@ fn walled(thickness_nm: Length, from: Length, to: Length, step: DepthStep) -> Fo
   Foil {
     ..hologram(),
     profile: :square,
-    depths_nm: Depths { from, to, step },
+    depths_nm: :range(DepthRange { from, to, step }),
     coatings: [Coating { material: :aluminum, thickness_nm }],
     grid_nm: 4,
   }
@@ -117,6 +117,49 @@ test "a range in fine steps is refused just when it has no depth to run" {
   }) fails :thin_at_wall(_, _, _)
 }
 
+fn listed(foil: Foil, entries: DepthList) -> Foil { Foil { ..foil, depths_nm: :listed(entries) } }
+
+test "a list is judged by its shallowest and deepest entries, wherever they stand" {
+  expect Plan(listed(hologram(), [100, 11.112, 200])) succeeds
+  expect Plan(listed(hologram(), [100, 11.111, 200])) fails :shallow_groove(9.999)
+
+  life = LifeLimits { tolerance_percent: 5, step_percent: 25, limit_percent: 50 }
+  expect Plan(listed(Foil { ..hologram(), life }, [100, 19.99, 200])) fails :shallow_groove(9.995)
+
+  triangle = Foil { ..hologram(), profile: :triangle, coatings: [zinc_sulfide(12.5)] }
+  expect Plan(listed(triangle, [100, 300, 200])) succeeds
+  expect Plan(listed(triangle, [100, 300.001, 200])) fails :thin_on_slope(1, _)
+
+  sharp = Foil { ..walled(30, 10, 30, 20), period_nm: 20, profile: :sawtooth }
+  expect Plan(listed(sharp, [10, 30, 11])) fails :narrow_feature(_)
+}
+
+test "a pinched entry doesn't hide a shallower one that's clear, or that's pinched thinner" {
+  square = walled(30, 30, 30, 1)
+  expect Plan(listed(square, [30, 20])) succeeds
+  expect Plan(listed(square, [42, 33, 24])) fails :thin_at_wall(33, true, _)
+}
+
+// Under 30 nm of aluminum, most of these are pinched.
+type NearPinch = Nanometers where 20 <= it <= 44
+
+fn refusal_of(foil: Foil) -> Text? {
+  _ = Plan(foil) catch refusal { return refusal.message() }
+  none
+}
+
+test "a list is refused just when each entry would be alone, and alike in any order" (
+  first: NearPinch,
+  others: List<NearPinch>,
+) {
+  square = walled(30, 30, 30, 1)
+  entries: List<Length> = [first] + others.first_items(4).map(depth => depth)
+  refusal = refusal_of(listed(square, entries))
+  expect (refusal is none)
+    == entries.any(depth => refusal_of(Foil { ..square, depths_nm: only(depth) }) is none)
+  expect refusal == refusal_of(listed(square, each(entries.reversed(), entries.sorted())))
+}
+
 test "the other refusals are judged on skipped depths too" {
   expect Plan(walled(10, 9, 100, 50)).pinch(9) is not none
   expect Plan(walled(10, 8, 100, 50)) fails :shallow_groove(7.2)
@@ -163,17 +206,18 @@ test "a gentle slope in thousands of tiny stairs is accepted, without a long wai
 }
 
 test "half a million depths are planned without a long wait" {
+  range = DepthRange { from: 1.5, to: 56_690.818, step: 0.101 }
   foil = Foil {
     ..hologram(),
     period_nm: 14_738.254,
     profile: :points([(0.1, 0), (0.4, 1), (0.4, 0.5)]),
-    depths_nm: Depths { from: 1.5, to: 56_690.818, step: 0.101 },
+    depths_nm: :range(range),
     coatings: List.filled(149, Coating { material: :aluminum, thickness_nm: 30 }),
     grid_nm: 0.101,
   }
 
   expect Plan(foil).pinch(59.979) is not none
-  expect Plan(Foil { ..foil, depths_nm: Depths { ..foil.depths_nm, from: 11_000 } }) succeeds
+  expect Plan(Foil { ..foil, depths_nm: :range(DepthRange { ..range, from: 11_000 }) }) succeeds
 }
 
 test "a groove needs two cells of depth, even when the stamp is worn" {
@@ -255,6 +299,7 @@ test "any foil is planned or refused, without a panic" (drawn: Foil) {
     Foil { ..hologram(), period_nm: drawn.period_nm, time_step_as: drawn.time_step_as },
     Foil { ..hologram(), coatings: drawn.coatings, grid_nm: drawn.grid_nm },
     Foil { ..hologram(), life: drawn.life },
+    Foil { ..hologram(), profile: :square, depths_nm: drawn.depths_nm },
   )
   plan = Plan(foil) catch refusal {
     message = refusal.message()

@@ -1,8 +1,8 @@
 // Foils for tests to start from.
-import ./foil { Coating, Depths, Foil }
+import ./foil { Coating, DepthRange, Depths, Foil }
 import ./units { Length }
 
-pub fn only(depth: Length) -> Depths { Depths { from: depth, to: depth, step: 1 } }
+pub fn only(depth: Length) -> Depths { :range(DepthRange { from: depth, to: depth, step: 1 }) }
 
 // A metallized hologram, on a grid of 160 columns.
 pub fn hologram() -> Foil {

@@ -9,7 +9,7 @@ import ./solver
 import ./units { Length, Nanometers }
 import ./wear { Color, Embossing, Trial }
 
-// What became of one depth in the range.
+// What became of one of the foil's depths.
 pub type Outcome = ran(Trial) | skipped(Pinch)
 
 pub fn trials(outcomes: [Outcome]) -> List<Trial> {
@@ -64,7 +64,7 @@ spec fn is_simulated(embossing: Embossing, plan: Plan) -> Bool {
 
 // Whether this is at a depth in the plan's range, and both its embossings are the plan's own.
 spec fn is_own_trial(trial: Trial, plan: Plan) -> Bool {
-  plan.foil.depths_nm.from <= trial.fresh.depth <= plan.foil.depths_nm.deepest()
+  plan.foil.depths_nm.shallowest() <= trial.fresh.depth <= plan.foil.depths_nm.deepest()
     and is_simulated(trial.fresh, plan)
     and is_simulated(trial.worn, plan)
 }
@@ -75,7 +75,7 @@ pub spec fn has_own_trials(outcomes: [Outcome], plan: Plan) -> Bool {
   }
 }
 
-// Returns an outcome for each depth, from the shallowest.
+// Returns an outcome for each depth, in the foil's order.
 pub fn run(plan: Plan) -> List<Outcome> {
   spec depths = plan.foil.depths_nm.list()
   claim if succeeds {
@@ -93,7 +93,7 @@ pub fn run(plan: Plan) -> List<Outcome> {
 }
 
 fn run_or_skip(plan: Plan, depth: Length) -> Outcome {
-  proved require plan.foil.depths_nm.from <= depth <= plan.foil.depths_nm.deepest()
+  proved require plan.foil.depths_nm.shallowest() <= depth <= plan.foil.depths_nm.deepest()
 
   claim if succeeds { is_outcome_of(result, plan, depth) }
   claim if succeeds {
@@ -109,7 +109,7 @@ fn run_or_skip(plan: Plan, depth: Length) -> Outcome {
 }
 
 fn try_depth(plan: Plan, depth: Length) -> Trial {
-  proved require plan.foil.depths_nm.from <= depth <= plan.foil.depths_nm.deepest()
+  proved require plan.foil.depths_nm.shallowest() <= depth <= plan.foil.depths_nm.deepest()
   proved require not plan.is_pinched(depth) and not plan.is_pinched(plan.foil.worn_depth(depth))
 
   claim if succeeds { is_trial_of(result, plan.foil, depth) }
@@ -123,8 +123,8 @@ fn try_depth(plan: Plan, depth: Length) -> Trial {
   Trial { fresh: embossings[0], worn: embossings[1] }
 }
 
-// Returns a life for each depth that has a sensitivity, from the shallowest. There are none unless
-// the foil asks for them.
+// Returns a life for each depth that has a sensitivity, in the outcomes' order. There are none
+// unless the foil asks for them.
 pub fn lives(plan: Plan, outcomes: [Outcome]) -> List<Life> {
   proved require has_own_trials(outcomes, plan)
 

@@ -1,10 +1,11 @@
-import ./foil { Coating, Depths, Percent }
+import ./foil { Coating, DepthRange, Percent }
 import ./life { Reason }
 import ./material
 import ./samples { bare_film, only }
 
 test "each depth is run new and worn, in both polarizations" {
-  plan = Plan(Foil { ..bare_film(), depths_nm: Depths { from: 100, to: 200, step: 100 } })
+  plan =
+    Plan(Foil { ..bare_film(), depths_nm: :range(DepthRange { from: 100, to: 200, step: 100 }) })
   ran = trials(run(plan))
   expect ran.map(trial => (trial.fresh.depth, trial.worn.depth)) == [(100, 90), (200, 180)]
   for embossing in ran.flat_map(trial => [trial.fresh, trial.worn]) {
@@ -19,7 +20,7 @@ test "a pinched depth is skipped, and the others get the figures that they'd get
   foil = Foil {
     ..bare_film(),
     profile: :square,
-    depths_nm: Depths { from: 100, to: 300, step: 100 },
+    depths_nm: :range(DepthRange { from: 100, to: 300, step: 100 }),
     coatings: [Coating { material: :metal(metal), thickness_nm: 185 }],
     wavelengths_nm: [650],
   }
@@ -63,7 +64,7 @@ test "a sine's steadiest depth is where its first order peaks" {
   foil = Foil {
     ..bare_film(),
     period_nm: 3000,
-    depths_nm: Depths { from: 130, to: 270, step: 70 },
+    depths_nm: :range(DepthRange { from: 130, to: 270, step: 70 }),
     base_index: 2.5,
     wavelengths_nm: [650],
     grid_nm: 25,
@@ -89,7 +90,12 @@ fn reading_alone(foil: Foil, depth: Length, loss: Loss) -> Reading {
 
 test "each stage has the figures that such a wear_percent gives" {
   life = LifeLimits { tolerance_percent: 100, step_percent: 5, limit_percent: 19.99 }
-  foil = Foil { ..bare_film(), depths_nm: Depths { from: 100.001, to: 250, step: 100 }, life }
+  foil = Foil {
+    ..bare_film(),
+    depths_nm: :range(DepthRange { from: 100.001, to: 250, step: 100 }),
+    life,
+  }
+
   followed = lives_of(foil)
   expect followed.map(each_life => each_life.depth) == [100.001, 200.001]
   for each_life in followed {
@@ -124,7 +130,7 @@ test "a pinch ends a life though later stages are clear, and a skipped depth has
   foil = Foil {
     ..bare_film(),
     profile: :square,
-    depths_nm: Depths { from: 200, to: 300, step: 100 },
+    depths_nm: :range(DepthRange { from: 200, to: 300, step: 100 }),
     coatings: [Coating { material: :metal(metal), thickness_nm: 185 }],
     wavelengths_nm: [650],
     grid_nm: 25,

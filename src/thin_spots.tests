@@ -1,6 +1,6 @@
 // Tries the refusals on drawn profiles, and checks them by sampling the foil's height. Lengths are
 // in nanometers, and two cells are 8 of them.
-import ./foil { Depths, Foil }
+import ./foil { DepthRange, Foil }
 import ./plan { Plan }
 import ./profile { Fraction, Millionths, Points }
 import ./samples { hologram }
@@ -35,11 +35,11 @@ fn foil_of(points: Points, from: Int, to: Int) -> Foil {
     ..hologram(),
     period_nm: Nanometers.units(period * 1000),
     profile: :points(points),
-    depths_nm: Depths {
+    depths_nm: :range(DepthRange {
       from: Nanometers.units(from * 1000),
       to: Nanometers.units(to * 1000),
       step: 10,
-    },
+    }),
     coatings: [],
     grid_nm: 4,
   }
