@@ -289,6 +289,17 @@ test "a foil is refused if a groove would wear too shallow during its life" with
   })
 }
 
+fn with_depths(foil: Str, depths: Str) -> Text {
+  foil.replace(`{"from": 100, "to": 200, "step": 100}`, depths)
+}
+
+test "a list of a range's depths gets the range's report" with scenarios {
+  with_tool(() => {
+    expect run_command("-", input: with_depths(film, "[100, 200]"))
+      == CommandResult { stdout: film_report }
+  })
+}
+
 test "an empty list, or an entry that's no length, is refused by name" with scenarios {
   foil = `
     {"period_nm": 600, "profile": "sine", "coatings": [{"material": "aluminum", "thickness_nm": 30}],

@@ -142,6 +142,40 @@ test "a pinch ends a life though later stages are clear, and a skipped depth has
   expect Plan(foil).pinch_in(90) is none
 }
 
+fn run_alone(foil: Foil, depth: Length) -> (Outcome, Life) {
+  plan = Plan(Foil { ..foil, depths_nm: only(depth) })
+  outcomes = run(plan)
+  (outcomes[0], lives(plan, outcomes)[0])
+}
+
+test "in any order, each listed depth gets the outcome and the life that it would get alone" {
+  set_time_limit(120s)
+
+  // A wall pinches this at 200 nm.
+  metal = material.Drude { plasma_ev: 4, damping_ev: 0.3 }
+  foil = Foil {
+    ..bare_film(),
+    profile: :square,
+    coatings: [Coating { material: :metal(metal), thickness_nm: 185 }],
+    wavelengths_nm: [650],
+    life: LifeLimits { tolerance_percent: 100, step_percent: 5, limit_percent: 5 },
+  }
+
+  skipped = Outcome.skipped(Pinch { depth: 200, stamp: :worn, size: 5 })
+  (shallow, shallow_life) = run_alone(foil, 100.5)
+  (deep, deep_life) = run_alone(foil, 300)
+
+  plan = Plan(Foil { ..foil, depths_nm: :listed([300, 200, 100.5]) })
+  outcomes = run(plan)
+  expect outcomes == [deep, skipped, shallow]
+  expect lives(plan, outcomes) == [deep_life, shallow_life]
+
+  reordered = Plan(Foil { ..foil, depths_nm: :listed([200, 100.5, 300]) })
+  reordered_outcomes = run(reordered)
+  expect reordered_outcomes == [skipped, shallow, deep]
+  expect lives(reordered, reordered_outcomes) == [shallow_life, deep_life]
+}
+
 test "no depth is followed without life, or without a sensitivity" {
   life = LifeLimits { tolerance_percent: 100 }
   unbalanced = Foil { ..bare_film(), period_nm: 500, wavelengths_nm: [756], beam_order: 0, life }

@@ -25,3 +25,9 @@ check life_unbalanced 0
 check life_to_limit 0
 check life_none 1
 check life_stages 0 --json
+check list_order 0
+check list_of_one 0
+check list_skipped 0
+check list_tie 0 --json
+check list_life 0
+check list_life_json 0 --json
