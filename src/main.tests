@@ -300,6 +300,32 @@ test "a list of a range's depths gets the range's report" with scenarios {
   })
 }
 
+test "a depth that's listed twice has two rows, and only the first is marked" with scenarios {
+  limits = `"tolerance_percent": 20, "step_percent": 10, "limit_percent": 15`
+  foil = with_life(with_depths(film, "[200, 100, 200]"), limits)
+  ending = `
+     depth    new   worn  sensitivity
+    200 nm  2.46%  2.01%       18.00%  chosen
+    100 nm  0.55%  0.43%       21.86%
+    200 nm  2.46%  2.01%       18.00%
+
+    Life in steps of 10% up to 15%, with at most 20% drift and at least 0% brightness
+     depth  life   drift
+    200 nm   10%  18.00%  lasts to the limit; longest
+    100 nm    0%   0.00%  ends at 10%: drifts 21.86%
+    200 nm   10%  18.00%  lasts to the limit
+
+    Least sensitive to wear: 200 nm
+    Longest life: 200 nm, to 10% wear
+
+    `
+  with_tool(() => {
+    result = run_command("-", input: foil)
+    expect result.exit_code == 0 and result.stdout.ends_with(ending)
+    expect result.stdout.count("\nDepth 200 nm\n") == 2
+  })
+}
+
 test "an empty list, or an entry that's no length, is refused by name" with scenarios {
   foil = `
     {"period_nm": 600, "profile": "sine", "coatings": [{"material": "aluminum", "thickness_nm": 30}],

@@ -160,18 +160,22 @@ fn wear_table(outcomes: [Outcome], order: Int, chosen: Nanometers?) -> Text {
   unicode.format_table(wear_rows(outcomes, order, chosen), [:right, :right, :right, :right, :left])
 }
 
+// A list may give the chosen depth twice, and only its first row is marked.
 fn wear_rows(outcomes: [Outcome], order: Int, chosen: Nanometers?) -> List<List<Text>> {
   claim result.size == outcomes.size + 1 and every at, outcome in outcomes {
+    is_first = outcomes[..at].all(earlier => earlier is not :ran(ran) or chosen != ran.fresh.depth)
     match outcome {
-      :ran(trial) => result[at + 1] == wear_row(trial, order, chosen == trial.fresh.depth)
+      :ran(trial) =>
+        result[at + 1] == wear_row(trial, order, chosen == trial.fresh.depth and is_first)
       :skipped(pinch) => result[at + 1] == skipped_row(pinch)
     }
   }
 
+  marked = outcomes.find_where(outcome => outcome is :ran(trial) and chosen == trial.fresh.depth)
   var rows: List<List<Text>> = [["depth", "new", "worn", "sensitivity"]]
-  for outcome in outcomes {
+  for at, outcome in outcomes {
     rows.push(match outcome {
-      :ran(trial) => wear_row(trial, order, chosen == trial.fresh.depth)
+      :ran(trial) => wear_row(trial, order, marked == at)
       :skipped(pinch) => skipped_row(pinch)
     })
   }
