@@ -100,3 +100,11 @@ pub fn longest(lives: [Life]) -> Size? {
 
   best
 }
+
+// Reordering the lives doesn't change the depth that's named.
+pub proof fn longest_ignores_order(lives: [Life], reordered: [Life]) {
+  require is_permutation(lives, reordered)
+
+  claim longest(lives).map(at => lives[at].depth)
+    == longest(reordered).map(at => reordered[at].depth)
+}

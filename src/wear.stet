@@ -150,3 +150,11 @@ pub fn choose(trials: [Trial], order: Int) -> Size? {
 
   chosen
 }
+
+// Reordering the trials doesn't change the depth that's chosen.
+pub proof fn choice_ignores_order(trials: [Trial], reordered: [Trial], order: Int) {
+  require is_permutation(trials, reordered)
+
+  claim choose(trials, order).map(at => trials[at].fresh.depth)
+    == choose(reordered, order).map(at => reordered[at].fresh.depth)
+}
