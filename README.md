@@ -55,7 +55,7 @@ exit code is 0 if a depth is chosen, 1 if none can be or `life` names none, 2 if
 and 3 if the output couldn't be written. It's 141 if a pipe's reader went away, and 102 if memory ran
 out.
 
-In the JSON, `depths` has only the depths that ran. `skipped` lists the others from the shallowest, as
+In the JSON, `depths` has only the depths that ran. `skipped` lists the others in the same order, as
 in `{"depth_nm":40.000,"stamp":"worn","pinch_nm":6.000}`, where `depth_nm` is always the new stamp's.
 It and `warnings` are there even when they're empty.
 
@@ -66,7 +66,7 @@ It and `warnings` are there even when they're empty.
 | `period_nm` | The groove spacing | required |
 | `profile` | `"sine"`, `"triangle"`, `"square"`, `"sawtooth"` or `{"points": [[0, 0], [0.8, 1]]}` | required |
 | `coatings` | Each one's `material` and `thickness_nm`, from the base outward | required, but may be `[]` |
-| `depths_nm` | `from`, `to` and `step`, measured from valley to crest | required |
+| `depths_nm` | `from`, `to` and `step`, or [a list](#comparing-the-stamps-that-you-own), measured from valley to crest | required |
 | `wavelengths_nm` | The colors, in a vacuum | `[457, 532, 633]` |
 | `base_index` | The refractive index of the embossed film | `1.5` |
 | `cover_index` | That of what the light arrives through | `1` |
@@ -83,6 +83,30 @@ A point is `[x, height]`, as fractions of the period and the depth. Heights have
 A material is `"aluminum"`, `"silver"` or `"zinc_sulfide"`, which are approximate fits from 400 to
 700 nm, or else `{"clear": 2.1}` with an index, or a Drude metal such as
 `{"metal": {"index": 1, "plasma_ev": 15.6, "damping_ev": 0.69}}`.
+
+## Comparing the stamps that you own
+
+In place of a range, `depths_nm` can list each new stamp's depth, in any order:
+
+```json
+"depths_nm": [171.5, 120, 148.25]
+```
+
+With a period of 600 nm, 532 nm light and a 6 nm grid, the example's report then ends:
+
+```text
+    depth     new    worn  sensitivity
+ 171.5 nm  33.32%  32.89%        1.30%  chosen
+   120 nm  28.28%  25.56%        9.62%
+148.25 nm  32.44%  30.67%        5.47%
+
+Least sensitive to wear: 171.5 nm
+```
+
+- The tables and the JSON follow the list's order, and a range's go from the shallowest. The order
+  changes no figure or choice, since a tie goes to the shallower depth wherever it stands.
+- One entry is enough. Each is from 0.1 to 100,000 nm, with at most three decimals.
+- A depth that's listed twice is shown twice. Only its first row is marked `chosen` or `longest`.
 
 ## How much wear a depth can bear
 
@@ -171,9 +195,9 @@ about a quarter of the error. A balance shows that the light was all counted, an
 was fine enough.
 
 **Proved,** for any foil that's accepted and any run that finishes:
-- Every depth in the range has one row in the wear table, and one entry in `--json`, as run or as
-  skipped. It's skipped just when its thinnest pinch, new or worn, measures under two cells, and it's
-  then never simulated or picked. Measuring a pinch is only tested.
+- Every depth in a range, or entry in a list, has one row in the wear table and one entry in `--json`,
+  in the order given, as run or as skipped. It's skipped just when its thinnest pinch, new or worn,
+  measures under two cells, and it's then never simulated or picked. Measuring a pinch is only tested.
 - Every other depth is run new and worn, in both polarizations, and shown with its own runs'
   beams. The worn depth is `wear_percent` less, rounded down to a picometer.
 - Each color has exactly the beams that the grating equation allows in the cover and in the base, each
@@ -183,7 +207,7 @@ was fine enough.
   Both are rounded down to a millionth.
 - The depth that's picked has light that adds up to within 1% in every color and polarization, both
   new and worn, and a beam of at least 0.1% in some color. No other such depth has a lower
-  sensitivity, and one is picked whenever there is one.
+  sensitivity, a tie goes to the shallower, and one is picked whenever there is one.
 - That's the depth that the report marks and concludes with, and that `--json` names. Both show each
   depth that ran with its own sensitivity. Unless the output is lost, a sweep exits with 0 just when a
   depth is picked and, with `life`, a life is named too.
@@ -192,6 +216,8 @@ was fine enough.
   one fails or the new stamp does, and a pinched stage is never simulated.
 - A life is named just when one is above 0. None is longer, and a tie is settled as above. The report's
   last line and `--json` name that depth, and both show each followed depth with its own life.
+- Given the same figures for each depth, their order changes neither the depth that's picked nor the
+  one that's named for its life. That the figures are the same in any order is only tested.
 - At a wall, silver or a `metal` with `plasma_ev` above 0 always has its warning, in the report and in
   `--json`. So does a named material if any color is outside 400 to 700 nm.
 - Every plan has a time step within Courant's limit, with a term for its densest metal.
@@ -216,6 +242,8 @@ solver gives it.
 - Measuring how thin a wall pinches a metal, or a pair of walls any coating, and which stamp's size is
   shown. That a foil is refused just when every depth is pinched, and that the depths beside a skipped
   one get the figures that they'd get alone.
+- That a listed depth gets the figures that it would get alone, that a list is refused alike in any
+  order, and the order of the tables of beams.
 - That asking for `life` changes no other figure or choice. Which reason a stage fails for, the life
   table's notes and heading, the hints for an unbalanced stage, and the JSON's `stages`, `ended_by` and
   `has_settled`.
