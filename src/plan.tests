@@ -299,7 +299,6 @@ test "any foil is planned or refused, without a panic" (drawn: Foil) {
     Foil { ..hologram(), period_nm: drawn.period_nm, time_step_as: drawn.time_step_as },
     Foil { ..hologram(), coatings: drawn.coatings, grid_nm: drawn.grid_nm },
     Foil { ..hologram(), life: drawn.life },
-    Foil { ..hologram(), profile: :square, depths_nm: drawn.depths_nm },
   )
   plan = Plan(foil) catch refusal {
     message = refusal.message()
@@ -312,4 +311,13 @@ test "any foil is planned or refused, without a panic" (drawn: Foil) {
   }
 
   expect plan.cell() <= nanometers(foil.grid_nm) * (1.0 + 1e-12)
+}
+
+test "any list is planned with a depth to run, or refused, without a panic" (entries: DepthList) {
+  plan = Plan(listed(walled(30, 30, 30, 1), entries)) catch refusal {
+    expect not refusal.message().is_empty()
+    return
+  }
+
+  expect entries.any(depth => plan.pinch(depth) is none)
 }
