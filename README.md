@@ -195,39 +195,44 @@ about a quarter of the error. A balance shows that the light was all counted, an
 was fine enough.
 
 **Proved,** for any foil that's accepted and any run that finishes:
-- Every depth in a range, or entry in a list, has one row in the wear table and one entry in `--json`,
-  in the order given, as run or as skipped. It's skipped just when its thinnest pinch, new or worn,
-  measures under two cells, and it's then never simulated or picked. Measuring a pinch is only tested.
+- Every depth in a range, or entry in a list, has one row in the wear table, in the order given.
+  `--json` has those depths and no others, each as run or as skipped. Its order is only tested.
+- A depth is skipped just when its thinnest pinch, new or worn, measures under two cells. It's then
+  never simulated or picked. Measuring a pinch is only tested.
 - Every other depth is run new and worn, in both polarizations, and shown with its own runs'
   beams. The worn depth is `wear_percent` less, rounded down to a picometer.
 - Each color has exactly the beams that the grating equation allows in the cover and in the base, each
-  once. `--json` has just those, each with its own brightness. The report has a row for each of the
-  new stamp's, in a table that has no other beam.
+  once. `--json` shows just those for both stamps, and the report for the new one, each with its own
+  brightness.
 - Unpolarized brightness is the mean of the two polarizations, and sensitivity is the formula above.
   Both are rounded down to a millionth.
-- The depth that's picked has light that adds up to within 1% in every color and polarization, both
-  new and worn, and a beam of at least 0.1% in some color. No other such depth has a lower
-  sensitivity, a tie goes to the shallower, and one is picked whenever there is one.
+- A depth can be picked if its light adds up to within 1% in every color and polarization, both new and
+  worn, and its new beam is at least 0.1% in some color. If there are any such depths, the one with the
+  lowest sensitivity is picked, and a tie goes to the shallower.
 - That's the depth that the report marks and concludes with, and that `--json` names. Both show each
-  depth that ran with its own sensitivity. Unless the output is lost, a sweep exits with 0 just when a
-  depth is picked and, with `life`, a life is named too.
+  depth that ran with its own sensitivity.
+- Unless the output is lost, the exit code is 0 just when a depth is picked and, with `life`, a life is
+  named too.
 - With `life`, just the depths that have a sensitivity are followed. Every stage within a life above 0
   was simulated, balanced and met both limits. A life stops short of the last stage only if the next
   one fails or the new stamp does, and a pinched stage is never simulated.
-- A life is named just when one is above 0. None is longer, and a tie is settled as above. The report's
-  last line and `--json` name that depth, and both show each followed depth with its own life.
+- If any life is above 0, the longest is named, and otherwise none is. A tie goes to the smaller drift,
+  and then to the shallower depth. The report and `--json` both name it, and show each followed depth
+  with its own life.
 - Given the same figures for each depth, their order changes neither the depth that's picked nor the
   one that's named for its life. That the figures are the same in any order is only tested.
 - At a wall, silver or a `metal` with `plasma_ev` above 0 always has its warning, in the report and in
   `--json`. So does a named material if any color is outside 400 to 700 nm.
-- Every plan has a time step within Courant's limit, with a term for its densest metal.
+- The time step that's chosen or accepted is within Courant's limit for a stable run, allowing for the
+  foil's densest metal.
 - At every depth that's simulated, the groove is at least two cells deep, and each coating is at least
   two cells high and two cells thick across every slope. Every ridge is two cells wide at its foot,
   and every groove at its mouth. Those checks refuse only what breaks their rules.
 
-The proofs start from the foil as it was read, and from its profile as a list of straight segments.
-They stop at the rows of each table and at the JSON's values, and take each beam's brightness as the
-solver gives it.
+The proofs take each beam's brightness, and the absorbed light, as the simulation gives them. So the
+depth that's picked and the life that's named are the best by the simulated figures, and the grid's
+errors can make them wrong for the real foil. The proofs start from the foil as it was read, with its
+profile as straight segments, and stop at the rows of each table and at the JSON's values.
 
 **Only tested:**
 - The brightness itself. It's compared with Fresnel's formula, and with Rayleigh's method on flat
@@ -242,8 +247,9 @@ solver gives it.
 - Measuring how thin a wall pinches a metal, or a pair of walls any coating, and which stamp's size is
   shown. That a foil is refused just when every depth is pinched, and that the depths beside a skipped
   one get the figures that they'd get alone.
-- That a listed depth gets the figures that it would get alone, that a list is refused alike in any
-  order, and the order of the tables of beams.
+- That a listed depth gets the figures that it would get alone, and that a list is refused alike in any
+  order.
+- That the tables of beams, the life table and the JSON follow the order of the depths.
 - That asking for `life` changes no other figure or choice. Which reason a stage fails for, the life
   table's notes and heading, the hints for an unbalanced stage, and the JSON's `stages`, `ended_by` and
   `has_settled`.
