@@ -31,3 +31,8 @@ check list_skipped 0
 check list_tie 0 --json
 check list_life 0
 check list_life_json 0 --json
+check shallow_sine 0
+check shallow_square 1 --json
+check shallow_square_finer 0
+check shallow_life 0
+check shallow_clear 0

@@ -1,0 +1,1 @@
+{"period_nm": 700, "profile": "square", "coatings": [{"material": "aluminum", "thickness_nm": 30}], "depths_nm": [18, 75], "wavelengths_nm": [532]}
