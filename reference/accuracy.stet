@@ -1,5 +1,6 @@
-// Compares every beam that the built program prints, on its real grid, with the reference's.
-import ./compare { Foil, aluminum, silver, zinc_sulfide }
+// Compares the beams and the sensitivities that the built program prints, on its real grid, with
+// the reference's.
+import ./compare { Foil, Shape, aluminum, silver, zinc_sulfide }
 
 // These limits are in points of the incoming light. Each is a little over the error as it is today,
 // so that a change which makes one worse is noticed.
@@ -23,8 +24,32 @@ const foils: List<(Foil, F64)> = [
   (Foil { shape: :sawtooth, period: 570, depth: 200, coatings: [zinc_sulfide] }, 0.25),
 ]
 
-fn main() -> u8 {
+// A depth under aluminum may go unjudged, but a sensitivity that's shown has to be within a point.
+// These run from a few cells deep, and put the faces at different heights in their cells.
+const grooves: List<(Shape, Int, List<Int>)> = [
+  (:sine, 1000, [10, 12, 14, 22, 80, 82, 100]),
+  (:triangle, 600, [13, 27, 81]),
+  (:square, 700, [18, 51, 83]),
+]
+
+fn wrong_sensitivities() -> Int {
   var failures = 0
+  for (shape, period, depths) in grooves {
+    for depth in depths {
+      found = Foil { shape, period, depth, coatings: [aluminum] }.sensitivity(1) else continue
+      is_close = found.error() <= 1.0
+      if not is_close { failures += 1 }
+      Console.print(
+        "{if is_close { "ok" } else { "FAILED" }}: {shape.name} {period}, at {depth} nm {found.text()}"
+      )
+    }
+  }
+
+  failures
+}
+
+fn main() -> u8 {
+  var failures = wrong_sensitivities()
   for (foil, most_across) in foils {
     for errors in foil.errors() {
       is_close = errors.along <= most_along and errors.across <= most_across

@@ -1,7 +1,8 @@
-// Runs the built program on a foil, and measures how far the beams that it prints are from the
-// reference's. The program's path is in PROGRAM.
+// Runs the built program on a foil, and measures how far the beams and the sensitivity that it
+// prints are from the reference's. The program's path is in PROGRAM.
 import exec
 import json
+import math
 import parallel
 import ./modes { Groove, Problem }
 import ./optics { Layer, Ray }
@@ -34,14 +35,14 @@ pub data Foil {
   grid: Int = 4,
 }
 
-fn Foil.json(self) -> Text {
+fn Foil.json(self, order: Int) -> Text {
   coatings = @coatings.map(
     coating => "\{\"material\": \"{coating.material.name}\", \"thickness_nm\": {coating.thickness}}"
   )
   """
     \{"period_nm": {@period}, "profile": {@shape.profile}, "coatings": [{coatings.join(", ")}],
     "depths_nm": \{"from": {@depth}, "to": {@depth}, "step": 1}, "cover_index": {@cover_index},
-    "grid_nm": {@grid}, "beam_order": 0}
+    "grid_nm": {@grid}, "beam_order": {order}}
     """
 }
 
@@ -53,10 +54,10 @@ fn Coating.layer(self) -> Layer {
   }
 }
 
-fn Foil.rays(self, wavelength: F64, is_across: Bool) -> List<Ray> {
+fn Foil.rays(self, depth: F64, wavelength: F64, is_across: Bool) -> List<Ray> {
   Problem {
     period: F64(@period),
-    depth: F64(@depth),
+    depth,
     groove: @shape.groove,
     layers: [optics.film]
       + @coatings.map(coating => coating.layer())
@@ -69,8 +70,8 @@ fn Foil.rays(self, wavelength: F64, is_across: Bool) -> List<Ray> {
 
 // The parts of the program's output that are compared.
 data Results { depths: List<Depth> }
-data Depth { new: Embossing }
-data Embossing { colors: List<Color> }
+data Depth { sensitivity: F64?, new: Embossing, worn: Embossing }
+data Embossing { depth_nm: F64, colors: List<Color> }
 data Color { wavelength_nm: F64, beams: List<Beam> }
 data Beam { side: Text, order: Int, brightness: Light }
 data Light { along: F64, across: F64 }
@@ -81,7 +82,7 @@ Results is json.Json
 pub data Errors { wavelength: F64, along: F64, across: F64 }
 
 fn largest_error(foil: Foil, color: Color, is_across: Bool) -> F64 {
-  rays = foil.rays(color.wavelength_nm, is_across)
+  rays = foil.rays(F64(foil.depth), color.wavelength_nm, is_across)
   if color.beams.map(beam => (beam.side == "reflected", beam.order))
       != rays.map(ray => (ray.is_reflected, ray.order)) {
     panic("the program lists other beams than the reference")
@@ -98,11 +99,15 @@ fn largest_error(foil: Foil, color: Color, is_across: Bool) -> F64 {
 }
 
 // Fails if the program refuses the foil, or can't choose its one depth.
-pub fn Foil.errors(self) -> List<Errors> {
+fn Foil.run(self, order: Int) -> Depth {
   program = Env.get("PROGRAM") else panic("PROGRAM isn't set")
   output =
-    exec.output(exec.any_program(program, ["--json", "-"]), timeout: 5m, input: @json().bytes)
-  parallel.map(json.decode<Results>(output).depths[0].new.colors, color => Errors {
+    exec.output(exec.any_program(program, ["--json", "-"]), timeout: 5m, input: @json(order).bytes)
+  json.decode<Results>(output).depths[0]
+}
+
+pub fn Foil.errors(self) -> List<Errors> {
+  parallel.map(@run(0).new.colors, color => Errors {
     wavelength: color.wavelength_nm,
     along: largest_error(self, color, false),
     across: largest_error(self, color, true),
@@ -111,4 +116,38 @@ pub fn Foil.errors(self) -> List<Errors> {
 
 pub fn Errors.text(self) -> Text {
   "{@wavelength} nm is off by {@along.to_fixed(2)} along and {@across.to_fixed(2)} across"
+}
+
+// The sensitivity that the program shows and the reference's, in percent.
+pub data Sensitivity { shown: F64, right: F64 }
+
+// Returns the reference's figure for one reflected beam of unpolarized light.
+fn Foil.beam(self, depth: F64, wavelength: F64, order: Int) -> F64 {
+  rays = @rays(depth, wavelength, false) + @rays(depth, wavelength, true)
+  math.sum_of(rays.filter(ray => ray.is_reflected and ray.order == order), ray => ray.brightness)
+    / 2.0
+}
+
+// Returns none if the program doesn't judge this depth.
+pub fn Foil.sensitivity(self, order: Int) -> Sensitivity? {
+  depth = @run(order)
+  shown = try depth.sensitivity
+  beams = parallel.map(
+    depth.new.colors,
+    color => (
+      @beam(depth.new.depth_nm, color.wavelength_nm, order),
+      @beam(depth.worn.depth_nm, color.wavelength_nm, order),
+    ),
+  )
+  change = math.sum_of(beams, ((new, worn)) => (new - worn).abs())
+  Sensitivity {
+    shown: 100.0 * shown,
+    right: 100.0 * change / math.sum_of(beams, ((new, _)) => new),
+  }
+}
+
+pub fn Sensitivity.error(self) -> F64 { (@shown - @right).abs() }
+
+pub fn Sensitivity.text(self) -> Text {
+  "the sensitivity is {@shown.to_fixed(2)}%, and should be {@right.to_fixed(2)}%"
 }

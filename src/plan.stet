@@ -67,6 +67,13 @@ pub spec fn Plan.resolves_layers(self, depth: Nanometers) -> Bool {
     and spans_slopes(@foil, @outline, @columns, depth)
 }
 
+// Whether the grid can judge a new stamp of this depth, which takes 20 cells if any coating is a
+// metal.
+pub spec fn Plan.can_judge(self, depth: Nanometers) -> Bool {
+  depth.units * @columns >= 20 * @foil.period_nm.units
+    or every coating in @foil.coatings { coating.material.drude().plasma_ev == 0 }
+}
+
 // Layers are only checked at the shallowest depth and the deepest, which covers every depth between
 // them, new or worn.
 pub proof fn resolves_range(plan: Plan, depth: Length) {

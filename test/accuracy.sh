@@ -1,5 +1,5 @@
 #!/bin/sh
-# Compares the built program's beams with the reference's. That's built here, since a script in Stet
+# Compares the built program's figures with the reference's. That's built here, since a script in Stet
 # isn't optimized and would take five times as long.
 set -eu
 
