@@ -1,9 +1,7 @@
 # Notes
 
 ## Open questions
-- Should a list be allowed to give the same depth twice? For now it may, since two stamps can measure
-  the same, and the ticket gives each entry its place in the report. Rule 8's "exactly once" is taken
-  to count a list's entries. If it should count depths, a repeat would have to be refused or dropped.
+None.
 
 ## Rules that must always hold
 1. Every beam that the spacing and the color allow is listed, and no other.
@@ -24,12 +22,13 @@
 13. A listed depth gets just the figures that it would get alone.
 14. Reordering my list changes no figure, and neither the depth that's chosen nor the one that's named
     for its life.
+15. Under a metal, a depth of under 20 cells is never chosen or named for its life.
 
 ## Other rules
 A list of depths:
 - The tables, and the JSON's `depths`, `skipped` and lives, follow the list's order.
 - A tie goes to the shallower depth, wherever it stands in the list.
-- If a depth is listed twice, only its first row is marked `chosen` or `longest`.
+- A list may repeat a depth. Only its first row is marked `chosen` or `longest`.
 - A list is refused if it's empty, or an entry isn't a length. The other refusals judge it as they do a
   range, and say the same in any order.
 
@@ -42,6 +41,10 @@ Wear and the choice:
 - A depth can't be chosen unless the runs for its new and its worn stamp all balance.
 - A run that `max_wait_fs` stops is marked, and can still be chosen if it balances.
 - A depth can't be chosen if its beam is under 0.1% in every color. A tie goes to the shallower one.
+- If any coating is a metal, a depth of under 20 cells when new is run and shown, but is too shallow to
+  judge and has no sensitivity. Being unbalanced or too dim comes first. A deeper stamp may wear below
+  20 cells. A `metal` whose `plasma_ev` is 0 isn't a metal.
+- The grid that's named for such a depth is a twentieth of it, rounded down to a picometer.
 
 Skipped depths:
 - A wall pinches a depth if, new or worn, it leaves a neck or a gap of under two cells in a metal, or

@@ -47,6 +47,9 @@ Least sensitive to wear: 160 nm
   as when a metal is about as thick as the wall is high. One has no table of beams and can't be
   chosen, and its row says why: `not run: a wall leaves a neck or a gap of 6 nm when worn`. If every
   depth would be skipped, the foil is refused.
+- **Shallow depths** aren't judged if any coating is a metal. One that's under 20 cells when new, or
+  80 nm on the default grid, still has its beams, but it has no sensitivity or life and can't be chosen.
+  Its row says what would do: `too shallow to judge: that takes a grid_nm of at most 0.5`.
 - **Warnings** come just before the choice, and in `--json`'s `warnings`. They say why to doubt the
   figures (see [How far to trust it](#how-far-to-trust-it)), and change no figure, choice or exit code.
 
@@ -57,7 +60,8 @@ out.
 
 In the JSON, `depths` has only the depths that ran. `skipped` lists the others in the same order, as
 in `{"depth_nm":40.000,"stamp":"worn","pinch_nm":6.000}`, where `depth_nm` is always the new stamp's.
-It and `warnings` are there even when they're empty.
+It and `warnings` are there even when they're empty. A depth's `status` is the first that applies of
+`unbalanced`, `too_dim`, `too_shallow` and `usable`, and only a usable one's `sensitivity` isn't null.
 
 ## The foil's file
 
@@ -207,8 +211,10 @@ was fine enough.
 - Unpolarized brightness is the mean of the two polarizations, and sensitivity is the formula above.
   Both are rounded down to a millionth.
 - A depth can be picked if its light adds up to within 1% in every color and polarization, both new and
-  worn, and its new beam is at least 0.1% in some color. If there are any such depths, the one with the
-  lowest sensitivity is picked, and a tie goes to the shallower.
+  worn, its new beam is at least 0.1% in some color and, under a metal, it's at least 20 cells deep when
+  new. If there are any such depths, the one with the lowest sensitivity is picked, and a tie goes to
+  the shallower.
+- Under a metal, a depth of under 20 cells is never picked, or named for its life.
 - That's the depth that the report marks and concludes with, and that `--json` names. Both show each
   depth that ran with its own sensitivity.
 - Unless the output is lost, the exit code is 0 just when a depth is picked and, with `life`, a life is

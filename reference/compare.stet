@@ -70,7 +70,7 @@ fn Foil.rays(self, depth: F64, wavelength: F64, is_across: Bool) -> List<Ray> {
 
 // The parts of the program's output that are compared.
 data Results { depths: List<Depth> }
-data Depth { sensitivity: F64?, new: Embossing, worn: Embossing }
+data Depth { status: Text, sensitivity: F64?, new: Embossing, worn: Embossing }
 data Embossing { depth_nm: F64, colors: List<Color> }
 data Color { wavelength_nm: F64, beams: List<Beam> }
 data Beam { side: Text, order: Int, brightness: Light }
@@ -98,12 +98,18 @@ fn largest_error(foil: Foil, color: Color, is_across: Bool) -> F64 {
   largest
 }
 
-// Fails if the program refuses the foil, or can't choose its one depth.
+// Panics unless the program chooses the foil's one depth, or only finds it too shallow to judge,
+// which it says after the balance and the brightness have passed.
 fn Foil.run(self, order: Int) -> Depth {
   program = Env.get("PROGRAM") else panic("PROGRAM isn't set")
-  output =
-    exec.output(exec.any_program(program, ["--json", "-"]), timeout: 5m, input: @json(order).bytes)
-  json.decode<Results>(output).depths[0]
+  result =
+    exec.run(exec.any_program(program, ["--json", "-"]), timeout: 5m, input: @json(order).bytes)
+  if result.unchecked_output.is_empty() { panic("no results: {result.error.utf8_lossy()}") }
+  depth = json.decode<Results>(result.unchecked_output).depths[0]
+  match (depth.status[..], result.status) {
+    ("usable", :exited(0)) | ("too_shallow", :exited(1)) => depth
+    else => panic("the depth is {depth.status}, and the exit code is {result.code()}")
+  }
 }
 
 pub fn Foil.errors(self) -> List<Errors> {

@@ -24,7 +24,7 @@ data Results {
 
 data Depth { status: Status, sensitivity: F64?, new: Embossing, worn: Embossing }
 
-type Status = usable | unbalanced | too_dim
+type Status = usable | unbalanced | too_dim | too_shallow
 
 data Skipped { depth_nm: Length, stamp: Stamp, pinch_nm: Nanometers }
 
@@ -115,6 +115,7 @@ spec fn shows_trial(shown: Depth, trial: Trial, order: Int) -> Bool {
         and identical(value, fraction(millionths))
       :unbalanced => shown.status == :unbalanced and shown.sensitivity is none
       :too_dim => shown.status == :too_dim and shown.sensitivity is none
+      :too_shallow => shown.status == :too_shallow and shown.sensitivity is none
     }
 }
 
@@ -152,6 +153,7 @@ fn depth(foil: Foil, trial: Trial) -> Depth {
     :sensitivity(millionths) => (:usable, fraction(millionths))
     :unbalanced => (:unbalanced, none)
     :too_dim => (:too_dim, none)
+    :too_shallow => (:too_shallow, none)
   }
 
   Depth {

@@ -181,17 +181,18 @@ test "a refusal says what would be accepted" with scenarios {
 }
 
 test "a pinched depth is skipped in a range, and refused alone" with scenarios {
-  metal = `[{"material": {"metal": {"plasma_ev": 1, "damping_ev": 1}}, "thickness_nm": 185}],`
-  foil = film.replace(`[],`, metal)
+  metal = `[{"material": {"metal": {"plasma_ev": 1, "damping_ev": 1}}, "thickness_nm": 905}],`
+  square = film.replace("sawtooth", "square").replace(`[],`, metal)
+  foil = with_depths(square, `{"from": 780, "to": 1000, "step": 220}`)
   with_tool(() => {
     report = run_command("-", input: foil).stdout
     expect report.contains("not run: a wall leaves a neck or a gap of 5 nm when worn\n")
-    expect not report.contains("Depth 200 nm") and report.ends_with(": 100 nm\n")
+    expect not report.contains("Depth 1000 nm") and report.ends_with(": 780 nm\n")
     expect run_command("--json -", input: foil).stdout
-      .contains(`"skipped":[{"depth_nm":200.000,"stamp":"worn","pinch_nm":5.000}]`)
-    expect run_command("-", input: foil.replace(`"from": 100`, `"from": 200`)) == CommandResult {
+      .contains(`"skipped":[{"depth_nm":1000.000,"stamp":"worn","pinch_nm":5.000}]`)
+    expect run_command("-", input: foil.replace(`"from": 780`, `"from": 1000`)) == CommandResult {
       exit_code: 2,
-      stderr: "grooves: at a depth of 200 nm, once the stamp is worn, a wall leaves a neck or a gap of 5 nm in the coatings, which the grid can't resolve: that takes a grid_nm of at most 2.5\n",
+      stderr: "grooves: at a depth of 1000 nm, once the stamp is worn, a wall leaves a neck or a gap of 5 nm in the coatings, which the grid can't resolve: that takes a grid_nm of at most 2.5\n",
     }
   })
 }

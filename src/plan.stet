@@ -11,6 +11,9 @@ import ./units { Length, Nanometers, nanometers, short }
 const min_cells_per_layer = 2
 const min_cells_per_wavelength = 10.0
 
+// In a shallower groove, where a metal's faces fall in their cells can pass for wear.
+const min_cells_to_judge = 20
+
 pub type Plan {
   pub readonly foil: Foil,
   pub readonly outline: Outline,
@@ -135,37 +138,44 @@ pub fn Refusal.message(self) -> Text {
     :thin_coating(number, thickness) =>
       "coating {number} is {short(thickness)} nm thick, " + too_fine(nanometers(thickness))
     :thin_on_slope(number, thickness) =>
-      "coating {number} is {rounded_down(thickness)} nm thick across the steepest slope, "
+      "coating {number} is {short(rounded_down(thickness))} nm thick across the steepest slope, "
         + too_fine(thickness)
     :thin_at_wall(depth, is_worn, size) =>
       "at a depth of {short(depth)} nm{if is_worn { ", once the stamp is worn" } else { "" }}, "
-        + "a wall leaves a neck or a gap of {rounded_down(size)} nm in the coatings, "
+        + "a wall leaves a neck or a gap of {short(rounded_down(size))} nm in the coatings, "
         + too_fine(size)
     :shallow_groove(depth) =>
       "the shallowest groove wears down to {short(depth)} nm, " + too_fine(nanometers(depth))
     :narrow_feature(width) =>
-      "the profile has a ridge or a groove {rounded_down(width)} nm wide, " + too_fine(width)
+      "the profile has a ridge or a groove {short(rounded_down(width))} nm wide, " + too_fine(width)
     :coarse_grid(wavelength, largest_cell) =>
       "the grid is too coarse for {short(wavelength)} nm light in these materials: "
-        + needs_grid(largest_cell)
+        + needs_grid(rounded_down(largest_cell))
     :no_such_beam(order) =>
       "no color has a reflected beam of order {order}: choose another beam_order, such as 0"
   }
 }
 
 fn too_fine(size: F64) -> Text {
-  "which the grid can't resolve: " + needs_grid(size / F64(min_cells_per_layer))
+  "which the grid can't resolve: " + needs_grid(rounded_down(size / F64(min_cells_per_layer)))
 }
 
-fn needs_grid(cell: F64) -> Text {
-  if cell < nanometers(units.shortest) {
+// Says what grid would judge a stamp of this depth under a metal.
+pub fn grid_to_judge(depth: Nanometers) -> Text {
+  needs_grid(Nanometers.units(depth.units / min_cells_to_judge))
+}
+
+fn needs_grid(cell: Nanometers) -> Text {
+  if cell < units.shortest {
     "that takes cells finer than the least grid_nm, which is {short(units.shortest)}"
   } else {
-    "that takes a grid_nm of at most {rounded_down(cell)}"
+    "that takes a grid_nm of at most {short(cell)}"
   }
 }
 
-fn rounded_down(size: F64) -> Text { "{(size * 1000.0).floor() / 1000.0}" }
+fn rounded_down(size: F64) -> Nanometers {
+  Nanometers.units((size * 1000.0).floor().to_int() else panic("a size that's shown is finite"))
+}
 
 pub fn Plan.new(take foil: Foil) -> Plan {
   // A step that's asked for is used or refused, and never quietly changed.
@@ -196,6 +206,13 @@ pub fn Plan.cell(self) -> F64 { cell_size(@foil, @columns) }
 pub fn Plan.frequencies(self) -> List<F64> {
   travel = stability.light_travel(@time_step)
   @foil.wavelengths_nm.map(wavelength => units.frequency(wavelength) * travel)
+}
+
+// Whether a new stamp of this depth is too shallow to be given a sensitivity.
+pub fn Plan.is_shallow(self, depth: Nanometers) -> Bool {
+  claim result == not @can_judge(depth)
+
+  @foil.has_metal() and depth.units * @columns < min_cells_to_judge * @foil.period_nm.units
 }
 
 fn cell_size(foil: Foil, columns: Columns) -> F64 { nanometers(foil.period_nm) / F64(columns) }
@@ -350,11 +367,7 @@ fn thinnest_pinch(embossed: Nanometers, foil: Foil, outline: Outline, columns: C
 // Returns the thinnest neck or gap that a wall leaves, if that's under two cells.
 fn pinch_size(embossed: Nanometers, foil: Foil, outline: Outline, columns: Columns) -> Nanometers? {
   size = thinnest_pinch(embossed, foil, outline, columns)
-  if size < least_size(foil, columns) {
-    Nanometers.units((size * 1000.0).floor().to_int() else panic("a pinch is under two cells"))
-  } else {
-    none
-  }
+  if size < least_size(foil, columns) { rounded_down(size) } else { none }
 }
 
 // A pinch opens and closes as the depth changes, so the shallowest and the deepest aren't enough.

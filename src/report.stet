@@ -4,7 +4,7 @@ import ./energy { Budget, Side }
 import ./foil { Foil, LifeLimits, Percent }
 import ./life { Life, Reason }
 import ./orders
-import ./plan { Pinch, Plan }
+import ./plan { Pinch, Plan, grid_to_judge }
 import ./sweep { Outcome }
 import ./units { Nanometers, short }
 import ./warnings
@@ -210,6 +210,10 @@ fn wear_row(trial: Trial, order: Int, is_chosen: Bool) -> List<Text> {
     }
     :too_dim => {
       notes.push("too dim to choose")
+      "-"
+    }
+    :too_shallow => {
+      notes.push("too shallow to judge: {grid_to_judge(trial.fresh.depth)}")
       "-"
     }
   }

@@ -252,7 +252,7 @@ fn try_stage(plan: Plan, trial: Trial, loss: Loss) -> Stage {
   finding: Finding = match Trial { fresh: trial.fresh, worn }.verdict(order) {
     :sensitivity(drift) => :measured(Reading { drift, brightness: worn.mean_brightness(order) })
     :unbalanced => :unbalanced
-    :too_dim => panic("a depth that's too dim isn't followed")
+    :too_dim | :too_shallow => panic("a depth with no sensitivity isn't followed")
   }
 
   Stage { wear: loss, finding, has_settled: worn.has_settled }
@@ -262,6 +262,7 @@ fn emboss(plan: Plan, depth: Nanometers) -> Embossing {
   proved require plan.resolves(depth)
 
   claim if succeeds { is_embossing_of(result, plan.foil, depth) }
+  claim if succeeds { result.is_shallow == not plan.can_judge(depth) }
 
   // The beams are the solver's for this depth, each under its own color and polarization.
   claim if succeeds and solver.run(plan, depth, :along) returns solved {
@@ -279,5 +280,6 @@ fn emboss(plan: Plan, depth: Nanometers) -> Embossing {
     colors.push(Color { wavelength, along: along.budgets[at], across: across.budgets[at] })
   }
 
-  Embossing { depth, colors, has_settled: along.has_settled and across.has_settled }
+  has_settled = along.has_settled and across.has_settled
+  Embossing { depth, colors, has_settled, is_shallow: plan.is_shallow(depth) }
 }

@@ -130,16 +130,16 @@ test "a pinch ends a life though later stages are clear, and a skipped depth has
   foil = Foil {
     ..bare_film(),
     profile: :square,
-    depths_nm: :range(DepthRange { from: 200, to: 300, step: 100 }),
-    coatings: [Coating { material: :metal(metal), thickness_nm: 185 }],
+    depths_nm: :range(DepthRange { from: 500, to: 700, step: 200 }),
+    coatings: [Coating { material: :metal(metal), thickness_nm: 480 }],
     wavelengths_nm: [650],
     grid_nm: 25,
-    life: LifeLimits { tolerance_percent: 100, step_percent: 35, limit_percent: 70 },
+    life: LifeLimits { tolerance_percent: 100, step_percent: 30, limit_percent: 60 },
   }
 
   [ended] = lives_of(foil) else panic("one depth is skipped")
-  expect ended.depth == 300 and ended.ended_by == :pinch(10) and ended.stages.size == 2
-  expect Plan(foil).pinch_in(90) is none
+  expect ended.depth == 700 and ended.ended_by == :pinch(10) and ended.stages.size == 2
+  expect Plan(foil).pinch_in(280) is none
 }
 
 fn run_alone(foil: Foil, depth: Length) -> (Outcome, Life) {
@@ -151,26 +151,26 @@ fn run_alone(foil: Foil, depth: Length) -> (Outcome, Life) {
 test "in any order, each listed depth gets the outcome and the life that it would get alone" {
   set_time_limit(120s)
 
-  // A wall pinches this at 200 nm.
+  // A wall pinches this at 800 nm. It takes 640 nm to be judged.
   metal = material.Drude { plasma_ev: 4, damping_ev: 0.3 }
   foil = Foil {
     ..bare_film(),
     profile: :square,
-    coatings: [Coating { material: :metal(metal), thickness_nm: 185 }],
+    coatings: [Coating { material: :metal(metal), thickness_nm: 725 }],
     wavelengths_nm: [650],
     life: LifeLimits { tolerance_percent: 100, step_percent: 5, limit_percent: 5 },
   }
 
-  skipped = Outcome.skipped(Pinch { depth: 200, stamp: :worn, size: 5 })
-  (shallow, shallow_life) = run_alone(foil, 100.5)
-  (deep, deep_life) = run_alone(foil, 300)
+  skipped = Outcome.skipped(Pinch { depth: 800, stamp: :worn, size: 5 })
+  (shallow, shallow_life) = run_alone(foil, 640.5)
+  (deep, deep_life) = run_alone(foil, 900)
 
-  plan = Plan(Foil { ..foil, depths_nm: :listed([300, 200, 100.5]) })
+  plan = Plan(Foil { ..foil, depths_nm: :listed([900, 800, 640.5]) })
   outcomes = run(plan)
   expect outcomes == [deep, skipped, shallow]
   expect lives(plan, outcomes) == [deep_life, shallow_life]
 
-  reordered = Plan(Foil { ..foil, depths_nm: :listed([200, 100.5, 300]) })
+  reordered = Plan(Foil { ..foil, depths_nm: :listed([800, 640.5, 900]) })
   reordered_outcomes = run(reordered)
   expect reordered_outcomes == [skipped, shallow, deep]
   expect lives(reordered, reordered_outcomes) == [shallow_life, deep_life]
@@ -179,8 +179,15 @@ test "in any order, each listed depth gets the outcome and the life that it woul
 test "no depth is followed without life, or without a sensitivity" {
   life = LifeLimits { tolerance_percent: 100 }
   unbalanced = Foil { ..bare_film(), period_nm: 500, wavelengths_nm: [756], beam_order: 0, life }
+  metal = material.Drude { plasma_ev: 4, damping_ev: 0.3 }
   foil = each(
     bare_film(),
+    Foil {
+      ..bare_film(),
+      coatings: [Coating { material: :metal(metal), thickness_nm: 150 }],
+      wavelengths_nm: [650],
+      life,
+    },
     Foil { ..bare_film(), base_index: 1, life },
     Foil { ..unbalanced, profile: :square, depths_nm: only(300), grid_nm: 50 },
   )

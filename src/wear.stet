@@ -7,14 +7,15 @@ const dimmest = 1000
 
 pub data Color { wavelength: Length, along: Budget, across: Budget }
 
-// The two runs at one depth. `has_settled` is false if either was stopped by the time limit.
-pub data Embossing { depth: Nanometers, colors: List<Color>, has_settled: Bool }
+// The two runs at one depth. `has_settled` is false if either was stopped by the time limit, and
+// `is_shallow` is true if the grid can't judge a stamp that's this deep when new.
+pub data Embossing { depth: Nanometers, colors: List<Color>, has_settled: Bool, is_shallow: Bool }
 
 // One depth as a new stamp embosses it, and as a worn one does.
 pub data Trial { fresh: Embossing, worn: Embossing } where fresh.colors.size == worn.colors.size
 
 // A sensitivity is how much the beam changes with wear, in millionths of its own brightness.
-pub type Verdict = sensitivity(Int) | unbalanced | too_dim
+pub type Verdict = sensitivity(Int) | unbalanced | too_dim | too_shallow
 
 // Ordinary light is an equal mix of the two polarizations.
 pub fn Color.unpolarized(self, share: fn(Budget) -> Int) -> Int {
@@ -63,6 +64,8 @@ pub fn Trial.verdict(self, order: Int) -> Verdict {
     (result == :too_dim) == @fresh.colors.all(color => color.brightness(:reflected, order) < 1000)
   }
 
+  claim if result is not :unbalanced | :too_dim { (result == :too_shallow) == @fresh.is_shallow }
+
   // The sensitivity is the sum of the changes over the sum of the new beams, rounded down.
   spec changes = range_list(0, @fresh.colors.size).sum(color => @change(color, order))
   spec new_beams = @fresh.colors.sum(color => color.brightness(:reflected, order))
@@ -79,6 +82,7 @@ pub fn Trial.verdict(self, order: Int) -> Verdict {
 
   if not @fresh.is_balanced() or not @worn.is_balanced() { return :unbalanced }
   if @fresh.colors.all(color => color.brightness(:reflected, order) < dimmest) { return :too_dim }
+  if @fresh.is_shallow { return :too_shallow }
 
   // A gain in one color doesn't make up for a loss in another, since that shifts the hue.
   var change = 0, total = 0

@@ -14,7 +14,7 @@ fn embossing(brightnesses: [Share]) -> Embossing {
     Color { wavelength: 500, along: budget(brightness), across: budget(brightness) }
   })
 
-  Embossing { depth: 100, colors, has_settled: true }
+  Embossing { depth: 100, colors, has_settled: true, is_shallow: false }
 }
 
 fn trial(fresh: [Share], worn: [Share]) -> Trial {
@@ -75,4 +75,22 @@ test "one unbalanced color, in either polarization and either stamp, rules a dep
   expect best.verdict(1) == :unbalanced
   expect choose([best, trial([300_000], [100_000])], 1) == 1
   expect choose([best], 1) is none
+}
+
+fn too_shallow(source: Trial) -> Trial {
+  Trial { ..source, fresh: Embossing { ..source.fresh, is_shallow: true } }
+}
+
+test "a stamp that's too shallow when new isn't chosen, but one may wear that shallow" {
+  steady = trial([300_000], [300_000])
+  expect too_shallow(steady).verdict(1) == :too_shallow
+  expect choose([too_shallow(steady), trial([300_000], [100_000])], 1) == 1
+  expect Trial { ..steady, worn: too_shallow(steady).fresh }.verdict(1) == :sensitivity(0)
+}
+
+test "being unbalanced or too dim comes before being too shallow" {
+  var lossy = too_shallow(trial([300_000], [300_000]))
+  lossy.worn.colors[0].along = budget(300_000, missing: 10_001)
+  expect lossy.verdict(1) == :unbalanced
+  expect too_shallow(trial([999], [999])).verdict(1) == :too_dim
 }

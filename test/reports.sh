@@ -11,10 +11,10 @@ check() {
   test "$code" = "$2" || { echo "$1 exited with $code"; exit 1; }
 }
 
-check silver_neck 0
+check silver_neck 1
 check infrared 0
 check worn_pinch 0
-check picometer_pinch 0
+check picometer_pinch 1
 check grazing_silver 1
 check own_metal 0 --json
 check smooth_silver 0 --json

@@ -127,14 +127,13 @@ Depth 190 nm
 
 Reflected order 1, averaged over the colors, as the stamp loses 10% of its depth
  depth     new    worn  sensitivity
-100 nm  24.62%  21.08%       14.39%
+100 nm  24.62%  21.08%            -  too shallow to judge: that takes a grid_nm of at most 5
 130 nm  33.07%  29.83%        9.82%
 160 nm  37.16%  35.59%        5.06%  chosen
 190 nm  36.00%  37.33%        6.58%
 
 Life in steps of 2.5% up to 30%, with at most 10% drift and at least 30% brightness
  depth   life   drift
-100 nm     0%   0.00%  ends at 0%: only 24.62% bright
 130 nm   7.5%   7.32%  ends at 10%: only 29.83% bright
 160 nm  17.5%  10.00%  ends at 20%: drifts 12.25%; longest
 190 nm    15%   8.92%  ends at 17.5%: drifts 10.46%

@@ -25,13 +25,11 @@ Depth 80 nm
 
 Reflected order 1, averaged over the colors, as the stamp loses 10% of its depth
 depth     new    worn  sensitivity
-60 nm   7.95%   6.60%       17.01%
-80 nm  12.93%  10.90%       15.70%  chosen
+60 nm   7.95%   6.60%            -  too shallow to judge: that takes a grid_nm of at most 3
+80 nm  12.93%  10.90%            -  too shallow to judge: that takes a grid_nm of at most 4
 
 Life in steps of 2% up to 30%, with at most 1% drift and at least 0% brightness
 depth  life  drift
-60 nm    0%  0.00%  ends at 2%: drifts 3.08%
-80 nm    0%  0.00%  ends at 2%: drifts 3.21%
 
-Least sensitive to wear: 80 nm
+No depth can be chosen.
 No depth lasts one step.

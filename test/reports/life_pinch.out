@@ -26,12 +26,11 @@ Depth 80 nm
 Reflected order 1, averaged over the colors, as the stamp loses 10% of its depth
 depth     new    worn  sensitivity
 40 nm       -       -            -  not run: a wall leaves a neck or a gap of 0 nm when new
-60 nm  13.39%  11.42%       14.75%
+60 nm  13.39%  11.42%            -  too shallow to judge: that takes a grid_nm of at most 3
 80 nm  20.15%  17.46%       13.36%  chosen
 
 Life in steps of 10% up to 65%, with at most 100% drift and at least 0% brightness
 depth  life   drift
-60 nm   20%  29.25%  ends at 30%: a wall leaves a neck or a gap of 2 nm
 80 nm   40%  52.97%  ends at 50%: a wall leaves a neck or a gap of 0 nm; longest
 Warning: coating 1 is a metal at a wall, which can put a beam off by 20 points or more. Check it on a finer grid.
 

@@ -39,6 +39,6 @@ Reflected order 1, averaged over the colors, as the stamp loses 10% of its depth
    80 nm  19.51%  17.08%       12.46%
    30 nm       -       -            -  not run: a wall leaves a neck or a gap of 0 nm when new
 104.5 nm  26.33%  23.23%       11.78%  chosen
-   60 nm  13.33%  11.06%       17.04%
+   60 nm  13.33%  11.06%            -  too shallow to judge: that takes a grid_nm of at most 3
 
 Least sensitive to wear: 104.5 nm

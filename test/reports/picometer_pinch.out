@@ -14,7 +14,7 @@ Depth 22 nm
 
 Reflected order 1, averaged over the colors, as the stamp loses 10% of its depth
     depth    new   worn  sensitivity
-    22 nm  2.80%  2.45%       12.34%  chosen
+    22 nm  2.80%  2.45%            -  too shallow to judge: that takes a grid_nm of at most 1.1
 22.001 nm      -      -            -  not run: a wall leaves a neck or a gap of 7.999 nm when new
 
-Least sensitive to wear: 22 nm
+No depth can be chosen.

@@ -14,7 +14,7 @@ Depth 32 nm
 
 Reflected order 1, averaged over the colors, as the stamp loses 10% of its depth
 depth    new   worn  sensitivity
-32 nm  2.09%  4.91%      135.07%  chosen
+32 nm  2.09%  4.91%            -  too shallow to judge: that takes a grid_nm of at most 1.6
 Warning: coating 1 is a metal at a wall, which can put a beam off by 20 points or more. Check it on a finer grid.
 
-Least sensitive to wear: 32 nm
+No depth can be chosen.

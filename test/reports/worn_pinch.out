@@ -36,9 +36,9 @@ Depth 80 nm
 
 Reflected order 1, averaged over the colors, as the stamp loses 10% of its depth
 depth     new    worn  sensitivity
-20 nm   2.50%   1.84%       26.33%
+20 nm   2.50%   1.84%            -  too shallow to judge: that takes a grid_nm of at most 1
 40 nm       -       -            -  not run: a wall leaves a neck or a gap of 6 nm when worn
-60 nm  13.33%  11.06%       17.04%
+60 nm  13.33%  11.06%            -  too shallow to judge: that takes a grid_nm of at most 3
 80 nm  19.51%  17.08%       12.46%  chosen
 
 Least sensitive to wear: 80 nm
