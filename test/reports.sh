@@ -36,3 +36,14 @@ check shallow_square 1 --json
 check shallow_square_finer 0
 check shallow_life 0
 check shallow_clear 0
+
+# Each of these checks what its namesake above would, if all its depths were deep enough to judge.
+check silver_neck_deep 0
+check worn_pinch_deep 0
+check picometer_pinch_deep 0
+check life_brightness_deep 0
+check life_pinch_deep 0
+check life_none_deep 1
+check life_stages_deep 0 --json
+check list_skipped_deep 0
+check list_life_json_deep 0 --json
