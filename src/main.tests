@@ -197,6 +197,18 @@ test "a pinched depth is skipped in a range, and refused alone" with scenarios {
   })
 }
 
+test "a dim beam under a metal gets the last warning, in the JSON too" with scenarios {
+  metal = `[{"material": {"metal": {"plasma_ev": 1, "damping_ev": 1}}, "thickness_nm": 120}],`
+  foil = with_depths(film.replace("sawtooth", "square").replace(`[],`, metal), "[300, 800]")
+  warning = "the chosen beam is only 1.66% bright, so its sensitivity can be several points off. "
+    + "Check beam_order, and try a finer grid."
+  with_tool(() => {
+    expect run_command("-", input: foil).stdout
+      .ends_with("\nWarning: {warning}\n\nLeast sensitive to wear: 800 nm\n")
+    expect run_command("--json -", input: foil).stdout.ends_with(`","` + warning + "\"]}\n")
+  })
+}
+
 test "a foil is refused if every depth would be skipped" with scenarios {
   foil = `
     {"period_nm": 600, "profile": "square", "coatings": [{"material": "aluminum", "thickness_nm": 30}],

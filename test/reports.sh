@@ -36,6 +36,8 @@ check shallow_square 1 --json
 check shallow_square_finer 0
 check shallow_life 0
 check shallow_clear 0
+check dim_sawtooth 0
+check dim_v 0
 
 # Each of these checks what its namesake above would, if all its depths were deep enough to judge.
 check silver_neck_deep 0
