@@ -80,6 +80,10 @@ fn results(plan: Plan, outcomes: [Outcome], chosen: Size?, lives: [life.Life]) -
   }) == sweep.pinches(outcomes)
 
   claim result.warnings == warnings.list(plan.foil)
+  claim if chosen is some(at) and warnings.is_dim_under_metal(plan.foil, ran[at].fresh) {
+    result.warnings.has(warnings.dim_beam(ran[at].fresh.mean_brightness(plan.foil.beam_order)))
+  }
+
   claim result.beam_order == plan.foil.beam_order
   claim match chosen {
     some(at) => result.chosen_depth_nm == result.depths[at].new.depth_nm

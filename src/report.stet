@@ -6,7 +6,7 @@ import ./life { Life, Reason }
 import ./orders
 import ./plan { Pinch, Plan, grid_to_judge }
 import ./sweep { Outcome }
-import ./units { Nanometers, short }
+import ./units { Nanometers, percent, short }
 import ./warnings
 import ./wear { Color, Embossing, Trial }
 
@@ -37,6 +37,11 @@ pub fn text(plan: Plan, outcomes: [Outcome], chosen: Size?, lives: [Life]) -> Te
       coating.material.fit_name() is some(name)
         and result.contains(warning_line(warnings.outside_fit(at + 1, name)))
     }
+  }
+
+  claim if chosen is some(at) and warnings.is_dim_under_metal(plan.foil, ran[at].fresh) {
+    brightness = ran[at].fresh.mean_brightness(plan.foil.beam_order)
+    result.contains(warning_line(warnings.dim_beam(brightness)))
   }
 
   foil = plan.foil
@@ -99,8 +104,6 @@ fn life_conclusion(lives: [Life]) -> Text {
 }
 
 fn short_percent(share: Percent) -> Text { "{share.text().without_trailing_zeros()}%" }
-
-fn percent(millionths: Int) -> Text { "{(F64(millionths) / 10_000.0).to_fixed(2)}%" }
 
 fn depth_section(foil: Foil, embossing: Embossing) -> Text {
   claim result.starts_with("\nDepth {short(embossing.depth)} nm\n")

@@ -23,3 +23,5 @@ pub fn frequency(wavelength: Length) -> F64 { tau / nanometers(wavelength) }
 
 // Writes a length without trailing zeros.
 pub fn short(length: Nanometers) -> Text { length.text().without_trailing_zeros() }
+
+pub fn percent(millionths: Int) -> Text { "{(F64(millionths) / 10_000.0).to_fixed(2)}%" }

@@ -1,6 +1,8 @@
 // The reasons to doubt a foil's figures, even when its runs balance.
 import ./foil { Foil }
 import ./material { Material, fits_cover }
+import ./units { percent }
+import ./wear { Embossing }
 
 // Whether this is silver or the maker's own metal, on a profile that has a wall anywhere.
 pub spec fn is_metal_at_wall(foil: Foil, material: Material) -> Bool {
@@ -16,6 +18,13 @@ pub spec fn is_outside_fit(foil: Foil, material: Material) -> Bool {
     and any wavelength in foil.wavelengths_nm { wavelength < 400 or wavelength > 700 }
 }
 
+// Whether any coating is a metal, and the beam that wear is judged by averages under 10%.
+pub spec fn is_dim_under_metal(foil: Foil, fresh: Embossing) -> Bool {
+  fresh.colors.sum(color => color.brightness(:reflected, foil.beam_order))
+      < 100_000 * fresh.colors.size
+    and any coating in foil.coatings { coating.material.drude().plasma_ev > 0 }
+}
+
 // Coatings are numbered from 1.
 pub fn metal_at_wall(number: Int) -> Text {
   "coating {number} is a metal at a wall, which can put a beam off by 20 points or more. "
@@ -24,6 +33,11 @@ pub fn metal_at_wall(number: Int) -> Text {
 
 pub fn outside_fit(number: Int, name: Str) -> Text {
   "coating {number} is {name}, which is only fitted from 400 to 700 nm."
+}
+
+pub fn dim_beam(millionths: Int) -> Text {
+  "the chosen beam is only {percent(millionths)} bright, "
+    + "so its sensitivity can be several points off. Check beam_order, and try a finer grid."
 }
 
 // Lists the warnings in the coatings' order, with a coating's wall first.
