@@ -23,6 +23,7 @@ None.
 14. Reordering my list changes no figure, and neither the depth that's chosen nor the one that's named
     for its life.
 15. Under a metal, a depth of under 20 cells is never chosen or named for its life.
+16. Under a metal, a depth whose new beam averages under 10% is never chosen without its warning.
 
 ## Other rules
 A list of depths:
@@ -99,3 +100,5 @@ Doubtful figures:
 - For that warning, a wall is any two points in a row with the same x and different heights, however
   small the step. A slope isn't one, however steep.
 - A named material's fit is used in any color, with a warning outside 400 to 700 nm.
+- The warning about a dim beam comes last. It goes by the chosen depth's new beam in millionths, so one
+  that's shown as 10.00% can get it. No other depth gets one, not even the one that's named for its life.

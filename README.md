@@ -84,6 +84,11 @@ It and `warnings` are there even when they're empty. A depth's `status` is the f
 A point is `[x, height]`, as fractions of the period and the depth. Heights have to reach both 0 and
 1, two points with the same x make a vertical wall, and the last point joins the next period's first.
 
+`"sawtooth"` rises toward larger x and then drops at a wall, so its facets face smaller x. Its bright
+reflected beam is order -1, and the default `beam_order` judges it by a dim one. With a period of
+1000 nm and 30 nm of aluminum, order 1 chooses a beam of 7%, where order -1 reaches 73%. So give it
+`"beam_order": -1`.
+
 A material is `"aluminum"`, `"silver"` or `"zinc_sulfide"`, which are approximate fits from 400 to
 700 nm, or else `{"clear": 2.1}` with an index, or a Drude metal such as
 `{"metal": {"index": 1, "plasma_ev": 15.6, "damping_ev": 0.69}}`.
@@ -189,6 +194,8 @@ again.
   walls 22 or 43 nm high under 30 nm of it, the largest error was 1.6 points.
 - If any color is under 400 or over 700 nm, each coating of a named material gets a warning. Its fit
   is still used.
+- If any coating is a metal, and the chosen depth's new beam averages under 10%, a last warning says
+  that its sensitivity can be several points off.
 - A run that's "stopped by max_wait_fs" can balance and still be unfinished. With a wait of 1 fs, one
   was 6 points from where it ended up. Raise the wait until the figures hold still.
 - With a metal, take sensitivities within a point of each other as a tie, or two points if they're
@@ -228,7 +235,8 @@ was fine enough.
 - Given the same figures for each depth, their order changes neither the depth that's picked nor the
   one that's named for its life. That the figures are the same in any order is only tested.
 - At a wall, silver or a `metal` with `plasma_ev` above 0 always has its warning, in the report and in
-  `--json`. So does a named material if any color is outside 400 to 700 nm.
+  `--json`. So does a named material if any color is outside 400 to 700 nm, and a chosen depth under a
+  metal if its new beam averages under 10%.
 - The time step that's chosen or accepted is within Courant's limit for a stable run, allowing for the
   foil's densest metal.
 - At every depth that's simulated, the groove is at least two cells deep, and each coating is at least
@@ -259,7 +267,7 @@ profile as straight segments, and stop at the rows of each table and at the JSON
 - That asking for `life` changes no other figure or choice. Which reason a stage fails for, the life
   table's notes and heading, the hints for an unbalanced stage, and the JSON's `stages`, `ended_by` and
   `has_settled`.
-- The warnings' words, order and place, and that no other coating gets one.
+- The warnings' words, order and place, and that no other coating or beam gets one.
 - The refusal of coarse grids and of a `beam_order` that no color has, that a stable step isn't
   refused, and the figures in a refusal's message.
 - The angles, the printed totals and absorbed light, the wear table's averages, writing a number

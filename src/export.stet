@@ -79,7 +79,7 @@ fn results(plan: Plan, outcomes: [Outcome], chosen: Size?, lives: [life.Life]) -
     size: shown.pinch_nm,
   }) == sweep.pinches(outcomes)
 
-  claim result.warnings == warnings.list(plan.foil)
+  claim result.warnings == warnings.list(plan.foil, chosen.map(at => ran[at].fresh))
   claim if chosen is some(at) and warnings.is_dim_under_metal(plan.foil, ran[at].fresh) {
     result.warnings.has(warnings.dim_beam(ran[at].fresh.mean_brightness(plan.foil.beam_order)))
   }
@@ -105,7 +105,7 @@ fn results(plan: Plan, outcomes: [Outcome], chosen: Size?, lives: [life.Life]) -
     depths: trials.map(trial => depth(plan.foil, trial)),
     skipped: sweep.pinches(outcomes)
       .map(pinch => Skipped { depth_nm: pinch.depth, stamp: pinch.stamp, pinch_nm: pinch.size }),
-    warnings: warnings.list(plan.foil),
+    warnings: warnings.list(plan.foil, chosen.map(at => trials[at].fresh)),
     life: if plan.foil.life is none { none } else { some(some(all_lives(lives))) },
   }
 }

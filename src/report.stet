@@ -65,7 +65,7 @@ pub fn text(plan: Plan, outcomes: [Outcome], chosen: Size?, lives: [Life]) -> Te
     report += grazing_hints(plan)
   }
 
-  report += warning_lines(warnings.list(foil))
+  report += warning_lines(warnings.list(foil, chosen.map(at => trials[at].fresh)))
   report += conclusion(chosen_depth)
   if foil.life is not none { report += life_conclusion(lives) }
   report

@@ -4,6 +4,9 @@ import ./material { Material, fits_cover }
 import ./units { percent }
 import ./wear { Embossing }
 
+// Under a metal, the grid's error can outweigh wear in a beam of under 10%. This is in millionths.
+const least_trusted = 100_000
+
 // Whether this is silver or the maker's own metal, on a profile that has a wall anywhere.
 pub spec fn is_metal_at_wall(foil: Foil, material: Material) -> Bool {
   (material == :silver or (material is :metal(drude) and drude.plasma_ev > 0))
@@ -40,8 +43,9 @@ pub fn dim_beam(millionths: Int) -> Text {
     + "so its sensitivity can be several points off. Check beam_order, and try a finer grid."
 }
 
-// Lists the warnings in the coatings' order, with a coating's wall first.
-pub fn list(foil: Foil) -> List<Text> {
+// Lists the warnings in the coatings' order, with a coating's wall first, and then any about the
+// chosen depth's new stamp.
+pub fn list(foil: Foil, chosen: Embossing?) -> List<Text> {
   claim every at, coating in foil.coatings {
     if is_metal_at_wall(foil, coating.material) { result.has(metal_at_wall(at + 1)) }
   }
@@ -52,6 +56,10 @@ pub fn list(foil: Foil) -> List<Text> {
     }
   }
 
+  claim if chosen is some(fresh) and is_dim_under_metal(foil, fresh) {
+    result.last() == dim_beam(fresh.mean_brightness(foil.beam_order))
+  }
+
   has_wall = foil.profile.outline().has_wall()
   is_fitted = foil.wavelengths_nm.all(fits_cover)
   var warnings = List<Text>()
@@ -60,6 +68,11 @@ pub fn list(foil: Foil) -> List<Text> {
     if not is_fitted and coating.material.fit_name() is some(name) {
       warnings.push(outside_fit(at + 1, name))
     }
+  }
+
+  if chosen is some(fresh) and foil.has_metal() {
+    brightness = fresh.mean_brightness(foil.beam_order)
+    if brightness < least_trusted { warnings.push(dim_beam(brightness)) }
   }
 
   warnings

@@ -1,8 +1,10 @@
 import json
+import ./energy { Beam, Budget, Share }
 import ./foil { Coating, Wavelengths }
 import ./material { Drude }
 import ./profile { Profile }
 import ./samples { hologram }
+import ./wear { Color }
 
 fn coated(profile: Profile, materials: List<Material>) -> Foil {
   coatings = materials.map(material => Coating { material, thickness_nm: 40 })
@@ -21,7 +23,7 @@ test "silver and the maker's own metals get a warning at a wall, and nothing els
     :silver,
   ])
 
-  expect list(foil) == [2, 6, 7, 8].map(metal_at_wall)
+  expect list(foil, none) == [2, 6, 7, 8].map(metal_at_wall)
 }
 
 test "a wall is any vertical step, even where two periods join" {
@@ -37,17 +39,17 @@ test "a wall is any vertical step, even where two periods join" {
     (`{"points": [[0, 0], [0.5, 1], [0.5, 1]]}`, 0),
     (`{"points": [[0, 0], [0.999999, 1]]}`, 0),
   )
-  expect list(coated(json.decode<Profile>(profile), [:silver])).size == count
+  expect list(coated(json.decode<Profile>(profile), [:silver]), none).size == count
 }
 
 test "each named material gets one warning if any color is outside 400 to 700 nm" {
   own = Material.metal(Material.silver.drude())
   foil = coated(:sine, [:aluminum, :clear(2.38), :silver, own, :zinc_sulfide])
-  expect list(Foil { ..foil, wavelengths_nm: [400, 700] }).is_empty()
+  expect list(Foil { ..foil, wavelengths_nm: [400, 700] }, none).is_empty()
 
   outside: List<Wavelengths> = [[399.999], [700.001], [500, 800, 300, 600]]
   for wavelengths_nm in outside {
-    expect list(Foil { ..foil, wavelengths_nm }) == [
+    expect list(Foil { ..foil, wavelengths_nm }, none) == [
       "coating 1 is aluminum, which is only fitted from 400 to 700 nm.",
       "coating 3 is silver, which is only fitted from 400 to 700 nm.",
       "coating 5 is zinc_sulfide, which is only fitted from 400 to 700 nm.",
@@ -56,6 +58,30 @@ test "each named material gets one warning if any color is outside 400 to 700 nm
 }
 
 test "warnings are in the coatings' order, with a coating's wall first" {
-  expect list(Foil { ..coated(:square, [:silver, :silver]), wavelengths_nm: [750] })
+  expect list(Foil { ..coated(:square, [:silver, :silver]), wavelengths_nm: [750] }, none)
     == [metal_at_wall(1), outside_fit(1, "silver"), metal_at_wall(2), outside_fit(2, "silver")]
+}
+
+// Has a color for each brightness of reflected order 0.
+fn reflecting(brightnesses: [Share]) -> Embossing {
+  colors = brightnesses.map(brightness => {
+    budget = Budget { beams: [Beam { side: :reflected, order: 0, brightness }], absorbed: 0 }
+    Color { wavelength: 500, along: budget, across: budget }
+  })
+
+  Embossing { depth: 100, colors, has_settled: true, is_shallow: false }
+}
+
+test "under any metal, a beam that averages under 10% gets a warning, even if it's shown as 10%" {
+  weak = Material.metal(Drude { plasma_ev: 0.001, damping_ev: 0 })
+  foil = coated(:sine, [:zinc_sulfide, each(Material.aluminum, :silver, weak)])
+  expect list(foil, reflecting([50_000, 150_000])).is_empty()
+  expect list(foil, reflecting([50_000, 149_999])) == [
+    "the chosen beam is only 10.00% bright, so its sensitivity can be several points off. Check beam_order, and try a finer grid.",
+  ]
+}
+
+test "with no metal, a dim beam gets no warning" {
+  foil = coated(:sine, [:zinc_sulfide, :metal(Drude { plasma_ev: 0, damping_ev: 1 })])
+  expect list(foil, reflecting([1000])).is_empty()
 }
