@@ -79,6 +79,17 @@ test "one pinched depth doesn't refuse the range" {
     == [Pinch { depth: 50, stamp: :new, size: 0 }]
 }
 
+test "no neck is found between two coats of one metal" {
+  coatings = [90, 30].map(thickness => Coating {
+    material: :aluminum,
+    thickness_nm: Nanometers.units(thickness * 1000),
+  })
+
+  plan = Plan(Foil { ..walled(120, 90, 150, 30), coatings })
+  expect plan.foil.depths_nm.list().filter_map(depth => plan.pinch(depth))
+    == [Pinch { depth: 120, stamp: :new, size: 0 }]
+}
+
 test "a pinch names the stamp with the smaller size, and the new one in a tie" {
   // 40 nm wears down to 36.
   cases: List<(Length, Stamp, Nanometers)> = [

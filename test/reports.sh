@@ -38,6 +38,7 @@ check shallow_life 0
 check shallow_clear 0
 check dim_sawtooth 0
 check dim_v 0
+check two_coats 0
 
 # Each of these checks what its namesake above would, if all its depths were deep enough to judge.
 check silver_neck_deep 0
