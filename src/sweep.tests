@@ -1,6 +1,7 @@
 import ./foil { Coating, DepthRange, Percent }
 import ./life { Reason }
-import ./material
+import ./material { Drude, Material }
+import ./profile { Profile }
 import ./samples { bare_film, only }
 
 test "each depth is run new and worn, in both polarizations" {
@@ -192,4 +193,54 @@ test "no depth is followed without life, or without a sensitivity" {
     Foil { ..unbalanced, profile: :square, depths_nm: only(300), grid_nm: 50 },
   )
   expect lives_of(foil).is_empty()
+}
+
+table NamedProfile | profile: Profile {
+  sine             | :sine
+  square           | :square
+  sawtooth         | :sawtooth
+}
+
+table Paint | material: Material {
+  metal     | :metal(Drude { plasma_ev: 4, damping_ev: 0.3 })
+  clear     | :clear(1.6)
+}
+
+// A little over two cells, so that a coat isn't refused on a slope.
+type CoatThickness = Nanometers where 90 <= it <= 200
+
+// Returns none if the foil is refused.
+fn outcomes_of(foil: Foil) -> List<Outcome>? {
+  run(Plan(foil) catch _ { return none })
+}
+
+test "splitting a coating in two changes no figure or skip" (
+  profile: NamedProfile,
+  paint: Paint,
+  lower: CoatThickness,
+  upper: CoatThickness,
+  neighbor: (Paint, CoatThickness)?,
+  is_neighbor_below: Bool,
+) {
+  set_time_limit(120s)
+  others: List<Coating> = if neighbor is some((other, thickness_nm)) {
+    [Coating { material: other.material, thickness_nm }]
+  } else {
+    []
+  }
+
+  stacks: List<List<Length>> = [[lower + upper], [lower, upper]]
+  [whole, split] = stacks.map(thicknesses => {
+    coats = thicknesses.map(thickness_nm => Coating { material: paint.material, thickness_nm })
+    outcomes_of(Foil {
+      ..bare_film(),
+      profile: profile.profile,
+      coatings: if is_neighbor_below { others + coats } else { coats + others },
+      depths_nm: :listed([100, 200]),
+      wavelengths_nm: [650],
+      max_wait_fs: 10,
+    })
+  }) else panic("there are two stacks")
+
+  expect split == whole
 }
