@@ -24,6 +24,7 @@ None.
     for its life.
 15. Under a metal, a depth of under 20 cells is never chosen or named for its life.
 16. Under a metal, a depth whose new beam averages under 10% is never chosen without its warning.
+17. Splitting a coating in two changes no figure, skip or choice, if the foil is still accepted.
 
 ## Other rules
 A list of depths:
@@ -86,6 +87,9 @@ Other refusals, each of which is for the whole foil, and is judged on skipped de
 The foil and its runs:
 - A coating is evaporated straight down, so it has the same height everywhere, and doesn't cover a
   vertical wall. A lacquer that fills the grooves is the cover.
+- Touching coats whose material is written alike, metal or clear, are one coat for figures and pinches.
+  Warnings and the other refusals go by each coat in the file. Numbers are alike if they're equal, with
+  defaults filled in, but a named material is never like a `metal` or a `clear` with its numbers.
 - The base and the cover are clear and endless. Solid metal is a thick coating.
 - Cells are squares, and shrink from `grid_nm` until a whole number of them spans the period.
 - A beam at exactly 90° isn't listed. A color within about 0.2% of having one may never balance, nor

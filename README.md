@@ -93,6 +93,9 @@ A material is `"aluminum"`, `"silver"` or `"zinc_sulfide"`, which are approximat
 700 nm, or else `{"clear": 2.1}` with an index, or a Drude metal such as
 `{"metal": {"index": 1, "plasma_ev": 15.6, "damping_ev": 0.69}}`.
 
+Touching coats whose material is written alike get the figures and skips of one coat as thick as both.
+Each still gets its own warnings, and has to be thick enough for the grid.
+
 ## Comparing the stamps that you own
 
 In place of a range, `depths_nm` can list each new stamp's depth, in any order:
@@ -263,6 +266,7 @@ profile as straight segments, and stop at the rows of each table and at the JSON
   one get the figures that they'd get alone.
 - That a listed depth gets the figures that it would get alone, and that a list is refused alike in any
   order.
+- That splitting a coating in two changes no figure, skip or choice.
 - That the tables of beams, the life table and the JSON follow the order of the depths.
 - That asking for `life` changes no other figure or choice. Which reason a stage fails for, the life
   table's notes and heading, the hints for an unbalanced stage, and the JSON's `stages`, `ended_by` and

@@ -9,6 +9,9 @@ import ./units { Index, Length, Nanometers }
 
 pub data Coating { material: Material, thickness_nm: Length }
 
+// What the light meets: one coating, or several in a row whose material is written alike.
+pub data Layer { material: Material, thickness: Nanometers }
+
 // Two depths may be closer together than the shortest length.
 pub type DepthStep = Nanometers where 0.001 <= it <= 100_000
 
@@ -229,10 +232,18 @@ pub fn Foil.angle_degrees(self, beam: Beam, wavelength: Length) -> F64 {
   orders.angle_degrees(beam.order, @period_nm, wavelength, @index_on(beam.side))
 }
 
-// Lists the base, each coating and the cover, from the bottom up.
+// Lists the layers from the base outward.
+pub fn Foil.layers(self) -> List<Layer> {
+  @coatings.chunks_by(coating => coating.material).map(coats => Layer {
+    material: coats[0].material,
+    thickness: Nanometers.units(coats.sum(coat => coat.thickness_nm.units)),
+  })
+}
+
+// Lists the base, each layer and the cover, from the bottom up.
 pub fn Foil.media(self) -> List<Drude> {
   var media: List<Drude> = [material.clear(@base_index)]
-  for coating in @coatings { media.push(coating.material.drude()) }
+  for layer in @layers() { media.push(layer.material.drude()) }
   media.push(material.clear(@cover_index))
   media
 }

@@ -40,8 +40,8 @@ pub fn Mesh.new(plan: Plan, depth: Nanometers, absorber: Absorber) -> Mesh {
   proved require plan.resolves(depth)
 
   var layer_tops: List<F64> = [0.0], thickness: Nanometers = 0
-  for coating in plan.foil.coatings {
-    thickness += coating.thickness_nm
+  for layer in plan.foil.layers() {
+    thickness += layer.thickness
     layer_tops.push(nanometers(thickness) / plan.cell())
   }
 

@@ -361,7 +361,7 @@ fn pinch_at(depth: Length, foil: Foil, outline: Outline, columns: Columns) -> Pi
 }
 
 fn thinnest_pinch(embossed: Nanometers, foil: Foil, outline: Outline, columns: Columns) -> F64 {
-  relief_at(embossed, foil, outline, columns).thinnest_pinch(foil.coatings)
+  relief_at(embossed, foil, outline, columns).thinnest_pinch(foil.layers())
 }
 
 // Returns the thinnest neck or gap that a wall leaves, if that's under two cells.

@@ -90,6 +90,19 @@ test "no neck is found between two coats of one metal" {
     == [Pinch { depth: 120, stamp: :new, size: 0 }]
 }
 
+test "the same metal is two layers if it's written two ways" {
+  coatings: List<Coating> = [
+    Coating { material: :aluminum, thickness_nm: 90 },
+    Coating { material: :metal(Material.aluminum.drude()), thickness_nm: 30 },
+  ]
+  expect Plan(Foil { ..walled(120, 90, 150, 30), coatings }).pinch(90) is not none
+}
+
+test "coats may add up to more than the longest length" {
+  coatings = List.filled(2, Coating { material: :aluminum, thickness_nm: 100_000 })
+  expect Plan(Foil { ..walled(30, 100_000, 100_000, 1), coatings }).pinch(100_000) is none
+}
+
 test "a pinch names the stamp with the smaller size, and the new one in a tie" {
   // 40 nm wears down to 36.
   cases: List<(Length, Stamp, Nanometers)> = [
@@ -224,7 +237,10 @@ test "half a million depths are planned without a long wait" {
     period_nm: 14_738.254,
     profile: :points([(0.1, 0), (0.4, 1), (0.4, 0.5)]),
     depths_nm: :range(range),
-    coatings: List.filled(149, Coating { material: :aluminum, thickness_nm: 30 }),
+    coatings: List.filled_by(149, at => Coating {
+      material: if at % 2 == 0 { :aluminum } else { :silver },
+      thickness_nm: 30,
+    }),
     grid_nm: 0.101,
   }
 

@@ -1,5 +1,5 @@
 // Finds the places where a foil at one depth is too thin for the grid. Lengths are in nanometers.
-import ./foil { Coating }
+import ./foil { Layer }
 import ./profile { Outline }
 import ./section { Point }
 import ./units { Nanometers, nanometers }
@@ -113,20 +113,20 @@ fn between(lines: [Line], left: F64, right: F64) -> [Line] {
   lines[first..lines.partition_point(line => line.from.x < right)]
 }
 
-// Returns the size of the thinnest pinch that the walls make in the coatings. Only what's within
+// Returns the size of the thinnest pinch that the walls make in the layers. Only what's within
 // `least` to either side is measured, so it's infinite if there's no wall.
 //
-// A wall breaks each coating, and lifts one side past the other. That can leave a neck or a gap in
-// a metal, which the light crowds into. Between two walls, any coating can be left as a sliver.
-pub fn Relief.thinnest_pinch(self, coatings: [Coating]) -> F64 {
+// A wall breaks each layer, and lifts one side past the other. That can leave a neck or a gap in
+// a metal, which the light crowds into. Between two walls, any layer can be left as a sliver.
+pub fn Relief.thinnest_pinch(self, layers: [Layer]) -> F64 {
   Sides { walls, faces } = @sides()
-  spans = metal_spans(coatings)
+  spans = metal_spans(layers)
   var thinnest = F64.infinity()
   for at, wall in walls {
     x = wall.from.x
     for other in between(walls, x, x + @least) {
-      for coating in coatings {
-        thinnest = min(thinnest, clearance(wall, other, nanometers(coating.thickness_nm)))
+      for layer in layers {
+        thinnest = min(thinnest, clearance(wall, other, nanometers(layer.thickness)))
       }
     }
 
@@ -145,15 +145,15 @@ pub fn Relief.thinnest_pinch(self, coatings: [Coating]) -> F64 {
 }
 
 // Lists how far each metal's underside is from each metal's top, unless they're the same boundary.
-fn metal_spans(coatings: [Coating]) -> List<Nanometers> {
+fn metal_spans(layers: [Layer]) -> List<Nanometers> {
   var bottoms = List<Nanometers>(), tops = List<Nanometers>(), level: Nanometers = 0
-  for coating in coatings {
-    if coating.material.drude().is_metal() {
+  for layer in layers {
+    if layer.material.drude().is_metal() {
       bottoms.push(level)
-      tops.push(level + coating.thickness_nm)
+      tops.push(level + layer.thickness)
     }
 
-    level += coating.thickness_nm
+    level += layer.thickness
   }
 
   spans = bottoms.flat_map(bottom => tops.map(top => (top - bottom).abs()))

@@ -1,6 +1,7 @@
 // Tries the refusals on drawn profiles, and checks them by sampling the foil's height. Lengths are
 // in nanometers, and two cells are 8 of them.
-import ./foil { DepthRange, Foil }
+import ./foil { Coating, DepthRange, Foil }
+import ./material { Material }
 import ./plan { Plan }
 import ./profile { Fraction, Millionths, Points }
 import ./samples { hologram }
@@ -102,6 +103,13 @@ type Tilt = Int where -1 <= it <= 1
 type Thickness = Int where 8 <= it <= 48
 type Depth = Int where 20 <= it <= 70
 
+// With two metals, one can lie on another and still be a layer of its own.
+table Paint    | material: Material {
+  aluminum     | :aluminum
+  silver       | :silver
+  zinc_sulfide | :zinc_sulfide
+}
+
 // Each stride is a tread, which may tilt a little, and then a wall.
 fn stairs_of(strides: [Stride], valley: Advance, crest: Advance, tilt: Tilt) -> Points {
   var points = List<(Fraction, Fraction)>(), x = 0, before = 10
@@ -140,17 +148,19 @@ fn are_walls_near(corners: [Sample], lift: F64, distance: F64) -> Bool {
 }
 
 // Whether the two sides of any coating are this near, or a metal's underside and any metal's top.
+// Touching coats of one material have no sides between them.
 fn has_pinch(foil: Foil, points: Points, depth: F64, distance: F64) -> Bool {
-  var bottoms = List<F64>(), tops = List<F64>(), level = 0.0
-  for coating in foil.coatings {
-    thickness = nanometers(coating.thickness_nm)
+  var bottoms = List<F64>(), tops = List<F64>(), level = 0.0, thickness = 0.0
+  for at, coating in foil.coatings {
+    thickness += nanometers(coating.thickness_nm)
+    if foil.coatings.get(at + 1)?.material == coating.material { continue }
     if are_walls_near(corners_of(points, depth), thickness, distance) { return true }
-    if coating.material == :aluminum {
+    if coating.material != :zinc_sulfide {
       bottoms.push(level)
       tops.push(level + thickness)
     }
 
-    level += thickness
+    (level, thickness) = (level + thickness, 0.0)
   }
 
   ground = samples_of(foil, depth)
@@ -169,11 +179,11 @@ test "a depth is skipped just when a coating is pinched under two cells, new or 
   valley: Advance,
   crest: Advance,
   tilt: Tilt,
-  layers: List<(Bool, Thickness)>,
+  layers: List<(Paint, Thickness)>,
   shallower: Depth,
 ) {
-  coatings = layers.first_items(3).map(((is_metal, thickness)) => Coating {
-    material: if is_metal { :aluminum } else { :zinc_sulfide },
+  coatings = layers.first_items(3).map(((paint, thickness)) => Coating {
+    material: paint.material,
     thickness_nm: Nanometers.units(thickness * 1000),
   })
 
