@@ -222,6 +222,20 @@ test "a foil is refused if every depth would be skipped" with scenarios {
   })
 }
 
+test "if every depth is pinched, the refusal names the one that's nearest to running"
+    with scenarios {
+  foil = `
+    {"period_nm": 600, "profile": "square", "coatings": [{"material": "aluminum", "thickness_nm": 100}],
+    "depths_nm": [100, 94, 97], "wavelengths_nm": [532]}
+    `
+  with_tool(() => {
+    expect run_command("-", input: foil) == CommandResult {
+      exit_code: 2,
+      stderr: "grooves: at a depth of 94 nm, a wall leaves a neck or a gap of 6 nm in the coatings, which the grid can't resolve: that takes a grid_nm of at most 3\n",
+    }
+  })
+}
+
 fn with_life(foil: Str, fields: Str) -> Text {
   foil.replace(`"profile"`, `"life": {` + fields + `}, "profile"`)
 }
