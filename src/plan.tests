@@ -1,5 +1,5 @@
 import json
-import ./foil { Coating, DepthList, DepthStep, DepthRange, Depths, LifeLimits, Wear }
+import ./foil { Coating, DepthList, DepthStep, DepthRange, Depths, LifeLimits, Percent, Wear }
 import ./material { Drude, Material }
 import ./profile
 import ./samples { hologram, only }
@@ -183,6 +183,43 @@ test "a list is refused just when each entry would be alone, and alike in any or
   expect (refusal is none)
     == entries.any(depth => refusal_of(Foil { ..square, depths_nm: only(depth) }) is none)
   expect refusal == refusal_of(listed(square, each(entries.reversed(), entries.sorted())))
+}
+
+// Checks a refusal against the rows that the depths get beside a deep one that runs.
+fn expect_widest_pinch(foil: Foil) {
+  refusal = refusal_of(foil) else return
+  depths = foil.depths_nm.list()
+  beside = Plan(listed(foil, depths + [200]))
+  rows = depths.map(depth => beside.pinch(depth) else panic("a depth that could run was refused"))
+  widest = rows.min_by(row => (-row.size, row.depth)) else panic("no depths")
+  stamp = if widest.stamp == :worn { ", once the stamp is worn" } else { "" }
+  expect refusal.starts_with(
+    "at a depth of {short(widest.depth)} nm{stamp}, a wall leaves a neck or a gap of {short(widest.size)} nm "
+  )
+
+  // The grid that's named helps. If none is, even the finest doesn't.
+  if refusal.cut_text("grid_nm of at most ") is (_, some(advice)) {
+    expect Plan(Foil { ..foil, grid_nm: json.decode<Length>(advice) }).pinch(widest.depth) is none
+  } else {
+    expect Plan(Foil { ..foil, grid_nm: 0.1 }) fails :thin_at_wall(_, _, _)
+  }
+}
+
+test "a list that's pinched throughout is refused for its widest pinch, with a grid that helps" (
+  first: NearPinch,
+  others: List<NearPinch>,
+) {
+  entries: List<Length> = [first] + others.first_items(4).map(depth => depth)
+  expect_widest_pinch(listed(walled(30, 30, 30, 1), entries))
+}
+
+test "a range that's pinched throughout is refused for its widest pinch, however fine its steps" (
+  one: NearPinch,
+  other: NearPinch,
+) {
+  step = Nanometers.units(each(13, 250, 3000))
+  wear_percent = Percent.units(each(1, 1000, 2500))
+  expect_widest_pinch(Foil { ..walled(30, min(one, other), max(one, other), step), wear_percent })
 }
 
 test "the other refusals are judged on skipped depths too" {
