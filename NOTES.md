@@ -54,7 +54,8 @@ Skipped depths:
 - A skipped depth names the pinched stamp with the smaller size, and `new` in a tie. Sizes are
   compared as they're shown, rounded down to a picometer.
 - The other depths get just the figures that they'd get alone.
-- If every depth would be skipped, the foil is refused.
+- If every depth would be skipped, the foil is refused. The refusal names the depth whose skipped row
+  would show the largest size, and the shallower in a tie, with that row's stamp and size.
 
 Life:
 - Only a depth that has a sensitivity at `wear_percent` is followed. Its stages are 0, the step, twice

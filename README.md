@@ -46,7 +46,8 @@ Least sensitive to wear: 160 nm
 - **Skipped depths** are those at which a wall pinches the coatings to under two cells, new or worn,
   as when a metal is about as thick as the wall is high. One has no table of beams and can't be
   chosen, and its row says why: `not run: a wall leaves a neck or a gap of 6 nm when worn`. If every
-  depth would be skipped, the foil is refused.
+  depth would be skipped, the foil is refused, with the widest of those pinches and the grid that
+  would run it.
 - **Shallow depths** aren't judged if any coating is a metal. One that's under 20 cells when new, or
   80 nm on the default grid, still has its beams, but it has no sensitivity or life and can't be chosen.
   Its row says what would do: `too shallow to judge: that takes a grid_nm of at most 0.5`.
@@ -262,8 +263,8 @@ profile as straight segments, and stop at the rows of each table and at the JSON
 - Reading the file, turning a profile into segments, and laying the plan's layers out on the grid.
 - That a ridge or a groove is refused if more than its tip is under two cells wide.
 - Measuring how thin a wall pinches a metal, or a pair of walls any coating, and which stamp's size is
-  shown. That a foil is refused just when every depth is pinched, and that the depths beside a skipped
-  one get the figures that they'd get alone.
+  shown. That a foil is refused just when every depth is pinched, which depth that refusal names, and
+  that the depths beside a skipped one get the figures that they'd get alone.
 - That a listed depth gets the figures that it would get alone, and that a list is refused alike in any
   order.
 - That splitting a coating in two changes no figure, skip or choice.

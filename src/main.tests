@@ -155,7 +155,7 @@ test "a refusal says what would be accepted" with scenarios {
     (
       `[],`,
       metallized,
-      "at a depth of 100 nm, a wall leaves a neck or a gap of 20 nm in the coatings, which the grid can't resolve: that takes a grid_nm of at most 10",
+      "at a depth of 200 nm, once the stamp is worn, a wall leaves a neck or a gap of 58.109 nm in the coatings, which the grid can't resolve: that takes a grid_nm of at most 29.054",
     ),
     (
       `"from": 100`,
@@ -216,6 +216,11 @@ test "a foil is refused if every depth would be skipped" with scenarios {
     `
   with_tool(() => {
     expect run_command("-", input: foil) == CommandResult {
+      exit_code: 2,
+      stderr: "grooves: at a depth of 40 nm, once the stamp is worn, a wall leaves a neck or a gap of 6 nm in the coatings, which the grid can't resolve: that takes a grid_nm of at most 3\n",
+    }
+
+    expect run_command("-", input: foil.replace("40", "30")) == CommandResult {
       exit_code: 2,
       stderr: "grooves: at a depth of 30 nm, a wall leaves a neck or a gap of 0 nm in the coatings, which the grid can't resolve: that takes cells finer than the least grid_nm, which is 0.1\n",
     }

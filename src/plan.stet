@@ -125,7 +125,7 @@ pub type Refusal =
   | unstable_step(step: TimeStep, longest: TimeStep)
   | thin_coating(number: Int, thickness: Length)
   | thin_on_slope(number: Int, thickness: F64)
-  | thin_at_wall(new_depth: Length, is_worn: Bool, width: F64)
+  | thin_at_wall(Pinch)
   | shallow_groove(worn_depth: Nanometers)
   | narrow_feature(width: F64)
   | coarse_grid(wavelength: Length, largest_cell: F64)
@@ -140,10 +140,10 @@ pub fn Refusal.message(self) -> Text {
     :thin_on_slope(number, thickness) =>
       "coating {number} is {short(rounded_down(thickness))} nm thick across the steepest slope, "
         + too_fine(thickness)
-    :thin_at_wall(depth, is_worn, size) =>
-      "at a depth of {short(depth)} nm{if is_worn { ", once the stamp is worn" } else { "" }}, "
-        + "a wall leaves a neck or a gap of {short(rounded_down(size))} nm in the coatings, "
-        + too_fine(size)
+    :thin_at_wall(pinch) => "at a depth of {short(pinch.depth)} nm"
+      + (if pinch.stamp == :worn { ", once the stamp is worn, " } else { ", " })
+      + "a wall leaves a neck or a gap of {short(pinch.size)} nm in the coatings, "
+      + unresolved(Nanometers.units(pinch.size.units / min_cells_per_layer))
     :shallow_groove(depth) =>
       "the shallowest groove wears down to {short(depth)} nm, " + too_fine(nanometers(depth))
     :narrow_feature(width) =>
@@ -156,9 +156,9 @@ pub fn Refusal.message(self) -> Text {
   }
 }
 
-fn too_fine(size: F64) -> Text {
-  "which the grid can't resolve: " + needs_grid(rounded_down(size / F64(min_cells_per_layer)))
-}
+fn too_fine(size: F64) -> Text { unresolved(rounded_down(size / F64(min_cells_per_layer))) }
+
+fn unresolved(cell: Nanometers) -> Text { "which the grid can't resolve: " + needs_grid(cell) }
 
 // Says what grid would judge a stamp of this depth under a metal.
 pub fn grid_to_judge(depth: Nanometers) -> Text {
@@ -370,50 +370,22 @@ fn pinch_size(embossed: Nanometers, foil: Foil, outline: Outline, columns: Colum
   if size < least_size(foil, columns) { rounded_down(size) } else { none }
 }
 
+// Refuses the foil if every depth would be skipped. It names the widest pinch, since that's the
+// first that a finer grid resolves.
+//
 // A pinch opens and closes as the depth changes, so the shallowest and the deepest aren't enough.
 // But it opens no faster than the depth changes, so a thin one settles the next deeper ones too.
-fn is_pinched_throughout(foil: Foil, outline: Outline, columns: Columns) -> Bool {
-  var latest: Pinch? = none
-  for depth in foil.depths_nm.ascending() {
-    if latest is some(pinch) {
-      // The picometer makes up for rounding the size down.
-      widest = pinch.size + 0.001 + (depth - pinch.depth)
-      if not is_resolved(widest, foil, columns) { continue }
-    }
-
-    latest = pinch_at(depth, foil, outline, columns)
-    if latest is none { return false }
-  }
-
-  true
-}
-
-// Refuses the foil if every depth would be skipped.
 fn check_walls(foil: Foil, outline: Outline, columns: Columns) {
-  if not is_pinched_throughout(foil, outline, columns) { return }
-
-  // A pinch closes no faster than the depth changes, so the thinnest can't be just past a wide one.
-  depths = foil.depths_nm.ascending()
-  var thinnest = least_size(foil, columns), refusal: Refusal? = none
-  for is_worn in [false, true] {
-    var clear_until = 0.0
-    for depth in depths {
-      embossed = if is_worn { foil.worn_depth(depth) } else { depth }
-      if nanometers(embossed) < clear_until { continue }
-      size = thinnest_pinch(embossed, foil, outline, columns)
-      if size < thinnest {
-        pinch = Refusal.thin_at_wall(depth, is_worn, size)
-
-        // The thinnest is named, so that its grid does for them all. But no grid would do for this.
-        if size < F64(min_cells_per_layer) * nanometers(units.shortest) { fail pinch }
-        (thinnest, refusal) = (size, pinch)
-      }
-
-      clear_until = nanometers(embossed) + size - thinnest
-    }
+  var widest = pinch_at(foil.depths_nm.shallowest(), foil, outline, columns) else return
+  var latest = widest
+  for depth in foil.depths_nm.ascending()[1..] {
+    // The picometer makes up for rounding the size down.
+    if latest.size + 0.001 + (depth - latest.depth) <= widest.size { continue }
+    latest = pinch_at(depth, foil, outline, columns) else return
+    if latest.size > widest.size { widest = latest }
   }
 
-  fail refusal else panic("every depth is pinched")
+  fail Refusal.thin_at_wall(widest)
 }
 
 // Energy balances even on a grid that's too coarse for the wave, so only this can catch one. In a

@@ -58,7 +58,7 @@ test "a wall can't leave a metal with a neck or a gap of under two cells" {
 
   // The aluminum is 30 nm thick, and 40 nm wears down to 36.
   pinched = only(each(22.001, 29, 30, 31, 40))
-  expect Plan(Foil { ..square, depths_nm: pinched }) fails :thin_at_wall(_, _, _)
+  expect Plan(Foil { ..square, depths_nm: pinched }) fails :thin_at_wall(_)
   expect Plan(Foil { ..square, depths_nm: only(each(22, 42.223)) }) succeeds
 }
 
@@ -124,10 +124,19 @@ test "rounding never breaks a tie between the stamps" {
   expect Plan(walled(size * 19, depth, 100, 40)).pinch(depth) == Pinch { depth, stamp: :new, size }
 }
 
-test "a range that's pinched at every depth is refused for its thinnest pinch" {
-  foil = walled(30, 24, 42, 9)
-  expect Plan(foil) fails :thin_at_wall(33, true, _)
-  expect Plan(Foil { ..foil, time_step_as: 20 }) fails :thin_at_wall(33, true, _)
+test "a range that's pinched at every depth is refused for its widest pinch" {
+  foil = Foil { ..walled(30, 24, 42, 9), time_step_as: each(none, some(20)) }
+  expect Plan(foil) fails :thin_at_wall(Pinch { depth: 42, stamp: :worn, size: 7.8 })
+}
+
+test "of two pinches that are as wide, the shallower is named" {
+  foil = listed(walled(30, 30, 30, 1), [40, 33, 24])
+  expect Plan(foil) fails :thin_at_wall(Pinch { depth: 24, stamp: :new, size: 6 })
+}
+
+test "the grid that's named for a pinch is half its size, to the picometer" {
+  expect refusal_of(walled(30, 27.99, 27.99, 1)) is some(message)
+    and message.ends_with("at most 1.005")
 }
 
 test "a range in fine steps is refused just when it has no depth to run" {
@@ -139,7 +148,7 @@ test "a range in fine steps is refused just when it has no depth to run" {
   expect Plan(Foil {
     ..walled(30, from, first_clear - 0.001, step),
     wear_percent,
-  }) fails :thin_at_wall(_, _, _)
+  }) fails :thin_at_wall(_)
 }
 
 fn listed(foil: Foil, entries: DepthList) -> Foil { Foil { ..foil, depths_nm: :listed(entries) } }
@@ -159,10 +168,14 @@ test "a list is judged by its shallowest and deepest entries, wherever they stan
   expect Plan(listed(sharp, [10, 30, 11])) fails :narrow_feature(_)
 }
 
-test "a pinched entry doesn't hide a shallower one that's clear, or that's pinched thinner" {
+test "a pinched entry doesn't hide a shallower one that's clear, or that's pinched wider" {
   square = walled(30, 30, 30, 1)
   expect Plan(listed(square, [30, 20])) succeeds
-  expect Plan(listed(square, [42, 33, 24])) fails :thin_at_wall(33, true, _)
+  expect Plan(listed(square, [40, 33, 23])) fails :thin_at_wall(Pinch {
+    depth: 23,
+    stamp: :new,
+    size: 7,
+  })
 }
 
 // Under 30 nm of aluminum, most of these are pinched.
@@ -201,7 +214,7 @@ fn expect_widest_pinch(foil: Foil) {
   if refusal.cut_text("grid_nm of at most ") is (_, some(advice)) {
     expect Plan(Foil { ..foil, grid_nm: json.decode<Length>(advice) }).pinch(widest.depth) is none
   } else {
-    expect Plan(Foil { ..foil, grid_nm: 0.1 }) fails :thin_at_wall(_, _, _)
+    expect Plan(Foil { ..foil, grid_nm: 0.1 }) fails :thin_at_wall(_)
   }
 }
 
@@ -255,7 +268,7 @@ test "a coating needs two cells across a slope that's written as stairs" {
     ..hologram(),
     profile: :points(stairs),
     coatings: each(hologram().coatings, [zinc_sulfide(30)]),
-  }) fails :thin_at_wall(_, _, _)
+  }) fails :thin_at_wall(_)
 }
 
 test "a gentle slope in thousands of tiny stairs is accepted, without a long wait" {
