@@ -86,16 +86,12 @@ fn print_results(plan: Plan, is_json: Bool) -> u8 {
     }
   }
 
-  // Under a metal, nobody is told to emboss a depth of under 20 cells, or that it lasts longest.
+  // Under a metal, nobody is told to emboss a depth of under 20 cells.
   claim if sweep.run(plan) returns outcomes {
     trials = sweep.trials(outcomes)
     if wear.choose(trials, plan.foil.beam_order) is some(at) {
       plan.can_judge(trials[at].fresh.depth)
     }
-  }
-
-  claim if sweep.run(plan) returns outcomes and sweep.lives(plan, outcomes) returns lives {
-    if life.longest(lives) is some(at) { plan.can_judge(lives[at].depth) }
   }
 
   outcomes = sweep.run(plan) catch detector.Diverged(_) { return complain_of_divergence() }

@@ -62,10 +62,12 @@ spec fn is_simulated(embossing: Embossing, plan: Plan) -> Bool {
   plan.resolves(embossing.depth) and emboss(plan, embossing.depth) returns run and run == embossing
 }
 
-// Whether this is at a depth in the plan's range, and both its embossings are the plan's own.
+// Whether this is at a depth in the plan's range, both its embossings are the plan's own, and it's
+// marked as shallow just if the grid can't judge it.
 spec fn is_own_trial(trial: Trial, plan: Plan) -> Bool {
   plan.foil.depths_nm.shallowest() <= trial.fresh.depth <= plan.foil.depths_nm.deepest()
     and is_simulated(trial.fresh, plan)
+    and trial.fresh.is_shallow == not plan.can_judge(trial.fresh.depth)
     and is_simulated(trial.worn, plan)
 }
 
@@ -117,6 +119,8 @@ fn try_depth(plan: Plan, depth: Length) -> Trial {
     result.fresh == emboss(plan, depth) and result.worn == emboss(plan, plan.foil.worn_depth(depth))
   }
 
+  claim if succeeds { is_own_trial(result, plan) }
+
   proof resolves_range(plan, depth)
   both: List<Nanometers> = [depth, plan.foil.worn_depth(depth)]
   embossings = parallel.map(both, each_depth => emboss(plan, each_depth))
@@ -134,6 +138,11 @@ pub fn lives(plan: Plan, outcomes: [Outcome]) -> List<Life> {
   claim if succeeds and plan.foil.life is some(asked) {
     result.size == followed.size
       and every at, found in result { found == follow(plan, asked, followed[at]) }
+  }
+
+  // Under a metal, nobody is told how long a depth of under 20 cells lasts.
+  claim if succeeds {
+    every found in result { plan.can_judge(found.depth) }
   }
 
   limits = plan.foil.life else return []

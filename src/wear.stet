@@ -117,7 +117,8 @@ pub fn choose(trials: [Trial], order: Int) -> Size? {
       }
   }
 
-  // Nobody is told to emboss a depth whose light doesn't add up, or whose beam can't be seen.
+  // Nobody is told to emboss a depth whose light doesn't add up, whose beam can't be seen, or that
+  // the grid can't judge.
   claim if result is some(chosen) {
     every color in trials[chosen].fresh.colors { adds_up(color.along) and adds_up(color.across) }
   }
@@ -129,6 +130,8 @@ pub fn choose(trials: [Trial], order: Int) -> Size? {
   claim if result is some(chosen) {
     trials[chosen].fresh.colors.any(color => color.brightness(:reflected, order) >= 1000)
   }
+
+  claim if result is some(chosen) { not trials[chosen].fresh.is_shallow }
 
   var chosen: Size? = none, least = 0
   for at, trial in trials {
