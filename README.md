@@ -172,11 +172,20 @@ those that were simulated and balanced, through the failing one.
 
 ## How far to trust it
 
-These errors are for the worst beam of a color on the default grid, in points of the incoming light.
-They were measured on 175 drawn foils, 500 to 1200 nm in period and 60 to 250 nm deep, in the three
-default colors, against Chandezon's method or coupled-wave analysis. Each pair is the error that nine
-colors in ten were within, and the largest. Another foil can be worse. `slow/survey.sh` measures them
-again.
+No practical grid settles every foil. To check yours, halve `grid_nm`, which takes eight times as long,
+and **doubt any sensitivity that moves by over a point,** even if the same depth is chosen. On a smooth
+groove, halving leaves about a quarter of a beam's error. A balance shows that the light was all
+counted, and not that the grid was fine enough.
+
+The errors in these tables are on the default grid. They were measured on 175 drawn foils, 500 to
+1200 nm in period and 60 to 250 nm deep, in the three default colors, against Chandezon's method or
+coupled-wave analysis. "Any" groove there is a named one or a lopsided triangle. Each pair is the error
+that nine in ten were within, and the largest. Another foil can be worse. `slow/survey.sh` measures
+them again.
+
+### Beams
+
+These are for the worst beam of a color, in points of the incoming light.
 
 | Coating | Grooves | Along | Across |
 |-|-|-|-|
@@ -193,21 +202,48 @@ again.
   groove 32 nm deep under 40 nm of it was off by 23 points, and by 4 on a 1 nm grid.
 - So if the profile has a vertical wall, each coating that's `"silver"`, or a `metal` with `plasma_ev`
   above 0, gets a warning that a beam can be off by 20 points or more. That's a rule, and not a
-  measure of the foil's own error. A slope gets no warning, however steep it is.
-- `"aluminum"` never gets that warning, though it too is worse at a thin neck or gap. On 32 foils with
-  walls 22 or 43 nm high under 30 nm of it, the largest error was 1.6 points.
+  measure of the foil's own error.
+- A slope never gets that warning, though silver on a steep one can be nearly as bad. Take
+  `{"points": [[0, 0], [0.897, 1]]}`, 491 nm in period and 181 nm deep, under 40 nm of silver and a
+  cover of index 1.5. At 457 nm, reflected order -1 across the grooves is given as 43%. It's 50% on a
+  1 nm grid, and about 60% by the reference.
+- Nor does `"aluminum"`, though it too is worse at a thin neck or gap. On 32 foils with walls 22 or
+  43 nm high under 30 nm of it, the largest error was 1.6 points. In a V about 200 nm wide and 62 nm
+  deep, a beam was off by 7.
 - If any color is under 400 or over 700 nm, each coating of a named material gets a warning. Its fit
   is still used.
-- If any coating is a metal, and the chosen depth's new beam averages under 10%, a last warning says
-  that its sensitivity can be several points off.
 - A run that's "stopped by max_wait_fs" can balance and still be unfinished. With a wait of 1 fs, one
   was 6 points from where it ended up. Raise the wait until the figures hold still.
-- With a metal, take sensitivities within a point of each other as a tie, or two points if they're
-  over 50%.
 
-To check a foil, halve `grid_nm`, which takes eight times as long. On a smooth groove that leaves
-about a quarter of the error. A balance shows that the light was all counted, and not that the grid
-was fine enough.
+### Sensitivities
+
+These are in points of sensitivity, for order 1 and 10% wear, on the foils that were deep enough to judge.
+
+| Coating | Grooves | A beam of 10% or more | A dimmer one |
+|-|-|-|-|
+| 50 nm of zinc sulfide | any | 0.1, 0.1 | 0.4, 0.9 |
+| 30 nm of aluminum | any | 0.3, 1.2 | 0.7, 1.2 |
+| 40 nm of silver | no walls | 0.7, 1.1 | 1.2, 1.2 |
+| 40 nm of silver | square or sawtooth | 0.9, 1.0 | 12.0, 17.4 |
+
+Two depths can be off in opposite directions. So on the default grid, **take sensitivities within three
+points of each other as a tie** on foils like those, **and within six on any other.** Under aluminum, a V
+that was 25 cells deep and 14% bright, with no warning, moved by 2.7 points on a 1 nm grid.
+
+Even six points isn't enough in these cases:
+- **Silver at a wall or on a steep slope,** where the beams themselves can be far off.
+- **A dim beam under a metal.** `{"points": [[0, 1], [0.1, 0], [0.2, 1]]}`, 1006 nm in period and 97.4 nm
+  deep under 30 nm of aluminum, has a beam of 6.39%. Its sensitivity is given as 21.90%, and should be
+  about 16%. If the chosen depth's new beam averages under 10%, the last warning says so. No other depth
+  gets that warning, so a dim one can lose, or be named for its life, without it.
+- **Now and then, a clear coating,** which gets no such warning and is judged however shallow it is. A
+  sawtooth of period 589 nm under 80 nm of zinc sulfide chooses 110 nm over 103 nm, by 2.91% against
+  10.18%. The truth is about 6% against 4%. Halving the grid doesn't change the choice, but it moves both
+  figures by over a point. Coatings of index 4 have been off by as much as 34 points.
+
+A life's drifts are sensitivities, and have the same errors, so a life can be off by a step or more. Only
+the new stamp needs 20 cells under a metal. A groove that wears below that is still judged, and less
+surely the shallower it gets.
 
 **Proved,** for any foil that's accepted and any run that finishes:
 - Every depth in a range, or entry in a list, has one row in the wear table, in the order given.
@@ -225,9 +261,9 @@ was fine enough.
   worn, its new beam is at least 0.1% in some color and, under a metal, it's at least 20 cells deep when
   new. If there are any such depths, the one with the lowest sensitivity is picked, and a tie goes to
   the shallower.
-- Under a metal, a depth of under 20 cells is never picked, or named for its life.
 - That's the depth that the report marks and concludes with, and that `--json` names. Both show each
   depth that ran with its own sensitivity.
+- Under a metal, a depth of under 20 cells is never picked, or named for its life.
 - Unless the output is lost, the exit code is 0 just when a depth is picked and, with `life`, a life is
   named too.
 - With `life`, just the depths that have a sensitivity are followed. Every stage within a life above 0
@@ -256,7 +292,8 @@ profile as straight segments, and stop at the rows of each table and at the JSON
 - The brightness itself. It's compared with Fresnel's formula, and with Rayleigh's method on flat
   layers and gentle grooves. `test/accuracy.sh` compares every beam of 11 foils with the two methods
   above, for each named profile and material. They're all in reference/, and share no code with the
-  solver. A list of more than two `points` is only compared as a smooth, clear groove.
+  solver. A list of more than two `points` is only compared as a smooth, clear groove. The script
+  also compares the sensitivities of five aluminum grooves from 20 to 25 cells deep.
 - That Courant's limit is really where this solver blows up. With a metal and the field across the
   grooves, the grid is bent to follow the foil, and that it's then stable at the same step is tested
   on drawn profiles.
@@ -272,6 +309,7 @@ profile as straight segments, and stop at the rows of each table and at the JSON
 - That asking for `life` changes no other figure or choice. Which reason a stage fails for, the life
   table's notes and heading, the hints for an unbalanced stage, and the JSON's `stages`, `ended_by` and
   `has_settled`.
+- The note on a depth that's too shallow to judge, and the grid that it names.
 - The warnings' words, order and place, and that no other coating or beam gets one.
 - The refusal of coarse grids and of a `beam_order` that no color has, that a stable step isn't
   refused, and the figures in a refusal's message.

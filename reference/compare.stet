@@ -124,8 +124,9 @@ pub fn Errors.text(self) -> Text {
   "{@wavelength} nm is off by {@along.to_fixed(2)} along and {@across.to_fixed(2)} across"
 }
 
-// The sensitivity that the program shows and the reference's, in percent.
-pub data Sensitivity { shown: F64, right: F64 }
+// The sensitivity that the program shows and the reference's, and the new beam's average by the
+// reference. All are in percent.
+pub data Sensitivity { shown: F64, right: F64, brightness: F64 }
 
 // Returns the reference's figure for one reflected beam of unpolarized light.
 fn Foil.beam(self, depth: F64, wavelength: F64, order: Int) -> F64 {
@@ -146,9 +147,11 @@ pub fn Foil.sensitivity(self, order: Int) -> Sensitivity? {
     ),
   )
   change = math.sum_of(beams, ((new, worn)) => (new - worn).abs())
+  total = math.sum_of(beams, ((new, _)) => new)
   Sensitivity {
     shown: 100.0 * shown,
-    right: 100.0 * change / math.sum_of(beams, ((new, _)) => new),
+    right: 100.0 * change / total,
+    brightness: 100.0 * total / F64(beams.size),
   }
 }
 

@@ -1,13 +1,22 @@
-// Measures README.md's table of errors on drawn foils, and fails if the table is too hopeful.
+// Measures README.md's tables of errors on drawn foils, and fails if either is too hopeful.
 import random
 import ./compare { Coating, Foil, Shape, aluminum, silver, zinc_sulfide }
 
 const foils_per_shape = 12
 
-// The error that nine colors in ten are within, and the largest, in points of the incoming light.
+// The error that nine in ten are within, and the largest, in points.
 data Spread { usual: F64, worst: F64 }
 
-data Row { coating: Coating, shapes: List<Shape>, along: Spread, across: Spread }
+// `along` and `across` are for a color's worst beam. `bright` is for the sensitivity of a first
+// order that averages at least 10%, and `dim` for that of any other.
+data Row {
+  coating: Coating,
+  shapes: List<Shape>,
+  along: Spread,
+  across: Spread,
+  bright: Spread,
+  dim: Spread,
+}
 
 const rows: List<Row> = [
   Row {
@@ -15,24 +24,32 @@ const rows: List<Row> = [
     shapes: Shape.all,
     along: Spread { usual: 0.1, worst: 1.7 },
     across: Spread { usual: 0.2, worst: 9.3 },
+    bright: Spread { usual: 0.1, worst: 0.1 },
+    dim: Spread { usual: 0.4, worst: 0.9 },
   },
   Row {
     coating: aluminum,
     shapes: Shape.all,
     along: Spread { usual: 0.1, worst: 0.4 },
     across: Spread { usual: 0.3, worst: 0.8 },
+    bright: Spread { usual: 0.3, worst: 1.2 },
+    dim: Spread { usual: 0.7, worst: 1.2 },
   },
   Row {
     coating: silver,
     shapes: [:sine, :triangle, :lopsided],
     along: Spread { usual: 0.1, worst: 0.3 },
     across: Spread { usual: 1.0, worst: 2.6 },
+    bright: Spread { usual: 0.7, worst: 1.1 },
+    dim: Spread { usual: 1.2, worst: 1.2 },
   },
   Row {
     coating: silver,
     shapes: [:square, :sawtooth],
     along: Spread { usual: 0.1, worst: 0.3 },
     across: Spread { usual: 2.3, worst: 8.4 },
+    bright: Spread { usual: 0.9, worst: 1.0 },
+    dim: Spread { usual: 12.0, worst: 17.4 },
   },
 ]
 
@@ -87,6 +104,12 @@ fn main() -> u8 {
     Console.print("{foils.size} foils with {row.coating.material.name}: {row.shapes}")
     checks.push(is_within("along", found.map(errors => errors.along), row.along))
     checks.push(is_within("across", found.map(errors => errors.across), row.across))
+
+    judged = foils.filter_map(foil => foil.sensitivity(1))
+    bright = judged.filter(one => one.brightness >= 10.0).map(one => one.error())
+    dim = judged.filter(one => one.brightness < 10.0).map(one => one.error())
+    checks.push(is_within("{bright.size} bright beams' sensitivity", bright, row.bright))
+    checks.push(is_within("{dim.size} dim beams' sensitivity", dim, row.dim))
   }
 
   if checks.has(false) { 1 } else { 0 }

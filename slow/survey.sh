@@ -1,5 +1,5 @@
 #!/bin/sh
-# Measures README.md's table of errors again. It takes over ten minutes on four cores.
+# Measures README.md's tables of errors again. It takes about ten minutes on four cores.
 set -eu
 
 cd "$(dirname "$0")/.."
