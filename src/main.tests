@@ -241,6 +241,51 @@ test "if every depth is pinched, the refusal names the one that's nearest to run
   })
 }
 
+test "a foil is refused for the first of its faults, and for its time step last" with scenarios {
+  (foil, message) = each(
+    // The grid is too coarse, no color has the beam, both depths are pinched and the step is long.
+    (
+      `
+        {"period_nm": 600, "profile": "square", "depths_nm": [100, 97], "wavelengths_nm": [532],
+        "coatings": [{"material": "aluminum", "thickness_nm": 100}],
+        "grid_nm": 10, "beam_order": 2, "time_step_as": 30}
+        `,
+      "the grid is too coarse for 532 nm light in these materials: that takes a grid_nm of at most 8.208",
+    ),
+    (
+      `
+        {"period_nm": 600, "profile": "square", "depths_nm": [100, 97], "wavelengths_nm": [532],
+        "coatings": [{"material": "aluminum", "thickness_nm": 100}], "time_step_as": 30}
+        `,
+      "at a depth of 97 nm, a wall leaves a neck or a gap of 3 nm in the coatings, which the grid can't resolve: that takes a grid_nm of at most 1.5",
+    ),
+    (
+      `
+        {"period_nm": 1000, "profile": "sine", "depths_nm": [160],
+        "coatings": [{"material": "aluminum", "thickness_nm": 30}], "time_step_as": 9.4}
+        `,
+      "a time step of 9.400 as is unstable: on this grid, time_step_as can be at most 9.376",
+    ),
+  )
+  with_tool(() => {
+    expect run_command("-", input: foil)
+      == CommandResult { exit_code: 2, stderr: "grooves: {message}\n" }
+  })
+}
+
+test "a coat has to be thick enough alone, even on another of its material" with scenarios {
+  foil = `
+    {"period_nm": 800, "profile": "triangle", "depths_nm": [100, 300, 200], "coatings": [
+    {"material": "aluminum", "thickness_nm": 30}, {"material": "aluminum", "thickness_nm": 9}]}
+    `
+  with_tool(() => {
+    expect run_command("-", input: foil) == CommandResult {
+      exit_code: 2,
+      stderr: "grooves: coating 2 is 7.2 nm thick across the steepest slope, which the grid can't resolve: that takes a grid_nm of at most 3.6\n",
+    }
+  })
+}
+
 fn with_life(foil: Str, fields: Str) -> Text {
   foil.replace(`"profile"`, `"life": {` + fields + `}, "profile"`)
 }

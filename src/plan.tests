@@ -139,6 +139,10 @@ test "the grid that's named for a pinch is half its size, to the picometer" {
     and message.ends_with("at most 1.005")
 }
 
+test "the grid that's named for a thin coating can be a picometer under half its size" {
+  expect Refusal.thin_coating(1, 2.01).message().ends_with("at most 1.004")
+}
+
 test "a range in fine steps is refused just when it has no depth to run" {
   // 30 nm of aluminum is pinched above 22 nm, and until the worn depth reaches 38 nm.
   step = Nanometers.units(each(1, 7, 100, 2500))

@@ -39,6 +39,10 @@ check shallow_clear 0
 check dim_sawtooth 0
 check dim_v 0
 check two_coats 0
+check two_silver_coats 0
+check list_repeat_at_20_cells 0
+check lacquered_sawtooth 0
+check dim_shallow_and_usable 0 --json
 
 # Each of these checks what its namesake above would, if all its depths were deep enough to judge.
 check silver_neck_deep 0
