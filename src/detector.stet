@@ -33,7 +33,7 @@ pub fn Detector.new(
   polarization: Polarization,
   take electrons: List<Electrons>,
 ) -> Detector {
-  signals = Row.all.size * plan.columns + electrons.size
+  signals = Row.all.size * plan.layout.columns + electrons.size
   spectra = plan.frequencies().map(frequency => Spectrum(frequency, signals))
   Detector { plan, mesh, polarization, electrons, signals: [], spectra }
 }
@@ -59,10 +59,10 @@ pub fn Detector.record(edit self, fields: Fields, step: Int, progress: F64) {
 
 // Returns a budget for each wavelength.
 pub fn Detector.budgets(self) -> List<Budget> {
-  claim if succeeds { @plan.foil.has_budgets(result) }
+  claim if succeeds { @plan.foil().has_budgets(result) }
 
   var budgets = List<Budget>()
-  for at, wavelength in @plan.foil.wavelengths_nm {
+  for at, wavelength in @plan.foil().wavelengths_nm {
     budgets.push(@budget(wavelength, @spectra[at]))
   }
 
@@ -70,9 +70,9 @@ pub fn Detector.budgets(self) -> List<Budget> {
 }
 
 fn Detector.budget(self, wavelength: Length, spectrum: Spectrum) -> Budget {
-  claim if succeeds { @plan.foil.has_routes(wavelength, result.routes()) }
+  claim if succeeds { @plan.foil().has_routes(wavelength, result.routes()) }
 
-  foil = @plan.foil
+  foil = @plan.foil()
   incoming = @power(spectrum, 0, foil.cover_index, :cover_outer, :cover_inner)
   beams = foil.routes(wavelength).map(route => {
     Route { side, order } = route
@@ -104,7 +104,7 @@ fn Detector.power(self, spectrum: Spectrum, order: Int, index: Index, from: Row,
 
   // This is the phase that the wave gains in a row. It's real, because the grid carries every order
   // that open space does.
-  sideways = (pi * F64(order) / F64(@plan.columns)).sin()
+  sideways = (pi * F64(order) / F64(@plan.layout.columns)).sin()
   phase = 2.0 * (permittivity * (rate / courant / 2.0).powi(2) - sideways.powi(2)).sqrt().asin()
 
   // The wave that goes the other way cancels out of this difference.
@@ -112,12 +112,12 @@ fn Detector.power(self, spectrum: Spectrum, order: Int, index: Index, from: Row,
     @amplitude(spectrum, order, to) - @amplitude(spectrum, order, from) * complex.turn(-phase)
   edge_permittivity = if @polarization == :across { permittivity } else { 1.0 }
   flow = difference.squared_magnitude() / (4.0 * phase.sin())
-  flow * F64(@plan.columns) * courant.powi(2) / (rate * edge_permittivity)
+  flow * F64(@plan.layout.columns) * courant.powi(2) / (rate * edge_permittivity)
 }
 
 // Returns one order's part of the field along a row.
 fn Detector.amplitude(self, spectrum: Spectrum, order: Int, row: Row) -> Complex {
-  columns = @plan.columns
+  columns = @plan.layout.columns
   var total = complex.zero
   for column, value in spectrum.amplitudes.chunk(Int(row), columns) {
     total += value * complex.turn(-tau * F64(order * column % columns) / F64(columns))
@@ -128,7 +128,7 @@ fn Detector.amplitude(self, spectrum: Spectrum, order: Int, row: Row) -> Complex
 
 // Returns the power that the electrons lose to damping.
 fn Detector.heat(self, spectrum: Spectrum) -> F64 {
-  currents = spectrum.amplitudes[Row.all.size * @plan.columns..]
+  currents = spectrum.amplitudes[Row.all.size * @plan.layout.columns..]
   total = math.sum_of_pairs(@electrons, currents, (electrons, current) => {
     electrons.damping / electrons.density * current.squared_magnitude()
   })

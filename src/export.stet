@@ -79,18 +79,18 @@ fn results(plan: Plan, outcomes: [Outcome], chosen: Size?, lives: [life.Life]) -
     size: shown.pinch_nm,
   }) == sweep.pinches(outcomes)
 
-  claim result.warnings == warnings.list(plan.foil, chosen.map(at => ran[at].fresh))
-  claim if chosen is some(at) and warnings.is_dim_under_metal(plan.foil, ran[at].fresh) {
-    result.warnings.has(warnings.dim_beam(ran[at].fresh.mean_brightness(plan.foil.beam_order)))
+  claim result.warnings == warnings.list(plan.foil(), chosen.map(at => ran[at].fresh))
+  claim if chosen is some(at) and warnings.is_dim_under_metal(plan.foil(), ran[at].fresh) {
+    result.warnings.has(warnings.dim_beam(ran[at].fresh.mean_brightness(plan.foil().beam_order)))
   }
 
-  claim result.beam_order == plan.foil.beam_order
+  claim result.beam_order == plan.foil().beam_order
   claim match chosen {
     some(at) => result.chosen_depth_nm == result.depths[at].new.depth_nm
     none => result.chosen_depth_nm is none
   }
 
-  claim if plan.foil.life is none {
+  claim if plan.foil().life is none {
     result.life is none
   } else {
     result.life is some(some(shown)) and shows_lives(shown, lives)
@@ -98,15 +98,15 @@ fn results(plan: Plan, outcomes: [Outcome], chosen: Size?, lives: [life.Life]) -
 
   trials = sweep.trials(outcomes)
   Results {
-    cell_nm: plan.cell(),
+    cell_nm: plan.layout.cell(),
     time_step_as: plan.time_step,
-    beam_order: plan.foil.beam_order,
+    beam_order: plan.foil().beam_order,
     chosen_depth_nm: chosen.map(at => trials[at].fresh.depth),
-    depths: trials.map(trial => depth(plan.foil, trial)),
+    depths: trials.map(trial => depth(plan.foil(), trial)),
     skipped: sweep.pinches(outcomes)
       .map(pinch => Skipped { depth_nm: pinch.depth, stamp: pinch.stamp, pinch_nm: pinch.size }),
-    warnings: warnings.list(plan.foil, chosen.map(at => trials[at].fresh)),
-    life: if plan.foil.life is none { none } else { some(some(all_lives(lives))) },
+    warnings: warnings.list(plan.foil(), chosen.map(at => trials[at].fresh)),
+    life: if plan.foil().life is none { none } else { some(some(all_lives(lives))) },
   }
 }
 

@@ -39,7 +39,7 @@ fn main() -> u8 {
   // The only results that are printed are for the foil that was read.
   claim never uses Stdout except [print_results, cli.read, cli.report]
   claim before print_results(planned, _) {
-    any foil.read(_) returned wanted { planned.foil == wanted }
+    any foil.read(_) returned wanted { planned.foil() == wanted }
   }
 
   claim every print_results(_, _) returned exit_code { result == exit_code }
@@ -60,14 +60,15 @@ fn print_results(plan: Plan, is_json: Bool) -> u8 {
   claim if result != output_lost
       and sweep.run(plan) returns outcomes
       and sweep.lives(plan, outcomes) returns lives {
-    chosen = wear.choose(sweep.trials(outcomes), plan.foil.beam_order)
+    chosen = wear.choose(sweep.trials(outcomes), plan.foil().beam_order)
     expected = if is_json {
       export.text(plan, outcomes, chosen, lives)
     } else {
       report.text(plan, outcomes, chosen, lives)
     }
 
-    has_answer = chosen is not none and (plan.foil.life is none or life.longest(lives) is not none)
+    has_answer =
+      chosen is not none and (plan.foil().life is none or life.longest(lives) is not none)
     io.printed() == expected.bytes and result == if has_answer { 0 } else { 1 }
   }
 
@@ -81,7 +82,7 @@ fn print_results(plan: Plan, is_json: Bool) -> u8 {
   // Nobody is told to emboss a depth that a wall pinches, new or worn.
   claim if sweep.run(plan) returns outcomes {
     trials = sweep.trials(outcomes)
-    if wear.choose(trials, plan.foil.beam_order) is some(at) {
+    if wear.choose(trials, plan.foil().beam_order) is some(at) {
       not plan.is_pinched(trials[at].fresh.depth) and not plan.is_pinched(trials[at].worn.depth)
     }
   }
@@ -89,13 +90,13 @@ fn print_results(plan: Plan, is_json: Bool) -> u8 {
   // Under a metal, nobody is told to emboss a depth of under 20 cells.
   claim if sweep.run(plan) returns outcomes {
     trials = sweep.trials(outcomes)
-    if wear.choose(trials, plan.foil.beam_order) is some(at) {
+    if wear.choose(trials, plan.foil().beam_order) is some(at) {
       plan.can_judge(trials[at].fresh.depth)
     }
   }
 
   outcomes = sweep.run(plan) catch detector.Diverged(_) { return complain_of_divergence() }
-  chosen = wear.choose(sweep.trials(outcomes), plan.foil.beam_order)
+  chosen = wear.choose(sweep.trials(outcomes), plan.foil().beam_order)
 
   // The prover can find this alone, but only by a long search.
   prove if chosen is some(at) {
@@ -114,6 +115,6 @@ fn print_results(plan: Plan, is_json: Bool) -> u8 {
     return complain(output_lost, "the output is incomplete: {e}")
   }
 
-  lacks_life = plan.foil.life is not none and life.longest(lives) is none
+  lacks_life = plan.foil().life is not none and life.longest(lives) is none
   if chosen is none or lacks_life { nothing_chosen } else { 0 }
 }

@@ -40,34 +40,35 @@ pub fn Mesh.new(plan: Plan, depth: Nanometers, absorber: Absorber) -> Mesh {
   proved require plan.resolves(depth)
 
   var layer_tops: List<F64> = [0.0], thickness: Nanometers = 0
-  for layer in plan.foil.layers() {
+  for layer in plan.foil().layers() {
     thickness += layer.thickness
-    layer_tops.push(nanometers(thickness) / plan.cell())
+    layer_tops.push(nanometers(thickness) / plan.layout.cell())
   }
 
   // Triangles disturb the rows next to the foil, so no light is measured in those.
-  (gap_below, gap_above) = if plan.foil.has_metal() { (1, 2) } else { (0, 0) }
+  (gap_below, gap_above) = if plan.foil().has_metal() { (1, 2) } else { (0, 0) }
   floor = absorber.rows + 2 + gap_below
-  outline = plan.outline
-  strips = plan.columns * strips_per_cell
+  outline = plan.layout.outline
+  strips = plan.layout.columns * strips_per_cell
   surface = List.filled_by(strips, strip => {
     height = outline.height_at((F64(strip) + 0.5) / F64(strips))
-    F64(floor) + height * nanometers(depth) / plan.cell()
+    F64(floor) + height * nanometers(depth) / plan.layout.cell()
   })
 
   section = Section {
     outline,
-    columns: plan.columns,
-    depth: nanometers(depth) / plan.cell(),
+    columns: plan.layout.columns,
+    depth: nanometers(depth) / plan.layout.cell(),
     valleys: layer_tops.map(top => F64(floor) - 0.5 + top),
   }
 
-  foil_rows = ((depth + thickness).units * plan.columns).ceil_div(plan.foil.period_nm.units)
+  foil_rows =
+    ((depth + thickness).units * plan.layout.columns).ceil_div(plan.foil().period_nm.units)
   cover_row = floor + foil_rows + gap_above
   grid = Grid {
-    columns: plan.columns,
+    columns: plan.layout.columns,
     rows: cover_row + 3 + absorber.rows,
-    courant: stability.light_travel(plan.time_step) / plan.cell(),
+    courant: stability.light_travel(plan.time_step) / plan.layout.cell(),
     absorber,
   }
 
@@ -101,7 +102,7 @@ table Sample | first_strip: Int | strips: Int | bottom: F64 | top: F64 {
 pub fn Mesh.fields(self, polarization: Polarization) -> Fields {
   // With a metal, no average is good enough for a field across the grooves, and a beam can be off
   // by many points. Without one, averages do better than triangles on a coarse grid.
-  if polarization == :across and @plan.foil.has_metal() { return @fitted().fields() }
+  if polarization == :across and @plan.foil().has_metal() { return @fitted().fields() }
 
   magnetic = fields.vacuum(@grid.columns * @grid.rows)
   match polarization {
@@ -111,11 +112,11 @@ pub fn Mesh.fields(self, polarization: Polarization) -> Fields {
 }
 
 fn Mesh.fitted(self) -> Network {
-  Network(@grid, Fit(@section), @plan.foil.media(), stability.light_travel(@plan.time_step))
+  Network(@grid, Fit(@section), @plan.foil().media(), stability.light_travel(@plan.time_step))
 }
 
 fn Mesh.medium(self, sample: Sample) -> Medium {
-  layers = @plan.foil.media()
+  layers = @plan.foil().media()
   travel = stability.light_travel(@plan.time_step)
   var medium = Medium { permittivity: [] }
   for at in 0..@grid.columns * @grid.rows {

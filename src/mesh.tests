@@ -15,7 +15,7 @@ fn two_coatings(profile: Profile) -> Plan {
 
 // The edges are only averaged in a foil with no metal.
 fn averaged_plan(profile: Profile, sample: Sample) -> Plan {
-  var foil = two_coatings(profile).foil
+  var foil = copy two_coatings(profile).foil()
   if sample != :center { foil.coatings[0].material = :zinc_sulfide }
   Plan(foil)
 }
@@ -33,7 +33,7 @@ test "the grid holds as much of each material as the foil does" {
   expected = base * 2.25 + 31.3 + 43.1 * 4.0 + cover * 1.44
   expect (math.sum(medium.permittivity) * 5.0 / 50.0).is_near(expected, 1e-3)
 
-  aluminum = plan.foil.media()[1].plasma_frequency() * stability.light_travel(plan.time_step)
+  aluminum = plan.foil().media()[1].plasma_frequency() * stability.light_travel(plan.time_step)
   metal_cells = math.sum_of(medium.electrons, electrons => electrons.density) / aluminum.powi(2)
   expect (metal_cells * 5.0 / 50.0).is_near(31.3, 1e-9)
 }

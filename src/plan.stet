@@ -1,35 +1,27 @@
 // Chooses the grid and the time step for a foil, or refuses the foil. The solver takes only a Plan,
 // so it can't be given a foil that would have been refused.
 import ./foil { Foil, Loss, worn_by }
+import ./layout { Layout, min_cells }
 import ./material { Energy }
 import ./orders
-import ./profile { Outline, Segment }
+import ./profile { Segment }
 import ./stability { Attoseconds, Columns, Conditions, TimeStep }
-import ./thin_spots { Relief }
 import ./units { Length, Nanometers, nanometers, short }
 
-const min_cells_per_layer = 2
 const min_cells_per_wavelength = 10.0
 
 // In a shallower groove, where a metal's faces fall in their cells can pass for wear.
 const min_cells_to_judge = 20
 
-pub type Plan {
-  pub readonly foil: Foil,
-  pub readonly outline: Outline,
-  pub readonly columns: Columns,
-  pub readonly time_step: TimeStep,
-}
+pub type Plan { pub readonly layout: Layout, pub readonly time_step: TimeStep }
   // The step is stable, and no coating has denser electrons than that allows for.
-  claim stability.is_stable(@time_step, conditions(@foil, @columns))
-  claim every coating in @foil.coatings {
-    coating.thickness_nm.units * @columns >= 2 * @foil.period_nm.units
-  }
+  claim stability.is_stable(@time_step, conditions(@layout))
+  claim every coating in @layout.foil.coatings { @layout.spans(coating.thickness_nm, 2) }
   // Even a worn stamp's shallowest groove is two cells deep.
-  claim @foil.shallowest_groove().units * @columns >= 2 * @foil.period_nm.units
+  claim @layout.spans(@layout.foil.shallowest_groove(), 2)
   // Every ridge is two cells wide at its foot, and every groove at its mouth.
-  claim @outline.narrowest_feature().units * @columns >= 2 * 1_000_000
-  claim spans_slopes(@foil, @outline, @columns, @foil.depths_nm.deepest())
+  claim @layout.outline.narrowest_feature().units * @layout.columns >= 2 * 1_000_000
+  claim spans_slopes(@layout, @layout.foil.depths_nm.deepest())
 
 // Whether a coating is two cells thick at right angles to a slope. Its thickness there is its
 // height times the slope's cosine. A wall has no coating.
@@ -46,10 +38,10 @@ spec fn spans_slope(
   width == 0 or cells * cells >= 2 * 2 * (run * run + rise * rise)
 }
 
-spec fn spans_slopes(foil: Foil, outline: Outline, columns: Int, depth: Nanometers) -> Bool {
-  every coating in foil.coatings {
-    every segment in outline.segments(1) {
-      spans_slope(coating.thickness_nm, segment, depth, foil.period_nm, columns)
+spec fn spans_slopes(layout: Layout, depth: Nanometers) -> Bool {
+  every coating in layout.foil.coatings {
+    every segment in layout.outline.segments(1) {
+      spans_slope(coating.thickness_nm, segment, depth, layout.foil.period_nm, layout.columns)
     }
   }
 }
@@ -61,38 +53,37 @@ pub spec fn Plan.resolves(self, depth: Nanometers) -> Bool {
 
 // Whether a wall leaves a neck or a gap of under two cells in a groove of this depth.
 pub spec fn Plan.is_pinched(self, depth: Nanometers) -> Bool {
-  thinnest_pinch(depth, @foil, @outline, @columns) < 2.0 * @cell()
+  thinnest_pinch(depth, @layout) < 2.0 * @layout.cell()
 }
 
 // Whether the grid can see a groove of this depth, and each coating on each of its slopes.
 pub spec fn Plan.resolves_layers(self, depth: Nanometers) -> Bool {
-  depth.units * @columns >= 2 * @foil.period_nm.units
-    and spans_slopes(@foil, @outline, @columns, depth)
+  @layout.spans(depth, 2) and spans_slopes(@layout, depth)
 }
 
 // Whether the grid can judge a new stamp of this depth, which takes 20 cells if any coating is a
 // metal.
 pub spec fn Plan.can_judge(self, depth: Nanometers) -> Bool {
-  depth.units * @columns >= 20 * @foil.period_nm.units
-    or every coating in @foil.coatings { coating.material.drude().plasma_ev == 0 }
+  @layout.spans(depth, 20)
+    or every coating in @layout.foil.coatings { coating.material.drude().plasma_ev == 0 }
 }
 
 // Layers are only checked at the shallowest depth and the deepest, which covers every depth between
 // them, new or worn.
 pub proof fn resolves_range(plan: Plan, depth: Length) {
-  require plan.foil.depths_nm.shallowest() <= depth <= plan.foil.depths_nm.deepest()
+  require plan.foil().depths_nm.shallowest() <= depth <= plan.foil().depths_nm.deepest()
 
-  claim plan.resolves_layers(depth) and plan.resolves_layers(plan.foil.worn_depth(depth))
+  claim plan.resolves_layers(depth) and plan.resolves_layers(plan.foil().worn_depth(depth))
 
   // A shallower groove has gentler slopes, and wear keeps depths in their order.
   resolves_between(plan, depth)
-  resolves_between(plan, plan.foil.worn_depth(depth))
+  resolves_between(plan, plan.foil().worn_depth(depth))
 }
 
 // The same two checks cover every stage of life.
 pub proof fn resolves_stage(plan: Plan, depth: Length, loss: Loss) {
-  require plan.foil.depths_nm.shallowest() <= depth <= plan.foil.depths_nm.deepest()
-  require plan.foil.life is some(limits) and loss <= limits.last_stage()
+  require plan.foil().depths_nm.shallowest() <= depth <= plan.foil().depths_nm.deepest()
+  require plan.foil().life is some(limits) and loss <= limits.last_stage()
 
   claim plan.resolves_layers(worn_by(depth, loss))
 
@@ -100,14 +91,14 @@ pub proof fn resolves_stage(plan: Plan, depth: Length, loss: Loss) {
 }
 
 proof fn resolves_between(plan: Plan, depth: Nanometers) {
-  require plan.foil.shallowest_groove() <= depth <= plan.foil.depths_nm.deepest()
+  require plan.foil().shallowest_groove() <= depth <= plan.foil().depths_nm.deepest()
 
   claim plan.resolves_layers(depth)
 
-  foil = plan.foil
+  foil = plan.foil()
   prove every coating in foil.coatings {
-    every segment in plan.outline.segments(1) {
-      spans_slope(coating.thickness_nm, segment, depth, foil.period_nm, plan.columns)
+    every segment in plan.layout.outline.segments(1) {
+      spans_slope(coating.thickness_nm, segment, depth, foil.period_nm, plan.layout.columns)
     }
   } by {
     shallower_is_gentler(segment.rise, depth.units, foil.depths_nm.deepest().units)
@@ -143,7 +134,7 @@ pub fn Refusal.message(self) -> Text {
     :thin_at_wall(pinch) => "at a depth of {short(pinch.depth)} nm"
       + (if pinch.stamp == :worn { ", once the stamp is worn, " } else { ", " })
       + "a wall leaves a neck or a gap of {short(pinch.size)} nm in the coatings, "
-      + unresolved(Nanometers.units(pinch.size.units / min_cells_per_layer))
+      + unresolved(Nanometers.units(pinch.size.units / min_cells))
     :shallow_groove(depth) =>
       "the shallowest groove wears down to {short(depth)} nm, " + too_fine(nanometers(depth))
     :narrow_feature(width) =>
@@ -156,7 +147,7 @@ pub fn Refusal.message(self) -> Text {
   }
 }
 
-fn too_fine(size: F64) -> Text { unresolved(rounded_down(size / F64(min_cells_per_layer))) }
+fn too_fine(size: F64) -> Text { unresolved(rounded_down(size / F64(min_cells))) }
 
 fn unresolved(cell: Nanometers) -> Text { "which the grid can't resolve: " + needs_grid(cell) }
 
@@ -181,49 +172,48 @@ pub fn Plan.new(take foil: Foil) -> Plan {
   // A step that's asked for is used or refused, and never quietly changed.
   claim if succeeds and (old foil).time_step_as is some(asked) { result.time_step == asked }
   claim if succeeds {
-    result.foil == old foil
-      and result.outline == result.foil.profile.outline()
-      and result.foil.period_nm.units <= result.columns * result.foil.grid_nm.units
+    result.layout.foil == old foil and result.layout == Layout(old foil)
   }
 
-  columns: Columns = foil.period_nm.units.ceil_div(foil.grid_nm.units)
-  outline = foil.profile.outline()
-  check_layers(foil, columns)
-  check_features(foil, outline, columns)
-  check_spikes(foil, outline, columns)
-  check_slopes(foil, outline, columns)
-  check_wavelengths(foil, columns)
-  check_beam(foil)
-  check_walls(foil, outline, columns)
-  time_step = choose_step(foil.time_step_as, conditions(foil, columns))
-  Plan { foil, outline, columns, time_step }
+  layout = Layout(foil)
+  check_layers(layout)
+  check_features(layout)
+  check_spikes(layout)
+  check_slopes(layout)
+  check_wavelengths(layout)
+  check_beam(layout.foil)
+  check_walls(layout)
+  time_step = choose_step(layout.foil.time_step_as, conditions(layout))
+  Plan { layout, time_step }
 }
 
-// Returns the side of a cell in nanometers.
-pub fn Plan.cell(self) -> F64 { cell_size(@foil, @columns) }
+pub fn Plan.foil(self) -> read Foil { @layout.foil }
 
 // Returns each wavelength's frequency, in radians per step.
 pub fn Plan.frequencies(self) -> List<F64> {
   travel = stability.light_travel(@time_step)
-  @foil.wavelengths_nm.map(wavelength => units.frequency(wavelength) * travel)
+  @layout.foil.wavelengths_nm.map(wavelength => units.frequency(wavelength) * travel)
 }
 
 // Whether a new stamp of this depth is too shallow to be given a sensitivity.
 pub fn Plan.is_shallow(self, depth: Nanometers) -> Bool {
   claim result == not @can_judge(depth)
 
-  @foil.has_metal() and depth.units * @columns < min_cells_to_judge * @foil.period_nm.units
+  @layout.foil.has_metal()
+    and depth.units * @layout.columns < min_cells_to_judge * @layout.foil.period_nm.units
 }
 
-fn cell_size(foil: Foil, columns: Columns) -> F64 { nanometers(foil.period_nm) / F64(columns) }
-
-fn conditions(foil: Foil, columns: Columns) -> Conditions {
-  claim result.period == foil.period_nm and result.columns == columns
-  claim every coating in foil.coatings {
+fn conditions(layout: Layout) -> Conditions {
+  claim result.period == layout.foil.period_nm and result.columns == layout.columns
+  claim every coating in layout.foil.coatings {
     coating.material.drude().plasma_ev <= result.highest_plasma
   }
 
-  Conditions { period: foil.period_nm, columns, highest_plasma: highest_plasma(foil) }
+  Conditions {
+    period: layout.foil.period_nm,
+    columns: layout.columns,
+    highest_plasma: highest_plasma(layout.foil),
+  }
 }
 
 fn highest_plasma(foil: Foil) -> Energy {
@@ -239,56 +229,48 @@ fn choose_step(asked: TimeStep?, conditions: Conditions) -> TimeStep {
   step
 }
 
-fn is_resolved(size: Nanometers, foil: Foil, columns: Columns) -> Bool {
-  size.units * columns >= min_cells_per_layer * foil.period_nm.units
+fn is_resolved(size: Nanometers, layout: Layout) -> Bool {
+  size.units * layout.columns >= min_cells * layout.foil.period_nm.units
 }
 
-fn check_layers(foil: Foil, columns: Columns) {
-  spec two_cells = 2 * foil.period_nm.units
+fn check_layers(layout: Layout) {
   claim succeeds
-    == (foil.coatings.all(coating => coating.thickness_nm.units * columns >= two_cells)
-      and foil.shallowest_groove().units * columns >= two_cells)
+    == (layout.foil.coatings.all(coating => layout.spans(coating.thickness_nm, 2))
+      and layout.spans(layout.foil.shallowest_groove(), 2))
 
-  for at, coating in foil.coatings {
-    if not is_resolved(coating.thickness_nm, foil, columns) {
+  for at, coating in layout.foil.coatings {
+    if not is_resolved(coating.thickness_nm, layout) {
       fail Refusal.thin_coating(at + 1, coating.thickness_nm)
     }
   }
 
-  shallowest = foil.shallowest_groove()
-  if not is_resolved(shallowest, foil, columns) { fail Refusal.shallow_groove(shallowest) }
+  shallowest = layout.foil.shallowest_groove()
+  if not is_resolved(shallowest, layout) { fail Refusal.shallow_groove(shallowest) }
 }
 
 // A ridge or a groove is an upright layer.
-fn check_features(foil: Foil, outline: Outline, columns: Columns) {
-  claim succeeds == (outline.narrowest_feature().units * columns >= 2 * 1_000_000)
+fn check_features(layout: Layout) {
+  claim succeeds == (layout.outline.narrowest_feature().units * layout.columns >= 2 * 1_000_000)
 
-  width = outline.narrowest_feature()
-  if width * columns < min_cells_per_layer {
-    fail Refusal.narrow_feature(F64(width.units) / 1e6 * nanometers(foil.period_nm))
+  width = layout.outline.narrowest_feature()
+  if width * layout.columns < min_cells {
+    fail Refusal.narrow_feature(F64(width.units) / 1e6 * nanometers(layout.foil.period_nm))
   }
-}
-
-fn least_size(foil: Foil, columns: Columns) -> F64 {
-  F64(min_cells_per_layer) * cell_size(foil, columns)
-}
-
-fn relief_at(depth: Nanometers, foil: Foil, outline: Outline, columns: Columns) -> Relief {
-  Relief(outline, nanometers(foil.period_nm), nanometers(depth), least_size(foil, columns))
 }
 
 // A ridge can be wide at its foot and still be mostly a thin fin. That's tallest in the deepest
 // groove.
-fn check_spikes(foil: Foil, outline: Outline, columns: Columns) {
-  if relief_at(foil.depths_nm.deepest(), foil, outline, columns).narrow_spike() is some(width) {
+fn check_spikes(layout: Layout) {
+  if layout.relief(layout.foil.depths_nm.deepest()).narrow_spike() is some(width) {
     fail Refusal.narrow_feature(width)
   }
 }
 
 // A coating is thinner across a slope than it is high.
-fn check_slopes(foil: Foil, outline: Outline, columns: Columns) {
-  claim succeeds == spans_slopes(foil, outline, columns, foil.depths_nm.deepest())
+fn check_slopes(layout: Layout) {
+  claim succeeds == spans_slopes(layout, layout.foil.depths_nm.deepest())
 
+  Layout { foil, outline, columns } = layout
   (segments, deepest) = (outline.segments(1), foil.depths_nm.deepest())
   for at, coating in foil.coatings {
     height = coating.thickness_nm
@@ -317,8 +299,8 @@ fn is_thick_enough(
   // A very thick coating is let through first, since its square might not fit.
   proof a_slope_is_shorter_than_its_sides(run, rise, cells)
   width == 0
-    or cells >= min_cells_per_layer * (run + rise)
-    or cells * cells >= min_cells_per_layer * min_cells_per_layer * (run * run + rise * rise)
+    or cells >= min_cells * (run + rise)
+    or cells * cells >= min_cells * min_cells * (run * run + rise * rise)
 }
 
 proof fn a_slope_is_shorter_than_its_sides(run: Int, rise: Int, length: Int) {
@@ -334,25 +316,25 @@ pub data Pinch { depth: Length, stamp: Stamp, size: Nanometers }
 
 // Returns the thinner of the two stamps' pinches, or none if this depth can be run.
 pub fn Plan.pinch(self, depth: Length) -> Pinch? {
-  claim (result is not none) == (@is_pinched(depth) or @is_pinched(@foil.worn_depth(depth)))
+  claim (result is not none) == (@is_pinched(depth) or @is_pinched(@layout.foil.worn_depth(depth)))
   claim if result is some(pinch) {
     pinch.depth == depth
-      and @is_pinched(if pinch.stamp == :worn { @foil.worn_depth(depth) } else { depth })
+      and @is_pinched(if pinch.stamp == :worn { @layout.foil.worn_depth(depth) } else { depth })
   }
 
-  pinch_at(depth, @foil, @outline, @columns)
+  pinch_at(depth, @layout)
 }
 
 // Returns the thinnest neck or gap that a wall leaves in one groove, if that's under two cells.
 pub fn Plan.pinch_in(self, groove: Nanometers) -> Nanometers? {
   claim (result is not none) == @is_pinched(groove)
 
-  pinch_size(groove, @foil, @outline, @columns)
+  pinch_size(groove, @layout)
 }
 
-fn pinch_at(depth: Length, foil: Foil, outline: Outline, columns: Columns) -> Pinch? {
-  new = pinch_size(depth, foil, outline, columns)
-  worn = pinch_size(foil.worn_depth(depth), foil, outline, columns)
+fn pinch_at(depth: Length, layout: Layout) -> Pinch? {
+  new = pinch_size(depth, layout)
+  worn = pinch_size(layout.foil.worn_depth(depth), layout)
   if worn is some(size) and (new is not some(new_size) or size < new_size) {
     return Pinch { depth, stamp: :worn, size }
   }
@@ -360,14 +342,14 @@ fn pinch_at(depth: Length, foil: Foil, outline: Outline, columns: Columns) -> Pi
   new.map(size => Pinch { depth, stamp: :new, size })
 }
 
-fn thinnest_pinch(embossed: Nanometers, foil: Foil, outline: Outline, columns: Columns) -> F64 {
-  relief_at(embossed, foil, outline, columns).thinnest_pinch(foil.layers())
+fn thinnest_pinch(embossed: Nanometers, layout: Layout) -> F64 {
+  layout.relief(embossed).thinnest_pinch(layout.foil.layers())
 }
 
 // Returns the thinnest neck or gap that a wall leaves, if that's under two cells.
-fn pinch_size(embossed: Nanometers, foil: Foil, outline: Outline, columns: Columns) -> Nanometers? {
-  size = thinnest_pinch(embossed, foil, outline, columns)
-  if size < least_size(foil, columns) { rounded_down(size) } else { none }
+fn pinch_size(embossed: Nanometers, layout: Layout) -> Nanometers? {
+  size = thinnest_pinch(embossed, layout)
+  if size < layout.least_size() { rounded_down(size) } else { none }
 }
 
 // Refuses the foil if every depth would be skipped. It names the widest pinch, since that's the
@@ -375,13 +357,13 @@ fn pinch_size(embossed: Nanometers, foil: Foil, outline: Outline, columns: Colum
 //
 // A pinch opens and closes as the depth changes, so the shallowest and the deepest aren't enough.
 // But it opens no faster than the depth changes, so a thin one settles the next deeper ones too.
-fn check_walls(foil: Foil, outline: Outline, columns: Columns) {
-  var widest = pinch_at(foil.depths_nm.shallowest(), foil, outline, columns) else return
+fn check_walls(layout: Layout) {
+  var widest = pinch_at(layout.foil.depths_nm.shallowest(), layout) else return
   var latest = widest
-  for depth in foil.depths_nm.ascending()[1..] {
+  for depth in layout.foil.depths_nm.ascending()[1..] {
     // The picometer makes up for rounding the size down.
     if latest.size + 0.001 + (depth - latest.depth) <= widest.size { continue }
-    latest = pinch_at(depth, foil, outline, columns) else return
+    latest = pinch_at(depth, layout) else return
     if latest.size > widest.size { widest = latest }
   }
 
@@ -390,15 +372,15 @@ fn check_walls(foil: Foil, outline: Outline, columns: Columns) {
 
 // Energy balances even on a grid that's too coarse for the wave, so only this can catch one. In a
 // metal, the field is confined to a thin skin, which the cells have to resolve.
-fn check_wavelengths(foil: Foil, columns: Columns) {
-  media = foil.media()
-  largest_cell_for = foil.wavelengths_nm.map(wavelength => {
+fn check_wavelengths(layout: Layout) {
+  media = layout.foil.media()
+  largest_cell_for = layout.foil.wavelengths_nm.map(wavelength => {
     index = media.map(medium => medium.index_magnitude(wavelength)).max() else panic("no media")
     (wavelength, nanometers(wavelength) / index / min_cells_per_wavelength)
   })
 
   (wavelength, largest_cell) = largest_cell_for.min_by(pair => pair.1) else panic("no wavelengths")
-  if cell_size(foil, columns) > largest_cell { fail Refusal.coarse_grid(wavelength, largest_cell) }
+  if layout.cell() > largest_cell { fail Refusal.coarse_grid(wavelength, largest_cell) }
 }
 
 fn check_beam(foil: Foil) {

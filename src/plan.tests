@@ -9,10 +9,10 @@ fn zinc_sulfide(thickness_nm: Length) -> Coating {
 }
 
 test "cells shrink until a whole number of them spans the period" {
-  expect Plan(hologram()).columns == 160
+  expect Plan(hologram()).layout.columns == 160
   plan = Plan(Foil { ..hologram(), period_nm: 801 })
-  expect plan.columns == 161
-  expect plan.cell().is_near(4.9752, 1e-4)
+  expect plan.layout.columns == 161
+  expect plan.layout.cell().is_near(4.9752, 1e-4)
 }
 
 test "the step is just under the limit, unless one is asked for" {
@@ -75,7 +75,7 @@ fn walled(thickness_nm: Length, from: Length, to: Length, step: DepthStep) -> Fo
 
 test "one pinched depth doesn't refuse the range" {
   plan = Plan(walled(50, 50, 200, 25))
-  expect plan.foil.depths_nm.list().filter_map(depth => plan.pinch(depth))
+  expect plan.foil().depths_nm.list().filter_map(depth => plan.pinch(depth))
     == [Pinch { depth: 50, stamp: :new, size: 0 }]
 }
 
@@ -86,7 +86,7 @@ test "no neck is found between two coats of one metal" {
   })
 
   plan = Plan(Foil { ..walled(120, 90, 150, 30), coatings })
-  expect plan.foil.depths_nm.list().filter_map(depth => plan.pinch(depth))
+  expect plan.foil().depths_nm.list().filter_map(depth => plan.pinch(depth))
     == [Pinch { depth: 120, stamp: :new, size: 0 }]
 }
 
@@ -414,7 +414,7 @@ test "any foil is planned or refused, without a panic" (drawn: Foil) {
     return
   }
 
-  expect plan.cell() <= nanometers(foil.grid_nm) * (1.0 + 1e-12)
+  expect plan.layout.cell() <= nanometers(foil.grid_nm) * (1.0 + 1e-12)
 }
 
 test "any list is planned with a depth to run, or refused, without a panic" (entries: DepthList) {

@@ -16,38 +16,39 @@ const stopped_note = "stopped by max_wait_fs"
 pub fn text(plan: Plan, outcomes: [Outcome], chosen: Size?, lives: [Life]) -> Text {
   spec ran = sweep.trials(outcomes)
   spec best = chosen.map(at => ran[at].fresh.depth)
-  claim every trial in ran { result.contains(depth_section(plan.foil, trial.fresh)) }
-  claim result.contains(wear_table(outcomes, plan.foil.beam_order, best))
-  claim if plan.foil.life is some(limits) { result.contains(life_section(limits, lives)) }
-  claim if plan.foil.life is none {
+  claim every trial in ran { result.contains(depth_section(plan.foil(), trial.fresh)) }
+  claim result.contains(wear_table(outcomes, plan.foil().beam_order, best))
+  claim if plan.foil().life is some(limits) { result.contains(life_section(limits, lives)) }
+  claim if plan.foil().life is none {
     result.ends_with(conclusion(best))
   } else {
     result.ends_with(conclusion(best) + life_conclusion(lives))
   }
 
   // No doubtful figure is shown without its warning.
-  claim every at, coating in plan.foil.coatings {
-    if warnings.is_metal_at_wall(plan.foil, coating.material) {
+  claim every at, coating in plan.foil().coatings {
+    if warnings.is_metal_at_wall(plan.foil(), coating.material) {
       result.contains(warning_line(warnings.metal_at_wall(at + 1)))
     }
   }
 
-  claim every at, coating in plan.foil.coatings {
-    if warnings.is_outside_fit(plan.foil, coating.material) {
+  claim every at, coating in plan.foil().coatings {
+    if warnings.is_outside_fit(plan.foil(), coating.material) {
       coating.material.fit_name() is some(name)
         and result.contains(warning_line(warnings.outside_fit(at + 1, name)))
     }
   }
 
-  claim if chosen is some(at) and warnings.is_dim_under_metal(plan.foil, ran[at].fresh) {
-    brightness = ran[at].fresh.mean_brightness(plan.foil.beam_order)
+  claim if chosen is some(at) and warnings.is_dim_under_metal(plan.foil(), ran[at].fresh) {
+    brightness = ran[at].fresh.mean_brightness(plan.foil().beam_order)
     result.contains(warning_line(warnings.dim_beam(brightness)))
   }
 
-  foil = plan.foil
+  foil = plan.foil()
   trials = sweep.trials(outcomes)
   chosen_depth = chosen.map(at => trials[at].fresh.depth)
-  var report = "Cells of {plan.cell().to_fixed(3)} nm, and time steps of {plan.time_step} as.\n"
+  var report =
+    "Cells of {plan.layout.cell().to_fixed(3)} nm, and time steps of {plan.time_step} as.\n"
   report += "Along and across are the electric field's direction, relative to the grooves.\n"
   for at, trial in trials {
     // The prover can find this alone, but only by a long search.
@@ -299,7 +300,7 @@ fn reason_note(reason: Reason) -> Text {
 }
 
 fn grazing_hints(plan: Plan) -> Text {
-  foil = plan.foil
+  foil = plan.foil()
   var hints = ""
   for wavelength in foil.wavelengths_nm {
     for side in Side.all {
@@ -308,7 +309,8 @@ fn grazing_hints(plan: Plan) -> Text {
       if orders.grazing(foil.period_nm, wavelength, index) is some(order) {
         hints += "{beam} {order} grazes the foil, which can upset the balance. "
         hints += "Try a wavelength 1% away.\n"
-      } else if orders.stray(foil.period_nm, wavelength, index, plan.columns) is some(order) {
+      } else if orders.stray(foil.period_nm, wavelength, index, plan.layout.columns)
+          is some(order) {
         hints += "{beam} {order} nearly grazes the foil, and this grid may lose light to it. "
         hints += "Try a finer grid, or a longer wavelength.\n"
       }

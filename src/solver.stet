@@ -18,7 +18,7 @@ pub data Run { budgets: List<Budget>, has_settled: Bool }
 pub fn run(plan: Plan, depth: Nanometers, polarization: Polarization) -> Run {
   proved require plan.resolves(depth)
 
-  claim if succeeds { plan.foil.has_budgets(result.budgets) }
+  claim if succeeds { plan.foil().has_budgets(result.budgets) }
 
   pulse = Pulse(plan.frequencies())
   mesh = Mesh(plan, depth, absorber_for(plan, pulse))
@@ -26,7 +26,7 @@ pub fn run(plan: Plan, depth: Nanometers, polarization: Polarization) -> Run {
   var detector = Detector(plan, mesh, polarization, fields.electrons())
 
   interval = pulse.sampling_interval()
-  deadline = pulse.duration() + (plan.foil.max_wait_fs * 1_000_000).ceil_div(plan.time_step.units)
+  deadline = pulse.duration() + (plan.foil().max_wait_fs * 1_000_000).ceil_div(plan.time_step.units)
   shortest_round = max(pulse.duration() / 2, 2 * echo_time(plan, mesh))
   var now = 0, previous: List<Budget>? = none
   loop {
@@ -55,14 +55,14 @@ pub fn run(plan: Plan, depth: Nanometers, polarization: Polarization) -> Run {
 }
 
 fn absorber_for(plan: Plan, pulse: Pulse) -> Absorber {
-  longest = plan.foil.wavelengths_nm.max() else panic("no wavelengths")
-  Absorber(units.nanometers(longest) / plan.cell(), pulse.frequency)
+  longest = plan.foil().wavelengths_nm.max() else panic("no wavelengths")
+  Absorber(units.nanometers(longest) / plan.layout.cell(), pulse.frequency)
 }
 
 // Returns the most steps that light can take straight through the foil and back. A shorter round
 // could end between two echoes, and take the lull for the end.
 fn echo_time(plan: Plan, mesh: Mesh) -> Int {
-  index = plan.foil.media().map(medium => medium.index).max() else panic("no media")
+  index = plan.foil().media().map(medium => medium.index).max() else panic("no media")
   path = 2.0 * F64(mesh.source_row - mesh.base_row) * units.ratio(index)
   (path / mesh.grid.courant).ceil().to_int() else panic("a foil is finite")
 }

@@ -50,9 +50,9 @@ pub spec fn is_trial_of(trial: Trial, foil: Foil, depth: Length) -> Bool {
 
 // Whether this is the depth's own trial, or else its own pinch.
 pub spec fn is_outcome_of(outcome: Outcome, plan: Plan, depth: Length) -> Bool {
-  is_pinched = plan.is_pinched(depth) or plan.is_pinched(plan.foil.worn_depth(depth))
+  is_pinched = plan.is_pinched(depth) or plan.is_pinched(plan.foil().worn_depth(depth))
   match outcome {
-    :ran(trial) => not is_pinched and is_trial_of(trial, plan.foil, depth)
+    :ran(trial) => not is_pinched and is_trial_of(trial, plan.foil(), depth)
     :skipped(pinch) => is_pinched and pinch.depth == depth
   }
 }
@@ -65,7 +65,7 @@ spec fn is_simulated(embossing: Embossing, plan: Plan) -> Bool {
 // Whether this is at a depth in the plan's range, both its embossings are the plan's own, and it's
 // marked as shallow just if the grid can't judge it.
 spec fn is_own_trial(trial: Trial, plan: Plan) -> Bool {
-  plan.foil.depths_nm.shallowest() <= trial.fresh.depth <= plan.foil.depths_nm.deepest()
+  plan.foil().depths_nm.shallowest() <= trial.fresh.depth <= plan.foil().depths_nm.deepest()
     and is_simulated(trial.fresh, plan)
     and trial.fresh.is_shallow == not plan.can_judge(trial.fresh.depth)
     and is_simulated(trial.worn, plan)
@@ -79,7 +79,7 @@ pub spec fn has_own_trials(outcomes: [Outcome], plan: Plan) -> Bool {
 
 // Returns an outcome for each depth, in the foil's order.
 pub fn run(plan: Plan) -> List<Outcome> {
-  spec depths = plan.foil.depths_nm.list()
+  spec depths = plan.foil().depths_nm.list()
   claim if succeeds {
     result.size == depths.size
       and every at, outcome in result { is_outcome_of(outcome, plan, depths[at]) }
@@ -91,11 +91,11 @@ pub fn run(plan: Plan) -> List<Outcome> {
 
   claim if succeeds { has_own_trials(result, plan) }
 
-  parallel.map(plan.foil.depths_nm.list(), depth => run_or_skip(plan, depth))
+  parallel.map(plan.foil().depths_nm.list(), depth => run_or_skip(plan, depth))
 }
 
 fn run_or_skip(plan: Plan, depth: Length) -> Outcome {
-  proved require plan.foil.depths_nm.shallowest() <= depth <= plan.foil.depths_nm.deepest()
+  proved require plan.foil().depths_nm.shallowest() <= depth <= plan.foil().depths_nm.deepest()
 
   claim if succeeds { is_outcome_of(result, plan, depth) }
   claim if succeeds {
@@ -111,18 +111,19 @@ fn run_or_skip(plan: Plan, depth: Length) -> Outcome {
 }
 
 fn try_depth(plan: Plan, depth: Length) -> Trial {
-  proved require plan.foil.depths_nm.shallowest() <= depth <= plan.foil.depths_nm.deepest()
-  proved require not plan.is_pinched(depth) and not plan.is_pinched(plan.foil.worn_depth(depth))
+  proved require plan.foil().depths_nm.shallowest() <= depth <= plan.foil().depths_nm.deepest()
+  proved require not plan.is_pinched(depth) and not plan.is_pinched(plan.foil().worn_depth(depth))
 
-  claim if succeeds { is_trial_of(result, plan.foil, depth) }
+  claim if succeeds { is_trial_of(result, plan.foil(), depth) }
   claim if succeeds {
-    result.fresh == emboss(plan, depth) and result.worn == emboss(plan, plan.foil.worn_depth(depth))
+    result.fresh == emboss(plan, depth)
+      and result.worn == emboss(plan, plan.foil().worn_depth(depth))
   }
 
   claim if succeeds { is_own_trial(result, plan) }
 
   proof resolves_range(plan, depth)
-  both: List<Nanometers> = [depth, plan.foil.worn_depth(depth)]
+  both: List<Nanometers> = [depth, plan.foil().worn_depth(depth)]
   embossings = parallel.map(both, each_depth => emboss(plan, each_depth))
   Trial { fresh: embossings[0], worn: embossings[1] }
 }
@@ -133,9 +134,9 @@ pub fn lives(plan: Plan, outcomes: [Outcome]) -> List<Life> {
   proved require has_own_trials(outcomes, plan)
 
   spec followed =
-    trials(outcomes).filter(trial => trial.verdict(plan.foil.beam_order) is :sensitivity(_))
-  claim if plan.foil.life is none { succeeds and result.is_empty() }
-  claim if succeeds and plan.foil.life is some(asked) {
+    trials(outcomes).filter(trial => trial.verdict(plan.foil().beam_order) is :sensitivity(_))
+  claim if plan.foil().life is none { succeeds and result.is_empty() }
+  claim if succeeds and plan.foil().life is some(asked) {
     result.size == followed.size
       and every at, found in result { found == follow(plan, asked, followed[at]) }
   }
@@ -145,8 +146,9 @@ pub fn lives(plan: Plan, outcomes: [Outcome]) -> List<Life> {
     every found in result { plan.can_judge(found.depth) }
   }
 
-  limits = plan.foil.life else return []
-  usable = trials(outcomes).filter(trial => trial.verdict(plan.foil.beam_order) is :sensitivity(_))
+  limits = plan.foil().life else return []
+  usable =
+    trials(outcomes).filter(trial => trial.verdict(plan.foil().beam_order) is :sensitivity(_))
   prove every trial in usable { outcomes.has(:ran(trial)) }
   prove every trial in usable { is_own_trial(trial, plan) }
   parallel.map(usable, trial => follow(plan, limits, trial))
@@ -154,7 +156,7 @@ pub fn lives(plan: Plan, outcomes: [Outcome]) -> List<Life> {
 
 // Whether the groove that this much wear leaves can be simulated, balances and meets both limits.
 spec fn bears(plan: Plan, limits: LifeLimits, fresh: Embossing, loss: Loss) -> Bool {
-  (groove, order) = (worn_by(fresh.depth, loss), plan.foil.beam_order)
+  (groove, order) = (worn_by(fresh.depth, loss), plan.foil().beam_order)
   plan.resolves(groove)
     and emboss(plan, groove) returns worn
     and worn.colors.size == fresh.colors.size
@@ -166,7 +168,7 @@ spec fn bears(plan: Plan, limits: LifeLimits, fresh: Embossing, loss: Loss) -> B
 
 // The stages are run one at a time, since none is needed after the first that fails.
 fn follow(plan: Plan, limits: LifeLimits, trial: Trial) -> Life {
-  proved require is_own_trial(trial, plan) and plan.foil.life == limits
+  proved require is_own_trial(trial, plan) and plan.foil().life == limits
 
   spec losses = limits.stages()
   claim if succeeds {
@@ -221,10 +223,10 @@ fn follow(plan: Plan, limits: LifeLimits, trial: Trial) -> Life {
 
 fn try_stage(plan: Plan, trial: Trial, loss: Loss) -> Stage {
   proved require is_own_trial(trial, plan)
-  proved require plan.foil.life is some(limits) and loss <= limits.last_stage()
+  proved require plan.foil().life is some(limits) and loss <= limits.last_stage()
 
   claim if succeeds { result.wear == loss }
-  claim if succeeds and plan.foil.life is some(limits) {
+  claim if succeeds and plan.foil().life is some(limits) {
     (result.failure(limits) is none) == bears(plan, limits, trial.fresh, loss)
   }
 
@@ -237,9 +239,9 @@ fn try_stage(plan: Plan, trial: Trial, loss: Loss) -> Stage {
   claim if succeeds and result.finding is :measured(reading) {
     plan.resolves(worn_groove)
       and emboss(plan, worn_groove) returns embossing
-      and Trial { fresh: trial.fresh, worn: embossing }.verdict(plan.foil.beam_order)
+      and Trial { fresh: trial.fresh, worn: embossing }.verdict(plan.foil().beam_order)
         == :sensitivity(reading.drift)
-      and reading.brightness == embossing.mean_brightness(plan.foil.beam_order)
+      and reading.brightness == embossing.mean_brightness(plan.foil().beam_order)
   }
 
   proof resolves_stage(plan, trial.fresh.depth, loss)
@@ -257,7 +259,7 @@ fn try_stage(plan: Plan, trial: Trial, loss: Loss) -> Stage {
     emboss(plan, groove)
   }
 
-  order = plan.foil.beam_order
+  order = plan.foil().beam_order
   finding: Finding = match Trial { fresh: trial.fresh, worn }.verdict(order) {
     :sensitivity(drift) => :measured(Reading { drift, brightness: worn.mean_brightness(order) })
     :unbalanced => :unbalanced
@@ -270,7 +272,7 @@ fn try_stage(plan: Plan, trial: Trial, loss: Loss) -> Stage {
 fn emboss(plan: Plan, depth: Nanometers) -> Embossing {
   proved require plan.resolves(depth)
 
-  claim if succeeds { is_embossing_of(result, plan.foil, depth) }
+  claim if succeeds { is_embossing_of(result, plan.foil(), depth) }
   claim if succeeds { result.is_shallow == not plan.can_judge(depth) }
 
   // The beams are the solver's for this depth, each under its own color and polarization.
@@ -285,7 +287,7 @@ fn emboss(plan: Plan, depth: Nanometers) -> Embossing {
   runs = parallel.map(Polarization.all, polarization => solver.run(plan, depth, polarization))
   (along, across) = (runs[Int(Polarization.along)], runs[Int(Polarization.across)])
   var colors = List<Color>()
-  for at, wavelength in plan.foil.wavelengths_nm {
+  for at, wavelength in plan.foil().wavelengths_nm {
     colors.push(Color { wavelength, along: along.budgets[at], across: across.budgets[at] })
   }
 
