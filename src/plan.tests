@@ -1,8 +1,8 @@
 import json
-import ./foil { Coating, DepthList, DepthStep, DepthRange, Depths, LifeLimits, Percent, Wear }
+import ./foil { Coating, DepthList, LifeLimits, Percent, Wear }
 import ./material { Drude, Material }
 import ./profile
-import ./samples { hologram, only }
+import ./samples { hologram, only, range, walled }
 
 fn zinc_sulfide(thickness_nm: Length) -> Coating {
   Coating { material: :zinc_sulfide, thickness_nm }
@@ -36,7 +36,7 @@ test "each coating needs two cells" {
 
 test "a coating needs two cells across the steepest slope of the deepest groove" {
   // At a depth of 300, the slope is 3 in 4, so a coating is 4/5 as thick as it is high.
-  depths_nm = Depths.range(DepthRange { from: 100, to: 399, step: 100 })
+  depths_nm = range(100, 399, 100)
   triangle = Foil { ..hologram(), profile: :triangle, depths_nm }
   expect Plan(Foil { ..triangle, coatings: [zinc_sulfide(12.5)] }) succeeds
   expect Plan(Foil { ..triangle, coatings: [zinc_sulfide(12.499)] }) fails :thin_on_slope(1, _)
@@ -62,19 +62,8 @@ test "a wall can't leave a metal with a neck or a gap of under two cells" {
   expect Plan(Foil { ..square, depths_nm: only(each(22, 42.223)) }) succeeds
 }
 
-// Square grooves under aluminum, where two cells are 8 nm.
-fn walled(thickness_nm: Length, from: Length, to: Length, step: DepthStep) -> Foil {
-  Foil {
-    ..hologram(),
-    profile: :square,
-    depths_nm: :range(DepthRange { from, to, step }),
-    coatings: [Coating { material: :aluminum, thickness_nm }],
-    grid_nm: 4,
-  }
-}
-
 test "one pinched depth doesn't refuse the range" {
-  plan = Plan(walled(50, 50, 200, 25))
+  plan = Plan(walled(50, range(50, 200, 25)))
   expect plan.foil().depths_nm.list().filter_map(depth => plan.pinch(depth))
     == [Pinch { depth: 50, stamp: :new, size: 0 }]
 }
@@ -85,7 +74,7 @@ test "no neck is found between two coats of one metal" {
     thickness_nm: Nanometers.units(thickness * 1000),
   })
 
-  plan = Plan(Foil { ..walled(120, 90, 150, 30), coatings })
+  plan = Plan(Foil { ..walled(120, range(90, 150, 30)), coatings })
   expect plan.foil().depths_nm.list().filter_map(depth => plan.pinch(depth))
     == [Pinch { depth: 120, stamp: :new, size: 0 }]
 }
@@ -95,12 +84,12 @@ test "the same metal is two layers if it's written two ways" {
     Coating { material: :aluminum, thickness_nm: 90 },
     Coating { material: :metal(Material.aluminum.drude()), thickness_nm: 30 },
   ]
-  expect Plan(Foil { ..walled(120, 90, 150, 30), coatings }).pinch(90) is not none
+  expect Plan(Foil { ..walled(120, range(90, 150, 30)), coatings }).pinch(90) is not none
 }
 
 test "coats may add up to more than the longest length" {
   coatings = List.filled(2, Coating { material: :aluminum, thickness_nm: 100_000 })
-  expect Plan(Foil { ..walled(30, 100_000, 100_000, 1), coatings }).pinch(100_000) is none
+  expect Plan(Foil { ..walled(30, only(100_000)), coatings }).pinch(100_000) is none
 }
 
 test "a pinch names the stamp with the smaller size, and the new one in a tie" {
@@ -114,29 +103,29 @@ test "a pinch names the stamp with the smaller size, and the new one in a tie" {
   ]
 
   for (thickness, stamp, size) in cases {
-    expect Plan(walled(thickness, 40, 80, 40)).pinch(40) == Pinch { depth: 40, stamp, size }
+    expect Plan(walled(thickness, range(40, 80, 40))).pinch(40) == Pinch { depth: 40, stamp, size }
   }
 }
 
 test "rounding never breaks a tie between the stamps" {
   size = Nanometers.units(2000 + each(0..50))
   depth: Length = size * 20
-  expect Plan(walled(size * 19, depth, 100, 40)).pinch(depth) == Pinch { depth, stamp: :new, size }
+  expect Plan(walled(size * 19, range(depth, 100, 40))).pinch(depth)
+    == Pinch { depth, stamp: :new, size }
 }
 
 test "a range that's pinched at every depth is refused for its widest pinch" {
-  foil = Foil { ..walled(30, 24, 42, 9), time_step_as: each(none, some(20)) }
+  foil = Foil { ..walled(30, range(24, 42, 9)), time_step_as: each(none, some(20)) }
   expect Plan(foil) fails :thin_at_wall(Pinch { depth: 42, stamp: :worn, size: 7.8 })
 }
 
 test "of two pinches that are as wide, the shallower is named" {
-  foil = listed(walled(30, 30, 30, 1), [40, 33, 24])
+  foil = walled(30, :listed([40, 33, 24]))
   expect Plan(foil) fails :thin_at_wall(Pinch { depth: 24, stamp: :new, size: 6 })
 }
 
 test "the grid that's named for a pinch is half its size, to the picometer" {
-  expect refusal_of(walled(30, 27.99, 27.99, 1)) is some(message)
-    and message.ends_with("at most 1.005")
+  expect refusal_of(walled(30, only(27.99))) is some(message) and message.ends_with("at most 1.005")
 }
 
 test "the grid that's named for a thin coating can be a picometer under half its size" {
@@ -148,9 +137,9 @@ test "a range in fine steps is refused just when it has no depth to run" {
   step = Nanometers.units(each(1, 7, 100, 2500))
   (wear_percent, first_clear): (Wear, Length) = each((10, 42.223), (0.01, 38.004))
   from = first_clear - step * ((first_clear - 22.001).units / step.units)
-  expect Plan(Foil { ..walled(30, from, first_clear, step), wear_percent }) succeeds
+  expect Plan(Foil { ..walled(30, range(from, first_clear, step)), wear_percent }) succeeds
   expect Plan(Foil {
-    ..walled(30, from, first_clear - 0.001, step),
+    ..walled(30, range(from, first_clear - 0.001, step)),
     wear_percent,
   }) fails :thin_at_wall(_)
 }
@@ -168,14 +157,13 @@ test "a list is judged by its shallowest and deepest entries, wherever they stan
   expect Plan(listed(triangle, [100, 300, 200])) succeeds
   expect Plan(listed(triangle, [100, 300.001, 200])) fails :thin_on_slope(1, _)
 
-  sharp = Foil { ..walled(30, 10, 30, 20), period_nm: 20, profile: :sawtooth }
+  sharp = Foil { ..walled(30, range(10, 30, 20)), period_nm: 20, profile: :sawtooth }
   expect Plan(listed(sharp, [10, 30, 11])) fails :narrow_feature(_)
 }
 
 test "a pinched entry doesn't hide a shallower one that's clear, or that's pinched wider" {
-  square = walled(30, 30, 30, 1)
-  expect Plan(listed(square, [30, 20])) succeeds
-  expect Plan(listed(square, [40, 33, 23])) fails :thin_at_wall(Pinch {
+  expect Plan(walled(30, :listed([30, 20]))) succeeds
+  expect Plan(walled(30, :listed([40, 33, 23]))) fails :thin_at_wall(Pinch {
     depth: 23,
     stamp: :new,
     size: 7,
@@ -194,12 +182,10 @@ test "a list is refused just when each entry would be alone, and alike in any or
   first: NearPinch,
   others: List<NearPinch>,
 ) {
-  square = walled(30, 30, 30, 1)
   entries: List<Length> = [first] + others.first_items(4).map(depth => depth)
-  refusal = refusal_of(listed(square, entries))
-  expect (refusal is none)
-    == entries.any(depth => refusal_of(Foil { ..square, depths_nm: only(depth) }) is none)
-  expect refusal == refusal_of(listed(square, each(entries.reversed(), entries.sorted())))
+  refusal = refusal_of(walled(30, :listed(entries)))
+  expect (refusal is none) == entries.any(depth => refusal_of(walled(30, only(depth))) is none)
+  expect refusal == refusal_of(walled(30, :listed(each(entries.reversed(), entries.sorted()))))
 }
 
 // Checks a refusal against the rows that the depths get beside a deep one that runs.
@@ -227,7 +213,7 @@ test "a list that's pinched throughout is refused for its widest pinch, with a g
   others: List<NearPinch>,
 ) {
   entries: List<Length> = [first] + others.first_items(4).map(depth => depth)
-  expect_widest_pinch(listed(walled(30, 30, 30, 1), entries))
+  expect_widest_pinch(walled(30, :listed(entries)))
 }
 
 test "a range that's pinched throughout is refused for its widest pinch, however fine its steps" (
@@ -236,19 +222,24 @@ test "a range that's pinched throughout is refused for its widest pinch, however
 ) {
   step = Nanometers.units(each(13, 250, 3000))
   wear_percent = Percent.units(each(1, 1000, 2500))
-  expect_widest_pinch(Foil { ..walled(30, min(one, other), max(one, other), step), wear_percent })
+  expect_widest_pinch(Foil {
+    ..walled(30, range(min(one, other), max(one, other), step)),
+    wear_percent,
+  })
 }
 
 test "the other refusals are judged on skipped depths too" {
-  expect Plan(walled(10, 9, 100, 50)).pinch(9) is not none
-  expect Plan(walled(10, 8, 100, 50)) fails :shallow_groove(7.2)
+  expect Plan(walled(10, range(9, 100, 50))).pinch(9) is not none
+  expect Plan(walled(10, range(8, 100, 50))) fails :shallow_groove(7.2)
 
   // This sawtooth is only too sharp at 30 nm, where the wall pinches it too.
-  sharp = Foil { ..walled(30, 10, 30, 20), period_nm: 20, profile: :sawtooth }
+  sharp = Foil { ..walled(30, range(10, 30, 20)), period_nm: 20, profile: :sawtooth }
   expect Plan(sharp) fails :narrow_feature(_)
   expect Plan(Foil { ..sharp, depths_nm: only(10) }) succeeds
 
-  expect Plan(Foil { ..walled(50, 50, 200, 25), time_step_as: 20 }) fails :unstable_step(_, _)
+  expect Plan(Foil { ..walled(50, range(50, 200, 25)), time_step_as: 20 }) fails :unstable_step(
+    _, _,
+  )
 }
 
 test "a refusal doesn't ask for a grid that can't be given" {
@@ -285,12 +276,11 @@ test "a gentle slope in thousands of tiny stairs is accepted, without a long wai
 }
 
 test "half a million depths are planned without a long wait" {
-  range = DepthRange { from: 1.5, to: 56_690.818, step: 0.101 }
   foil = Foil {
     ..hologram(),
     period_nm: 14_738.254,
     profile: :points([(0.1, 0), (0.4, 1), (0.4, 0.5)]),
-    depths_nm: :range(range),
+    depths_nm: range(1.5, 56_690.818, 0.101),
     coatings: List.filled_by(149, at => Coating {
       material: if at % 2 == 0 { :aluminum } else { :silver },
       thickness_nm: 30,
@@ -299,7 +289,7 @@ test "half a million depths are planned without a long wait" {
   }
 
   expect Plan(foil).pinch(59.979) is not none
-  expect Plan(Foil { ..foil, depths_nm: :range(DepthRange { ..range, from: 11_000 }) }) succeeds
+  expect Plan(Foil { ..foil, depths_nm: range(11_000, 56_690.818, 0.101) }) succeeds
 }
 
 test "a groove needs two cells of depth, even when the stamp is worn" {
@@ -317,7 +307,7 @@ test "a groove needs two cells of depth at the last stage of its life, and not a
   expect Plan(Foil { ..hologram(), depths_nm: only(19.99), life }) fails :shallow_groove(9.995)
 
   // The shallowest depth counts even if it's skipped.
-  expect Plan(Foil { ..walled(10, 9, 100, 50), life }) fails :shallow_groove(4.5)
+  expect Plan(Foil { ..walled(10, range(9, 100, 50)), life }) fails :shallow_groove(4.5)
 }
 
 test "a groove that's too shallow both when worn and at the last stage is refused for the worse" {
@@ -418,7 +408,7 @@ test "any foil is planned or refused, without a panic" (drawn: Foil) {
 }
 
 test "any list is planned with a depth to run, or refused, without a panic" (entries: DepthList) {
-  plan = Plan(listed(walled(30, 30, 30, 1), entries)) catch refusal {
+  plan = Plan(walled(30, :listed(entries))) catch refusal {
     expect not refusal.message().is_empty()
     return
   }

@@ -1,8 +1,12 @@
 // Foils for tests to start from.
-import ./foil { Coating, DepthRange, Depths, Foil }
+import ./foil { Coating, DepthRange, DepthStep, Depths, Foil }
 import ./units { Length }
 
-pub fn only(depth: Length) -> Depths { :range(DepthRange { from: depth, to: depth, step: 1 }) }
+pub fn range(from: Length, to: Length, step: DepthStep) -> Depths {
+  :range(DepthRange { from, to, step })
+}
+
+pub fn only(depth: Length) -> Depths { range(depth, depth, 1) }
 
 // A metallized hologram, on a grid of 160 columns.
 pub fn hologram() -> Foil {
@@ -14,6 +18,17 @@ pub fn hologram() -> Foil {
     wavelengths_nm: [450, 532, 650],
     beam_order: 0,  // Every period has this one.
     grid_nm: 5,
+  }
+}
+
+// Square grooves under aluminum, where two cells are 8 nm.
+pub fn walled(thickness_nm: Length, depths_nm: Depths) -> Foil {
+  Foil {
+    ..hologram(),
+    profile: :square,
+    depths_nm,
+    coatings: [Coating { material: :aluminum, thickness_nm }],
+    grid_nm: 4,
   }
 }
 

@@ -1,12 +1,11 @@
-import ./foil { Coating, DepthRange, Percent }
+import ./foil { Coating, Percent }
 import ./life { Reason }
 import ./material { Drude, Material }
 import ./profile { Profile }
-import ./samples { bare_film, only }
+import ./samples { bare_film, only, range }
 
 test "each depth is run new and worn, in both polarizations" {
-  plan =
-    Plan(Foil { ..bare_film(), depths_nm: :range(DepthRange { from: 100, to: 200, step: 100 }) })
+  plan = Plan(Foil { ..bare_film(), depths_nm: range(100, 200, 100) })
   ran = trials(run(plan))
   expect ran.map(trial => (trial.fresh.depth, trial.worn.depth)) == [(100, 90), (200, 180)]
   for embossing in ran.flat_map(trial => [trial.fresh, trial.worn]) {
@@ -21,7 +20,7 @@ test "a pinched depth is skipped, and the others get the figures that they'd get
   foil = Foil {
     ..bare_film(),
     profile: :square,
-    depths_nm: :range(DepthRange { from: 100, to: 300, step: 100 }),
+    depths_nm: range(100, 300, 100),
     coatings: [Coating { material: :metal(metal), thickness_nm: 185 }],
     wavelengths_nm: [650],
   }
@@ -65,7 +64,7 @@ test "a sine's steadiest depth is where its first order peaks" {
   foil = Foil {
     ..bare_film(),
     period_nm: 3000,
-    depths_nm: :range(DepthRange { from: 130, to: 270, step: 70 }),
+    depths_nm: range(130, 270, 70),
     base_index: 2.5,
     wavelengths_nm: [650],
     grid_nm: 25,
@@ -91,11 +90,7 @@ fn reading_alone(foil: Foil, depth: Length, loss: Loss) -> Reading {
 
 test "each stage has the figures that such a wear_percent gives" {
   life = LifeLimits { tolerance_percent: 100, step_percent: 5, limit_percent: 19.99 }
-  foil = Foil {
-    ..bare_film(),
-    depths_nm: :range(DepthRange { from: 100.001, to: 250, step: 100 }),
-    life,
-  }
+  foil = Foil { ..bare_film(), depths_nm: range(100.001, 250, 100), life }
 
   followed = lives_of(foil)
   expect followed.map(each_life => each_life.depth) == [100.001, 200.001]
@@ -131,7 +126,7 @@ test "a pinch ends a life though later stages are clear, and a skipped depth has
   foil = Foil {
     ..bare_film(),
     profile: :square,
-    depths_nm: :range(DepthRange { from: 500, to: 700, step: 200 }),
+    depths_nm: range(500, 700, 200),
     coatings: [Coating { material: :metal(metal), thickness_nm: 480 }],
     wavelengths_nm: [650],
     grid_nm: 25,
