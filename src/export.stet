@@ -3,7 +3,8 @@ import json { Json }
 import ./energy { Budget, Route, Side }
 import ./foil { Foil, Loss }
 import ./life
-import ./plan { Pinch, Plan, Stamp }
+import ./pinch { Pinch, Stamp }
+import ./plan { Plan }
 import ./stability { TimeStep }
 import ./sweep { Outcome }
 import ./units { Length, Nanometers }

@@ -9,6 +9,7 @@ import ./detector
 import ./export
 import ./foil
 import ./life
+import ./pinch { is_pinched }
 import ./plan { Plan }
 import ./report
 import ./sweep
@@ -83,7 +84,8 @@ fn print_results(plan: Plan, is_json: Bool) -> u8 {
   claim if sweep.run(plan) returns outcomes {
     trials = sweep.trials(outcomes)
     if wear.choose(trials, plan.foil().beam_order) is some(at) {
-      not plan.is_pinched(trials[at].fresh.depth) and not plan.is_pinched(trials[at].worn.depth)
+      not is_pinched(plan.layout, trials[at].fresh.depth)
+        and not is_pinched(plan.layout, trials[at].worn.depth)
     }
   }
 

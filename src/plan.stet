@@ -4,9 +4,10 @@ import ./foil { Foil, Loss, worn_by }
 import ./layout { Layout, min_cells }
 import ./material { Energy }
 import ./orders
+import ./pinch { Pinch, is_pinched, widest_if_all_pinched }
 import ./profile { Segment }
 import ./stability { Attoseconds, Columns, Conditions, TimeStep }
-import ./units { Length, Nanometers, nanometers, short }
+import ./units { Length, Nanometers, nanometers, rounded_down, short }
 
 const min_cells_per_wavelength = 10.0
 
@@ -48,12 +49,7 @@ spec fn spans_slopes(layout: Layout, depth: Nanometers) -> Bool {
 
 // Whether a groove of this depth may be simulated.
 pub spec fn Plan.resolves(self, depth: Nanometers) -> Bool {
-  @resolves_layers(depth) and not @is_pinched(depth)
-}
-
-// Whether a wall leaves a neck or a gap of under two cells in a groove of this depth.
-pub spec fn Plan.is_pinched(self, depth: Nanometers) -> Bool {
-  thinnest_pinch(depth, @layout) < 2.0 * @layout.cell()
+  @resolves_layers(depth) and not is_pinched(@layout, depth)
 }
 
 // Whether the grid can see a groove of this depth, and each coating on each of its slopes.
@@ -162,10 +158,6 @@ fn needs_grid(cell: Nanometers) -> Text {
   } else {
     "that takes a grid_nm of at most {short(cell)}"
   }
-}
-
-fn rounded_down(size: F64) -> Nanometers {
-  Nanometers.units((size * 1000.0).floor().to_int() else panic("a size that's shown is finite"))
 }
 
 pub fn Plan.new(take foil: Foil) -> Plan {
@@ -309,65 +301,10 @@ proof fn a_slope_is_shorter_than_its_sides(run: Int, rise: Int, length: Int) {
   claim if length >= 2 * (run + rise) { length * length >= 2 * 2 * (run * run + rise * rise) }
 }
 
-pub type Stamp = new | worn
-
-// Why a depth is skipped. `depth` is the new stamp's, and `size` is rounded down to a picometer.
-pub data Pinch { depth: Length, stamp: Stamp, size: Nanometers }
-
-// Returns the thinner of the two stamps' pinches, or none if this depth can be run.
-pub fn Plan.pinch(self, depth: Length) -> Pinch? {
-  claim (result is not none) == (@is_pinched(depth) or @is_pinched(@layout.foil.worn_depth(depth)))
-  claim if result is some(pinch) {
-    pinch.depth == depth
-      and @is_pinched(if pinch.stamp == :worn { @layout.foil.worn_depth(depth) } else { depth })
-  }
-
-  pinch_at(depth, @layout)
-}
-
-// Returns the thinnest neck or gap that a wall leaves in one groove, if that's under two cells.
-pub fn Plan.pinch_in(self, groove: Nanometers) -> Nanometers? {
-  claim (result is not none) == @is_pinched(groove)
-
-  pinch_size(groove, @layout)
-}
-
-fn pinch_at(depth: Length, layout: Layout) -> Pinch? {
-  new = pinch_size(depth, layout)
-  worn = pinch_size(layout.foil.worn_depth(depth), layout)
-  if worn is some(size) and (new is not some(new_size) or size < new_size) {
-    return Pinch { depth, stamp: :worn, size }
-  }
-
-  new.map(size => Pinch { depth, stamp: :new, size })
-}
-
-fn thinnest_pinch(embossed: Nanometers, layout: Layout) -> F64 {
-  layout.relief(embossed).thinnest_pinch(layout.foil.layers())
-}
-
-// Returns the thinnest neck or gap that a wall leaves, if that's under two cells.
-fn pinch_size(embossed: Nanometers, layout: Layout) -> Nanometers? {
-  size = thinnest_pinch(embossed, layout)
-  if size < layout.least_size() { rounded_down(size) } else { none }
-}
-
 // Refuses the foil if every depth would be skipped. It names the widest pinch, since that's the
 // first that a finer grid resolves.
-//
-// A pinch opens and closes as the depth changes, so the shallowest and the deepest aren't enough.
-// But it opens no faster than the depth changes, so a thin one settles the next deeper ones too.
 fn check_walls(layout: Layout) {
-  var widest = pinch_at(layout.foil.depths_nm.shallowest(), layout) else return
-  var latest = widest
-  for depth in layout.foil.depths_nm.ascending()[1..] {
-    // The picometer makes up for rounding the size down.
-    if latest.size + 0.001 + (depth - latest.depth) <= widest.size { continue }
-    latest = pinch_at(depth, layout) else return
-    if latest.size > widest.size { widest = latest }
-  }
-
-  fail Refusal.thin_at_wall(widest)
+  if widest_if_all_pinched(layout) is some(widest) { fail Refusal.thin_at_wall(widest) }
 }
 
 // Energy balances even on a grid that's too coarse for the wave, so only this can catch one. In a

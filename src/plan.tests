@@ -1,6 +1,7 @@
 import json
 import ./foil { Coating, DepthList, LifeLimits, Percent, Wear }
 import ./material { Drude, Material }
+import ./pinch { pinch_in_either_stamp }
 import ./profile
 import ./samples { hologram, only, range, walled }
 
@@ -60,58 +61,6 @@ test "a wall can't leave a metal with a neck or a gap of under two cells" {
   pinched = only(each(22.001, 29, 30, 31, 40))
   expect Plan(Foil { ..square, depths_nm: pinched }) fails :thin_at_wall(_)
   expect Plan(Foil { ..square, depths_nm: only(each(22, 42.223)) }) succeeds
-}
-
-test "one pinched depth doesn't refuse the range" {
-  plan = Plan(walled(50, range(50, 200, 25)))
-  expect plan.foil().depths_nm.list().filter_map(depth => plan.pinch(depth))
-    == [Pinch { depth: 50, stamp: :new, size: 0 }]
-}
-
-test "no neck is found between two coats of one metal" {
-  coatings = [90, 30].map(thickness => Coating {
-    material: :aluminum,
-    thickness_nm: Nanometers.units(thickness * 1000),
-  })
-
-  plan = Plan(Foil { ..walled(120, range(90, 150, 30)), coatings })
-  expect plan.foil().depths_nm.list().filter_map(depth => plan.pinch(depth))
-    == [Pinch { depth: 120, stamp: :new, size: 0 }]
-}
-
-test "the same metal is two layers if it's written two ways" {
-  coatings: List<Coating> = [
-    Coating { material: :aluminum, thickness_nm: 90 },
-    Coating { material: :metal(Material.aluminum.drude()), thickness_nm: 30 },
-  ]
-  expect Plan(Foil { ..walled(120, range(90, 150, 30)), coatings }).pinch(90) is not none
-}
-
-test "coats may add up to more than the longest length" {
-  coatings = List.filled(2, Coating { material: :aluminum, thickness_nm: 100_000 })
-  expect Plan(Foil { ..walled(30, only(100_000)), coatings }).pinch(100_000) is none
-}
-
-test "a pinch names the stamp with the smaller size, and the new one in a tie" {
-  // 40 nm wears down to 36.
-  cases: List<(Length, Stamp, Nanometers)> = [
-    (28.001, :worn, 7.999),
-    (37.999, :worn, 1.999),
-    (38, :new, 2),
-    (38.001, :new, 1.999),
-    (47.999, :new, 7.999),
-  ]
-
-  for (thickness, stamp, size) in cases {
-    expect Plan(walled(thickness, range(40, 80, 40))).pinch(40) == Pinch { depth: 40, stamp, size }
-  }
-}
-
-test "rounding never breaks a tie between the stamps" {
-  size = Nanometers.units(2000 + each(0..50))
-  depth: Length = size * 20
-  expect Plan(walled(size * 19, range(depth, 100, 40))).pinch(depth)
-    == Pinch { depth, stamp: :new, size }
 }
 
 test "a range that's pinched at every depth is refused for its widest pinch" {
@@ -193,7 +142,10 @@ fn expect_widest_pinch(foil: Foil) {
   refusal = refusal_of(foil) else return
   depths = foil.depths_nm.list()
   beside = Plan(listed(foil, depths + [200]))
-  rows = depths.map(depth => beside.pinch(depth) else panic("a depth that could run was refused"))
+  rows = depths.map(
+    depth => pinch_in_either_stamp(beside.layout, depth)
+      else panic("a depth that could run was refused")
+  )
   widest = rows.min_by(row => (-row.size, row.depth)) else panic("no depths")
   stamp = if widest.stamp == :worn { ", once the stamp is worn" } else { "" }
   expect refusal.starts_with(
@@ -202,7 +154,10 @@ fn expect_widest_pinch(foil: Foil) {
 
   // The grid that's named helps. If none is, even the finest doesn't.
   if refusal.cut_text("grid_nm of at most ") is (_, some(advice)) {
-    expect Plan(Foil { ..foil, grid_nm: json.decode<Length>(advice) }).pinch(widest.depth) is none
+    expect pinch_in_either_stamp(
+      Plan(Foil { ..foil, grid_nm: json.decode<Length>(advice) }).layout,
+      widest.depth,
+    ) is none
   } else {
     expect Plan(Foil { ..foil, grid_nm: 0.1 }) fails :thin_at_wall(_)
   }
@@ -229,7 +184,7 @@ test "a range that's pinched throughout is refused for its widest pinch, however
 }
 
 test "the other refusals are judged on skipped depths too" {
-  expect Plan(walled(10, range(9, 100, 50))).pinch(9) is not none
+  expect pinch_in_either_stamp(Plan(walled(10, range(9, 100, 50))).layout, 9) is not none
   expect Plan(walled(10, range(8, 100, 50))) fails :shallow_groove(7.2)
 
   // This sawtooth is only too sharp at 30 nm, where the wall pinches it too.
@@ -288,7 +243,7 @@ test "half a million depths are planned without a long wait" {
     grid_nm: 0.101,
   }
 
-  expect Plan(foil).pinch(59.979) is not none
+  expect pinch_in_either_stamp(Plan(foil).layout, 59.979) is not none
   expect Plan(Foil { ..foil, depths_nm: range(11_000, 56_690.818, 0.101) }) succeeds
 }
 
@@ -413,5 +368,5 @@ test "any list is planned with a depth to run, or refused, without a panic" (ent
     return
   }
 
-  expect entries.any(depth => plan.pinch(depth) is none)
+  expect entries.any(depth => pinch_in_either_stamp(plan.layout, depth) is none)
 }

@@ -4,7 +4,8 @@ import ./energy { Budget, Side }
 import ./foil { Foil, LifeLimits, Percent }
 import ./life { Life, Reason }
 import ./orders
-import ./plan { Pinch, Plan, grid_to_judge }
+import ./pinch { Pinch }
+import ./plan { Plan, grid_to_judge }
 import ./sweep { Outcome }
 import ./units { Nanometers, percent, short }
 import ./warnings

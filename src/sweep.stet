@@ -4,7 +4,8 @@ import parallel
 import ./foil { Foil, LifeLimits, Loss, worn_by }
 import ./life { Finding, Life, Reading, Stage }
 import ./mesh { Polarization }
-import ./plan { Pinch, Plan, resolves_range, resolves_stage }
+import ./pinch { Pinch, is_pinched, pinch_in_either_stamp, pinch_in_groove }
+import ./plan { Plan, resolves_range, resolves_stage }
 import ./solver
 import ./units { Length, Nanometers }
 import ./wear { Color, Embossing, Trial }
@@ -50,10 +51,11 @@ pub spec fn is_trial_of(trial: Trial, foil: Foil, depth: Length) -> Bool {
 
 // Whether this is the depth's own trial, or else its own pinch.
 pub spec fn is_outcome_of(outcome: Outcome, plan: Plan, depth: Length) -> Bool {
-  is_pinched = plan.is_pinched(depth) or plan.is_pinched(plan.foil().worn_depth(depth))
+  is_skipped =
+    is_pinched(plan.layout, depth) or is_pinched(plan.layout, plan.foil().worn_depth(depth))
   match outcome {
-    :ran(trial) => not is_pinched and is_trial_of(trial, plan.foil(), depth)
-    :skipped(pinch) => is_pinched and pinch.depth == depth
+    :ran(trial) => not is_skipped and is_trial_of(trial, plan.foil(), depth)
+    :skipped(pinch) => is_skipped and pinch.depth == depth
   }
 }
 
@@ -101,18 +103,23 @@ fn run_or_skip(plan: Plan, depth: Length) -> Outcome {
   claim if succeeds {
     match result {
       :ran(trial) => trial == try_depth(plan, depth)
-      :skipped(pinch) => plan.pinch(depth) == pinch
+      :skipped(pinch) => pinch_in_either_stamp(plan.layout, depth) == pinch
     }
   }
 
   claim if succeeds and result is :ran(trial) { is_own_trial(trial, plan) }
 
-  if plan.pinch(depth) is some(pinch) { :skipped(pinch) } else { :ran(try_depth(plan, depth)) }
+  if pinch_in_either_stamp(plan.layout, depth) is some(pinch) {
+    :skipped(pinch)
+  } else {
+    :ran(try_depth(plan, depth))
+  }
 }
 
 fn try_depth(plan: Plan, depth: Length) -> Trial {
   proved require plan.foil().depths_nm.shallowest() <= depth <= plan.foil().depths_nm.deepest()
-  proved require not plan.is_pinched(depth) and not plan.is_pinched(plan.foil().worn_depth(depth))
+  proved require not is_pinched(plan.layout, depth)
+    and not is_pinched(plan.layout, plan.foil().worn_depth(depth))
 
   claim if succeeds { is_trial_of(result, plan.foil(), depth) }
   claim if succeeds {
@@ -233,7 +240,7 @@ fn try_stage(plan: Plan, trial: Trial, loss: Loss) -> Stage {
   // The figures are those of a trial with this much wear.
   spec worn_groove = worn_by(trial.fresh.depth, loss)
   claim if succeeds {
-    (result.finding is :pinched(_)) == plan.is_pinched(worn_groove)
+    (result.finding is :pinched(_)) == is_pinched(plan.layout, worn_groove)
   }
 
   claim if succeeds and result.finding is :measured(reading) {
@@ -246,7 +253,7 @@ fn try_stage(plan: Plan, trial: Trial, loss: Loss) -> Stage {
 
   proof resolves_stage(plan, trial.fresh.depth, loss)
   groove = worn_by(trial.fresh.depth, loss)
-  if plan.pinch_in(groove) is some(size) {
+  if pinch_in_groove(plan.layout, groove) is some(size) {
     return Stage { wear: loss, finding: :pinched(size), has_settled: true }
   }
 

@@ -135,7 +135,7 @@ test "a pinch ends a life though later stages are clear, and a skipped depth has
 
   [ended] = lives_of(foil) else panic("one depth is skipped")
   expect ended.depth == 700 and ended.ended_by == :pinch(10) and ended.stages.size == 2
-  expect Plan(foil).pinch_in(280) is none
+  expect pinch_in_groove(Plan(foil).layout, 280) is none
 }
 
 fn run_alone(foil: Foil, depth: Length) -> (Outcome, Life) {

@@ -2,6 +2,7 @@
 // in nanometers, and two cells are 8 of them.
 import ./foil { Coating, DepthRange, Foil }
 import ./material { Material }
+import ./pinch { pinch_in_either_stamp }
 import ./plan { Plan }
 import ./profile { Fraction, Millionths, Points }
 import ./samples { hologram }
@@ -200,9 +201,9 @@ test "a depth is skipped just when a coating is pinched under two cells, new or 
     return
   }
 
-  expect depths.any(depth => plan.pinch(depth) is none)
+  expect depths.any(depth => pinch_in_either_stamp(plan.layout, depth) is none)
   for depth in depths {
-    if plan.pinch(depth) is some(pinch) {
+    if pinch_in_either_stamp(plan.layout, depth) is some(pinch) {
       expect either_has_pinch(foil, points, depth, loosely)
       expect not either_has_pinch(foil, points, depth, max(nanometers(pinch.size) - 1e-5, 0.0))
     } else {

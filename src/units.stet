@@ -15,6 +15,11 @@ pub type Index = Ratio where 1 <= it <= 10
 
 pub fn nanometers(length: Nanometers) -> F64 { F64(length.units) / 1000.0 }
 
+// Rounds a number of nanometers down to a picometer.
+pub fn rounded_down(size: F64) -> Nanometers {
+  Nanometers.units((size * 1000.0).floor().to_int() else panic("a size that's shown is finite"))
+}
+
 pub fn ratio(value: Ratio) -> F64 { F64(value.units) / 1000.0 }
 
 // Time is measured by how far light travels in a vacuum, so a frequency is in radians per
