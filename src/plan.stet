@@ -4,10 +4,11 @@ import ./foil { Foil, Loss, worn_by }
 import ./layout { Layout, min_cells }
 import ./material { Energy }
 import ./orders
-import ./pinch { Pinch, is_pinched, widest_if_all_pinched }
+import ./pinch { is_pinched, widest_if_all_pinched }
 import ./profile { Segment }
+import ./refusal { Refusal }
 import ./stability { Attoseconds, Columns, Conditions, TimeStep }
-import ./units { Length, Nanometers, nanometers, rounded_down, short }
+import ./units { Length, Nanometers, nanometers }
 
 const min_cells_per_wavelength = 10.0
 
@@ -107,57 +108,9 @@ proof fn shallower_is_gentler(rise: Int, shallow: Int, deep: Int) {
   claim (rise * shallow) * (rise * shallow) <= (rise * deep) * (rise * deep)
 }
 
-// Coatings are numbered from 1, and `thickness` and `width` are in nanometers.
-pub type Refusal =
-  | unstable_step(step: TimeStep, longest: TimeStep)
-  | thin_coating(number: Int, thickness: Length)
-  | thin_on_slope(number: Int, thickness: F64)
-  | thin_at_wall(Pinch)
-  | shallow_groove(worn_depth: Nanometers)
-  | narrow_feature(width: F64)
-  | coarse_grid(wavelength: Length, largest_cell: F64)
-  | no_such_beam(order: Int)
-
-pub fn Refusal.message(self) -> Text {
-  match self {
-    :unstable_step(step, longest) =>
-      "a time step of {step} as is unstable: on this grid, time_step_as can be at most {longest}"
-    :thin_coating(number, thickness) =>
-      "coating {number} is {short(thickness)} nm thick, " + too_fine(nanometers(thickness))
-    :thin_on_slope(number, thickness) =>
-      "coating {number} is {short(rounded_down(thickness))} nm thick across the steepest slope, "
-        + too_fine(thickness)
-    :thin_at_wall(pinch) => "at a depth of {short(pinch.depth)} nm"
-      + (if pinch.stamp == :worn { ", once the stamp is worn, " } else { ", " })
-      + "a wall leaves a neck or a gap of {short(pinch.size)} nm in the coatings, "
-      + unresolved(Nanometers.units(pinch.size.units / min_cells))
-    :shallow_groove(depth) =>
-      "the shallowest groove wears down to {short(depth)} nm, " + too_fine(nanometers(depth))
-    :narrow_feature(width) =>
-      "the profile has a ridge or a groove {short(rounded_down(width))} nm wide, " + too_fine(width)
-    :coarse_grid(wavelength, largest_cell) =>
-      "the grid is too coarse for {short(wavelength)} nm light in these materials: "
-        + needs_grid(rounded_down(largest_cell))
-    :no_such_beam(order) =>
-      "no color has a reflected beam of order {order}: choose another beam_order, such as 0"
-  }
-}
-
-fn too_fine(size: F64) -> Text { unresolved(rounded_down(size / F64(min_cells))) }
-
-fn unresolved(cell: Nanometers) -> Text { "which the grid can't resolve: " + needs_grid(cell) }
-
-// Says what grid would judge a stamp of this depth under a metal.
-pub fn grid_to_judge(depth: Nanometers) -> Text {
-  needs_grid(Nanometers.units(depth.units / min_cells_to_judge))
-}
-
-fn needs_grid(cell: Nanometers) -> Text {
-  if cell < units.shortest {
-    "that takes cells finer than the least grid_nm, which is {short(units.shortest)}"
-  } else {
-    "that takes a grid_nm of at most {short(cell)}"
-  }
+// Returns the largest cell that would judge a stamp of this depth under a metal.
+pub fn cell_to_judge(depth: Nanometers) -> Nanometers {
+  Nanometers.units(depth.units / min_cells_to_judge)
 }
 
 pub fn Plan.new(take foil: Foil) -> Plan {

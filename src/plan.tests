@@ -1,9 +1,11 @@
 import json
 import ./foil { Coating, DepthList, LifeLimits, Percent, Wear }
 import ./material { Drude, Material }
-import ./pinch { pinch_in_either_stamp }
+import ./phrases { needs_grid }
+import ./pinch { Pinch, pinch_in_either_stamp }
 import ./profile
 import ./samples { hologram, only, range, walled }
+import ./units { short }
 
 fn zinc_sulfide(thickness_nm: Length) -> Coating {
   Coating { material: :zinc_sulfide, thickness_nm }
@@ -287,11 +289,12 @@ test "with no metal, no stamp is too shallow to judge" {
   expect not Plan(Foil { ..hologram(), coatings: [clear] }).is_shallow(12)
 }
 
-test grid_to_judge {
-  79.999 => "that takes a grid_nm of at most 3.999"
-  20.1   => "that takes a grid_nm of at most 1.005"
-  2      => "that takes a grid_nm of at most 0.1"
-  1.999  => "that takes cells finer than the least grid_nm, which is 0.1"
+test "the grid that would judge a depth is a twentieth of it, rounded down" {
+  expect needs_grid(cell_to_judge(79.999)) == "that takes a grid_nm of at most 3.999"
+  expect needs_grid(cell_to_judge(20.1)) == "that takes a grid_nm of at most 1.005"
+  expect needs_grid(cell_to_judge(2)) == "that takes a grid_nm of at most 0.1"
+  expect needs_grid(cell_to_judge(1.999))
+    == "that takes cells finer than the least grid_nm, which is 0.1"
 }
 
 fn slit(width: profile.Fraction) -> Foil {

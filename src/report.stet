@@ -4,8 +4,9 @@ import ./energy { Budget, Side }
 import ./foil { Foil, LifeLimits, Percent }
 import ./life { Life, Reason }
 import ./orders
+import ./phrases { neck_or_gap, needs_grid }
 import ./pinch { Pinch }
-import ./plan { Plan, grid_to_judge }
+import ./plan { Plan, cell_to_judge }
 import ./sweep { Outcome }
 import ./units { Nanometers, percent, short }
 import ./warnings
@@ -192,11 +193,9 @@ fn skipped_row(pinch: Pinch) -> List<Text> {
   claim result.size == 5 and result[0] == "{short(pinch.depth)} nm"
   claim result[4].starts_with("not run") and every column in 1..4 { result[column] == "-" }
 
-  reason = "{pinch_note(pinch.size)} when {pinch.stamp.name}"
+  reason = "{neck_or_gap(pinch.size)} when {pinch.stamp.name}"
   ["{short(pinch.depth)} nm", "-", "-", "-", "not run: {reason}"]
 }
-
-fn pinch_note(size: Nanometers) -> Text { "a wall leaves a neck or a gap of {short(size)} nm" }
 
 fn wear_row(trial: Trial, order: Int, is_chosen: Bool) -> List<Text> {
   claim result.size == 5 and result[0] == "{short(trial.fresh.depth)} nm"
@@ -218,7 +217,7 @@ fn wear_row(trial: Trial, order: Int, is_chosen: Bool) -> List<Text> {
       "-"
     }
     :too_shallow => {
-      notes.push("too shallow to judge: {grid_to_judge(trial.fresh.depth)}")
+      notes.push("too shallow to judge: {needs_grid(cell_to_judge(trial.fresh.depth))}")
       "-"
     }
   }
@@ -293,7 +292,7 @@ fn life_row(shown: Life, is_longest: Bool) -> List<Text> {
 
 fn reason_note(reason: Reason) -> Text {
   match reason {
-    :pinch(size) => pinch_note(size)
+    :pinch(size) => neck_or_gap(size)
     :unbalanced => "doesn't balance"
     :drift(millionths) => "drifts {percent(millionths)}"
     :brightness(millionths) => "only {percent(millionths)} bright"
