@@ -5,7 +5,7 @@ import ./phrases { needs_grid }
 import ./pinch { Pinch, pinch_in_either_stamp }
 import ./profile
 import ./samples { hologram, only, range, walled }
-import ./units { short }
+import ./units { nanometers, short }
 
 fn zinc_sulfide(thickness_nm: Length) -> Coating {
   Coating { material: :zinc_sulfide, thickness_nm }
