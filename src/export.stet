@@ -1,5 +1,6 @@
 // The results as JSON, for another program to read. Shares are fractions of the incoming light.
 import json { Json }
+import ./criteria { Criteria }
 import ./energy { Budget, Route, Side }
 import ./foil { Foil, Loss }
 import ./life
@@ -72,7 +73,7 @@ pub fn text(plan: Plan, outcomes: [Outcome], chosen: Size?, lives: [life.Life]) 
 fn results(plan: Plan, outcomes: [Outcome], chosen: Size?, lives: [life.Life]) -> Results {
   spec ran = sweep.trials(outcomes)
   claim result.depths.size == ran.size
-    and every at, shown in result.depths { shows_trial(shown, ran[at], result.beam_order) }
+    and every at, shown in result.depths { shows_trial(shown, ran[at], plan.criteria()) }
 
   claim result.skipped.map(shown => Pinch {
     depth: shown.depth_nm,
@@ -103,7 +104,7 @@ fn results(plan: Plan, outcomes: [Outcome], chosen: Size?, lives: [life.Life]) -
     time_step_as: plan.time_step,
     beam_order: plan.foil().beam_order,
     chosen_depth_nm: chosen.map(at => trials[at].fresh.depth),
-    depths: trials.map(trial => depth(plan.foil(), trial)),
+    depths: trials.map(trial => depth(plan, trial)),
     skipped: sweep.pinches(outcomes)
       .map(pinch => Skipped { depth_nm: pinch.depth, stamp: pinch.stamp, pinch_nm: pinch.size }),
     warnings: warnings.list(plan.foil(), chosen.map(at => trials[at].fresh)),
@@ -111,10 +112,10 @@ fn results(plan: Plan, outcomes: [Outcome], chosen: Size?, lives: [life.Life]) -
   }
 }
 
-spec fn shows_trial(shown: Depth, trial: Trial, order: Int) -> Bool {
+spec fn shows_trial(shown: Depth, trial: Trial, criteria: Criteria) -> Bool {
   shows_embossing(shown.new, trial.fresh)
     and shows_embossing(shown.worn, trial.worn)
-    and match trial.verdict(order) {
+    and match trial.verdict(criteria) {
       :sensitivity(millionths) => shown.status == :usable
         and shown.sensitivity is some(value)
         and identical(value, fraction(millionths))
@@ -151,10 +152,10 @@ spec fn shows_color(shown: Color, source: wear.Color) -> Bool {
 
 fn fraction(millionths: Int) -> F64 { F64(millionths) / 1e6 }
 
-fn depth(foil: Foil, trial: Trial) -> Depth {
-  claim shows_trial(result, trial, foil.beam_order)
+fn depth(plan: Plan, trial: Trial) -> Depth {
+  claim shows_trial(result, trial, plan.criteria())
 
-  (status, sensitivity): (Status, F64?) = match trial.verdict(foil.beam_order) {
+  (status, sensitivity): (Status, F64?) = match trial.verdict(plan.criteria()) {
     :sensitivity(millionths) => (:usable, fraction(millionths))
     :unbalanced => (:unbalanced, none)
     :too_dim => (:too_dim, none)
@@ -164,8 +165,8 @@ fn depth(foil: Foil, trial: Trial) -> Depth {
   Depth {
     status,
     sensitivity,
-    new: embossing(foil, trial.fresh),
-    worn: embossing(foil, trial.worn),
+    new: embossing(plan.foil(), trial.fresh),
+    worn: embossing(plan.foil(), trial.worn),
   }
 }
 

@@ -5,6 +5,7 @@
 import cli
 import io
 import system
+import ./criteria { can_judge }
 import ./detector
 import ./export
 import ./foil
@@ -61,7 +62,7 @@ fn print_results(plan: Plan, is_json: Bool) -> u8 {
   claim if result != output_lost
       and sweep.run(plan) returns outcomes
       and sweep.lives(plan, outcomes) returns lives {
-    chosen = wear.choose(sweep.trials(outcomes), plan.foil().beam_order)
+    chosen = wear.choose(sweep.trials(outcomes), plan.criteria())
     expected = if is_json {
       export.text(plan, outcomes, chosen, lives)
     } else {
@@ -83,7 +84,7 @@ fn print_results(plan: Plan, is_json: Bool) -> u8 {
   // Nobody is told to emboss a depth that a wall pinches, new or worn.
   claim if sweep.run(plan) returns outcomes {
     trials = sweep.trials(outcomes)
-    if wear.choose(trials, plan.foil().beam_order) is some(at) {
+    if wear.choose(trials, plan.criteria()) is some(at) {
       not is_pinched(plan.layout, trials[at].fresh.depth)
         and not is_pinched(plan.layout, trials[at].worn.depth)
     }
@@ -92,13 +93,13 @@ fn print_results(plan: Plan, is_json: Bool) -> u8 {
   // Under a metal, nobody is told to emboss a depth of under 20 cells.
   claim if sweep.run(plan) returns outcomes {
     trials = sweep.trials(outcomes)
-    if wear.choose(trials, plan.foil().beam_order) is some(at) {
-      plan.can_judge(trials[at].fresh.depth)
+    if wear.choose(trials, plan.criteria()) is some(at) {
+      can_judge(plan.layout, trials[at].fresh.depth)
     }
   }
 
   outcomes = sweep.run(plan) catch detector.Diverged(_) { return complain_of_divergence() }
-  chosen = wear.choose(sweep.trials(outcomes), plan.foil().beam_order)
+  chosen = wear.choose(sweep.trials(outcomes), plan.criteria())
 
   // The prover can find this alone, but only by a long search.
   prove if chosen is some(at) {

@@ -1,6 +1,7 @@
 // A layout that has passed every check, with its time step. The solver takes only a Plan, so it
 // can't be given a foil that would have been refused.
 import ./checks { spans_slope, spans_slopes }
+import ./criteria { Criteria }
 import ./foil { Foil, Loss, worn_by }
 import ./layout { Layout }
 import ./material { Energy }
@@ -8,9 +9,6 @@ import ./pinch { is_pinched }
 import ./refusal { Refusal }
 import ./stability { Attoseconds, Conditions, TimeStep }
 import ./units { Length, Nanometers }
-
-// In a shallower groove, where a metal's faces fall in their cells can pass for wear.
-const min_cells_to_judge = 20
 
 pub type Plan { pub readonly layout: Layout, pub readonly time_step: TimeStep }
   // The step is stable, and no coating has denser electrons than that allows for.
@@ -30,13 +28,6 @@ pub spec fn Plan.resolves(self, depth: Nanometers) -> Bool {
 // Whether the grid can see a groove of this depth, and each coating on each of its slopes.
 pub spec fn Plan.resolves_layers(self, depth: Nanometers) -> Bool {
   @layout.spans(depth, 2) and spans_slopes(@layout, depth)
-}
-
-// Whether the grid can judge a new stamp of this depth, which takes 20 cells if any coating is a
-// metal.
-pub spec fn Plan.can_judge(self, depth: Nanometers) -> Bool {
-  @layout.spans(depth, 20)
-    or every coating in @layout.foil.coatings { coating.material.drude().plasma_ev == 0 }
 }
 
 // Layers are only checked at the shallowest depth and the deepest, which covers every depth between
@@ -82,11 +73,6 @@ proof fn shallower_is_gentler(rise: Int, shallow: Int, deep: Int) {
   claim (rise * shallow) * (rise * shallow) <= (rise * deep) * (rise * deep)
 }
 
-// Returns the largest cell that would judge a stamp of this depth under a metal.
-pub fn cell_to_judge(depth: Nanometers) -> Nanometers {
-  Nanometers.units(depth.units / min_cells_to_judge)
-}
-
 pub fn Plan.new(take foil: Foil) -> Plan {
   // A step that's asked for is used or refused, and never quietly changed.
   claim if succeeds and (old foil).time_step_as is some(asked) { result.time_step == asked }
@@ -102,18 +88,12 @@ pub fn Plan.new(take foil: Foil) -> Plan {
 
 pub fn Plan.foil(self) -> read Foil { @layout.foil }
 
+pub fn Plan.criteria(self) -> Criteria { Criteria(@layout) }
+
 // Returns each wavelength's frequency, in radians per step.
 pub fn Plan.frequencies(self) -> List<F64> {
   travel = stability.light_travel(@time_step)
   @layout.foil.wavelengths_nm.map(wavelength => units.frequency(wavelength) * travel)
-}
-
-// Whether a new stamp of this depth is too shallow to be given a sensitivity.
-pub fn Plan.is_shallow(self, depth: Nanometers) -> Bool {
-  claim result == not @can_judge(depth)
-
-  @layout.foil.has_metal()
-    and depth.units * @layout.columns < min_cells_to_judge * @layout.foil.period_nm.units
 }
 
 fn conditions(layout: Layout) -> Conditions {

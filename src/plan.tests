@@ -1,7 +1,5 @@
 import json
 import ./foil { Coating, DepthList, LifeLimits, Percent, Wear }
-import ./material { Drude, Material }
-import ./phrases { needs_grid }
 import ./pinch { Pinch, pinch_in_either_stamp }
 import ./profile
 import ./samples { hologram, only, range, walled }
@@ -272,29 +270,6 @@ test "a groove that's too shallow both when worn and at the last stage is refuse
   shallow = Foil { ..hologram(), depths_nm: only(12), life }
   expect Plan(Foil { ..shallow, wear_percent: 25 }) fails :shallow_groove(6)
   expect Plan(Foil { ..shallow, wear_percent: 75 }) fails :shallow_groove(3)
-}
-
-test "under any metal, a stamp is judged from 20 of the cells that are really used" {
-  weak = Material.metal(Drude { plasma_ev: 0.001, damping_ev: 0 })
-  metal = Coating { material: each(Material.aluminum, :silver, weak), thickness_nm: 30 }
-
-  // The cells shrink from 5.02 nm to 5.
-  plan = Plan(Foil { ..hologram(), coatings: [zinc_sulfide(30), metal], grid_nm: 5.02 })
-  expect plan.is_shallow(99.999) and not plan.is_shallow(100)
-}
-
-test "with no metal, no stamp is too shallow to judge" {
-  no_electrons = Material.metal(Drude { plasma_ev: 0, damping_ev: 1 })
-  clear = Coating { material: each(Material.zinc_sulfide, no_electrons), thickness_nm: 30 }
-  expect not Plan(Foil { ..hologram(), coatings: [clear] }).is_shallow(12)
-}
-
-test "the grid that would judge a depth is a twentieth of it, rounded down" {
-  expect needs_grid(cell_to_judge(79.999)) == "that takes a grid_nm of at most 3.999"
-  expect needs_grid(cell_to_judge(20.1)) == "that takes a grid_nm of at most 1.005"
-  expect needs_grid(cell_to_judge(2)) == "that takes a grid_nm of at most 0.1"
-  expect needs_grid(cell_to_judge(1.999))
-    == "that takes cells finer than the least grid_nm, which is 0.1"
 }
 
 fn slit(width: profile.Fraction) -> Foil {

@@ -1,12 +1,13 @@
 // The results as tables, for a person to read.
 import unicode { Align }
+import ./criteria { Criteria, cell_to_judge }
 import ./energy { Budget, Side }
 import ./foil { Foil, LifeLimits, Percent }
 import ./life { Life, Reason }
 import ./orders
 import ./phrases { neck_or_gap, needs_grid }
 import ./pinch { Pinch }
-import ./plan { Plan, cell_to_judge }
+import ./plan { Plan }
 import ./sweep { Outcome }
 import ./units { Nanometers, percent, short }
 import ./warnings
@@ -19,7 +20,7 @@ pub fn text(plan: Plan, outcomes: [Outcome], chosen: Size?, lives: [Life]) -> Te
   spec ran = sweep.trials(outcomes)
   spec best = chosen.map(at => ran[at].fresh.depth)
   claim every trial in ran { result.contains(depth_section(plan.foil(), trial.fresh)) }
-  claim result.contains(wear_table(outcomes, plan.foil().beam_order, best))
+  claim result.contains(wear_table(outcomes, plan.criteria(), best))
   claim if plan.foil().life is some(limits) { result.contains(life_section(limits, lives)) }
   claim if plan.foil().life is none {
     result.ends_with(conclusion(best))
@@ -61,9 +62,9 @@ pub fn text(plan: Plan, outcomes: [Outcome], chosen: Size?, lives: [Life]) -> Te
 
   report += "\nReflected order {foil.beam_order}, averaged over the colors, "
   report += "as the stamp loses {short_percent(foil.wear_percent)} of its depth\n"
-  report += wear_table(outcomes, foil.beam_order, chosen_depth)
+  report += wear_table(outcomes, plan.criteria(), chosen_depth)
   if foil.life is some(limits) { report += life_section(limits, lives) }
-  if trials.any(trial => trial.verdict(foil.beam_order) == :unbalanced)
+  if trials.any(trial => trial.verdict(plan.criteria()) == :unbalanced)
       or lives.any(each_life => each_life.ended_by == :unbalanced) {
     report += grazing_hints(plan)
   }
@@ -162,17 +163,23 @@ fn shares(color: Color, share: fn(Budget) -> Int) -> List<Text> {
   [percent(color.unpolarized(share)), percent(share(color.along)), percent(share(color.across))]
 }
 
-fn wear_table(outcomes: [Outcome], order: Int, chosen: Nanometers?) -> Text {
-  unicode.format_table(wear_rows(outcomes, order, chosen), [:right, :right, :right, :right, :left])
+fn wear_table(outcomes: [Outcome], criteria: Criteria, chosen: Nanometers?) -> Text {
+  unicode.format_table(wear_rows(outcomes, criteria, chosen), [
+    :right,
+    :right,
+    :right,
+    :right,
+    :left,
+  ])
 }
 
 // A list may give the chosen depth twice, and only its first row is marked.
-fn wear_rows(outcomes: [Outcome], order: Int, chosen: Nanometers?) -> List<List<Text>> {
+fn wear_rows(outcomes: [Outcome], criteria: Criteria, chosen: Nanometers?) -> List<List<Text>> {
   claim result.size == outcomes.size + 1 and every at, outcome in outcomes {
     is_first = outcomes[..at].all(earlier => earlier is not :ran(ran) or chosen != ran.fresh.depth)
     match outcome {
       :ran(trial) =>
-        result[at + 1] == wear_row(trial, order, chosen == trial.fresh.depth and is_first)
+        result[at + 1] == wear_row(trial, criteria, chosen == trial.fresh.depth and is_first)
       :skipped(pinch) => result[at + 1] == skipped_row(pinch)
     }
   }
@@ -181,7 +188,7 @@ fn wear_rows(outcomes: [Outcome], order: Int, chosen: Nanometers?) -> List<List<
   var rows: List<List<Text>> = [["depth", "new", "worn", "sensitivity"]]
   for at, outcome in outcomes {
     rows.push(match outcome {
-      :ran(trial) => wear_row(trial, order, marked == at)
+      :ran(trial) => wear_row(trial, criteria, marked == at)
       :skipped(pinch) => skipped_row(pinch)
     })
   }
@@ -197,16 +204,16 @@ fn skipped_row(pinch: Pinch) -> List<Text> {
   ["{short(pinch.depth)} nm", "-", "-", "-", "not run: {reason}"]
 }
 
-fn wear_row(trial: Trial, order: Int, is_chosen: Bool) -> List<Text> {
+fn wear_row(trial: Trial, criteria: Criteria, is_chosen: Bool) -> List<Text> {
   claim result.size == 5 and result[0] == "{short(trial.fresh.depth)} nm"
-  claim if trial.verdict(order) is :sensitivity(millionths) {
+  claim if trial.verdict(criteria) is :sensitivity(millionths) {
     result[3] == percent(millionths) and result[4].starts_with("chosen") == is_chosen
   } else {
     result[3] == "-"
   }
 
   var notes = List<Text>()
-  sensitivity = match trial.verdict(order) {
+  sensitivity = match trial.verdict(criteria) {
     :sensitivity(millionths) => percent(millionths)
     :unbalanced => {
       notes.push(imbalance(trial))
@@ -226,8 +233,8 @@ fn wear_row(trial: Trial, order: Int, is_chosen: Bool) -> List<Text> {
   if not trial.has_settled() { notes.push(stopped_note) }
   [
     "{short(trial.fresh.depth)} nm",
-    percent(trial.fresh.mean_brightness(order)),
-    percent(trial.worn.mean_brightness(order)),
+    percent(trial.fresh.mean_brightness(criteria.order)),
+    percent(trial.worn.mean_brightness(criteria.order)),
     sensitivity,
     notes.join("; "),
   ]

@@ -1,6 +1,7 @@
 // Simulates every depth that no wall pinches, with a new stamp and a worn one, on all the cores. If
 // the foil asks for life, it then follows each depth through its stages of wear.
 import parallel
+import ./criteria { can_judge }
 import ./foil { Foil, LifeLimits, Loss, worn_by }
 import ./life { Finding, Life, Reading, Stage }
 import ./mesh { Polarization }
@@ -64,12 +65,10 @@ spec fn is_simulated(embossing: Embossing, plan: Plan) -> Bool {
   plan.resolves(embossing.depth) and emboss(plan, embossing.depth) returns run and run == embossing
 }
 
-// Whether this is at a depth in the plan's range, both its embossings are the plan's own, and it's
-// marked as shallow just if the grid can't judge it.
+// Whether this is at a depth in the plan's range, and both its embossings are the plan's own.
 spec fn is_own_trial(trial: Trial, plan: Plan) -> Bool {
   plan.foil().depths_nm.shallowest() <= trial.fresh.depth <= plan.foil().depths_nm.deepest()
     and is_simulated(trial.fresh, plan)
-    and trial.fresh.is_shallow == not plan.can_judge(trial.fresh.depth)
     and is_simulated(trial.worn, plan)
 }
 
@@ -141,7 +140,7 @@ pub fn lives(plan: Plan, outcomes: [Outcome]) -> List<Life> {
   proved require has_own_trials(outcomes, plan)
 
   spec followed =
-    trials(outcomes).filter(trial => trial.verdict(plan.foil().beam_order) is :sensitivity(_))
+    trials(outcomes).filter(trial => trial.verdict(plan.criteria()) is :sensitivity(_))
   claim if plan.foil().life is none { succeeds and result.is_empty() }
   claim if succeeds and plan.foil().life is some(asked) {
     result.size == followed.size
@@ -150,12 +149,11 @@ pub fn lives(plan: Plan, outcomes: [Outcome]) -> List<Life> {
 
   // Under a metal, nobody is told how long a depth of under 20 cells lasts.
   claim if succeeds {
-    every found in result { plan.can_judge(found.depth) }
+    every found in result { can_judge(plan.layout, found.depth) }
   }
 
   limits = plan.foil().life else return []
-  usable =
-    trials(outcomes).filter(trial => trial.verdict(plan.foil().beam_order) is :sensitivity(_))
+  usable = trials(outcomes).filter(trial => trial.verdict(plan.criteria()) is :sensitivity(_))
   prove every trial in usable { outcomes.has(:ran(trial)) }
   prove every trial in usable { is_own_trial(trial, plan) }
   parallel.map(usable, trial => follow(plan, limits, trial))
@@ -168,7 +166,7 @@ spec fn bears(plan: Plan, limits: LifeLimits, fresh: Embossing, loss: Loss) -> B
     and emboss(plan, groove) returns worn
     and worn.colors.size == fresh.colors.size
     and worn.is_balanced()
-    and Trial { fresh, worn }.verdict(order) is :sensitivity(drift)
+    and Trial { fresh, worn }.verdict(plan.criteria()) is :sensitivity(drift)
     and drift <= limits.tolerance_percent.units * 100
     and worn.mean_brightness(order) >= limits.least_brightness_percent.units * 100
 }
@@ -246,7 +244,7 @@ fn try_stage(plan: Plan, trial: Trial, loss: Loss) -> Stage {
   claim if succeeds and result.finding is :measured(reading) {
     plan.resolves(worn_groove)
       and emboss(plan, worn_groove) returns embossing
-      and Trial { fresh: trial.fresh, worn: embossing }.verdict(plan.foil().beam_order)
+      and Trial { fresh: trial.fresh, worn: embossing }.verdict(plan.criteria())
         == :sensitivity(reading.drift)
       and reading.brightness == embossing.mean_brightness(plan.foil().beam_order)
   }
@@ -267,7 +265,7 @@ fn try_stage(plan: Plan, trial: Trial, loss: Loss) -> Stage {
   }
 
   order = plan.foil().beam_order
-  finding: Finding = match Trial { fresh: trial.fresh, worn }.verdict(order) {
+  finding: Finding = match Trial { fresh: trial.fresh, worn }.verdict(plan.criteria()) {
     :sensitivity(drift) => :measured(Reading { drift, brightness: worn.mean_brightness(order) })
     :unbalanced => :unbalanced
     :too_dim | :too_shallow => panic("a depth with no sensitivity isn't followed")
@@ -280,7 +278,6 @@ fn emboss(plan: Plan, depth: Nanometers) -> Embossing {
   proved require plan.resolves(depth)
 
   claim if succeeds { is_embossing_of(result, plan.foil(), depth) }
-  claim if succeeds { result.is_shallow == not plan.can_judge(depth) }
 
   // The beams are the solver's for this depth, each under its own color and polarization.
   claim if succeeds and solver.run(plan, depth, :along) returns solved {
@@ -298,6 +295,5 @@ fn emboss(plan: Plan, depth: Nanometers) -> Embossing {
     colors.push(Color { wavelength, along: along.budgets[at], across: across.budgets[at] })
   }
 
-  has_settled = along.has_settled and across.has_settled
-  Embossing { depth, colors, has_settled, is_shallow: plan.is_shallow(depth) }
+  Embossing { depth, colors, has_settled: along.has_settled and across.has_settled }
 }

@@ -70,7 +70,8 @@ test "a sine's steadiest depth is where its first order peaks" {
     grid_nm: 25,
   }
 
-  expect wear.choose(trials(run(Plan(foil))), 1) == 1
+  plan = Plan(foil)
+  expect wear.choose(trials(run(plan)), plan.criteria()) == 1
 }
 
 fn lives_of(foil: Foil) -> List<Life> {
@@ -81,8 +82,9 @@ fn lives_of(foil: Foil) -> List<Life> {
 // A slow model of one stage, which runs the depth alone with that `wear_percent` and no `life`.
 fn reading_alone(foil: Foil, depth: Length, loss: Loss) -> Reading {
   alone = Foil { ..foil, depths_nm: only(depth), wear_percent: max(loss, 0.01), life: none }
-  trial = trials(run(Plan(alone)))[0]
-  :sensitivity(drift) = trial.verdict(1) else panic("bare film balances")
+  plan = Plan(alone)
+  trial = trials(run(plan))[0]
+  :sensitivity(drift) = trial.verdict(plan.criteria()) else panic("bare film balances")
   embossing = if loss == 0 { trial.fresh } else { trial.worn }
   beams = embossing.colors.map(color => color.brightness(:reflected, 1))
   Reading { drift: if loss == 0 { 0 } else { drift }, brightness: beams.sum() / beams.size }

@@ -69,7 +69,7 @@ fn reflecting(brightnesses: [Share]) -> Embossing {
     Color { wavelength: 500, along: budget, across: budget }
   })
 
-  Embossing { depth: 100, colors, has_settled: true, is_shallow: false }
+  Embossing { depth: 100, colors, has_settled: true }
 }
 
 test "under any metal, a beam that averages under 10% gets a warning, even if it's shown as 10%" {

@@ -1,4 +1,5 @@
 // Picks the embossing depth whose look changes least as the stamp wears.
+import ./criteria { Criteria }
 import ./energy { Budget, Side }
 import ./units { Length, Nanometers }
 
@@ -7,9 +8,8 @@ const dimmest = 1000
 
 pub data Color { wavelength: Length, along: Budget, across: Budget }
 
-// The two runs at one depth. `has_settled` is false if either was stopped by the time limit, and
-// `is_shallow` is true if the grid can't judge a stamp that's this deep when new.
-pub data Embossing { depth: Nanometers, colors: List<Color>, has_settled: Bool, is_shallow: Bool }
+// The two runs at one depth. `has_settled` is false if either was stopped by the time limit.
+pub data Embossing { depth: Nanometers, colors: List<Color>, has_settled: Bool }
 
 // One depth as a new stamp embosses it, and as a worn one does.
 pub data Trial { fresh: Embossing, worn: Embossing } where fresh.colors.size == worn.colors.size
@@ -57,14 +57,16 @@ spec fn Trial.change(self, color: Int, order: Int) -> Int {
   max(new, worn) - min(new, worn)
 }
 
-// Judges a depth by its reflected beam of this order.
-pub fn Trial.verdict(self, order: Int) -> Verdict {
+pub fn Trial.verdict(self, criteria: Criteria) -> Verdict {
+  spec order = criteria.order
   claim (result == :unbalanced) == not (@fresh.is_balanced() and @worn.is_balanced())
   claim if result != :unbalanced {
     (result == :too_dim) == @fresh.colors.all(color => color.brightness(:reflected, order) < 1000)
   }
 
-  claim if result is not :unbalanced | :too_dim { (result == :too_shallow) == @fresh.is_shallow }
+  claim if result is not :unbalanced | :too_dim {
+    (result == :too_shallow) == (@fresh.depth < criteria.least_depth)
+  }
 
   // The sensitivity is the sum of the changes over the sum of the new beams, rounded down.
   spec changes = range_list(0, @fresh.colors.size).sum(color => @change(color, order))
@@ -81,8 +83,11 @@ pub fn Trial.verdict(self, order: Int) -> Verdict {
   }
 
   if not @fresh.is_balanced() or not @worn.is_balanced() { return :unbalanced }
-  if @fresh.colors.all(color => color.brightness(:reflected, order) < dimmest) { return :too_dim }
-  if @fresh.is_shallow { return :too_shallow }
+  if @fresh.colors.all(color => color.brightness(:reflected, criteria.order) < dimmest) {
+    return :too_dim
+  }
+
+  if @fresh.depth < criteria.least_depth { return :too_shallow }
 
   // A gain in one color doesn't make up for a loss in another, since that shifts the hue.
   var change = 0, total = 0
@@ -90,8 +95,8 @@ pub fn Trial.verdict(self, order: Int) -> Verdict {
     invariant change == range_list(0, at).sum(done => @change(done, order))
     invariant total == @fresh.colors[..at].sum(done => done.brightness(:reflected, order))
 
-    brightness = color.brightness(:reflected, order)
-    change += (@worn.colors[at].brightness(:reflected, order) - brightness).abs()
+    brightness = color.brightness(:reflected, criteria.order)
+    change += (@worn.colors[at].brightness(:reflected, criteria.order) - brightness).abs()
     total += brightness
   }
 
@@ -103,15 +108,15 @@ spec fn adds_up(budget: Budget) -> Bool {
 }
 
 // Returns the position of the best trial, or none if none can be chosen.
-pub fn choose(trials: [Trial], order: Int) -> Size? {
-  claim (result is none) == every trial in trials { trial.verdict(order) is not :sensitivity(_) }
+pub fn choose(trials: [Trial], criteria: Criteria) -> Size? {
+  claim (result is none) == every trial in trials { trial.verdict(criteria) is not :sensitivity(_) }
 
   // None is less sensitive, and a tie goes to the shallower depth, and then to the earliest.
   claim if result is some(chosen) {
     chosen < trials.size
-      and trials[chosen].verdict(order) is :sensitivity(least)
+      and trials[chosen].verdict(criteria) is :sensitivity(least)
       and every at, trial in trials {
-        if trial.verdict(order) is :sensitivity(other) {
+        if trial.verdict(criteria) is :sensitivity(other) {
           (least, trials[chosen].fresh.depth, chosen) <= (other, trial.fresh.depth, at)
         }
       }
@@ -128,27 +133,27 @@ pub fn choose(trials: [Trial], order: Int) -> Size? {
   }
 
   claim if result is some(chosen) {
-    trials[chosen].fresh.colors.any(color => color.brightness(:reflected, order) >= 1000)
+    trials[chosen].fresh.colors.any(color => color.brightness(:reflected, criteria.order) >= 1000)
   }
 
-  claim if result is some(chosen) { not trials[chosen].fresh.is_shallow }
+  claim if result is some(chosen) { trials[chosen].fresh.depth >= criteria.least_depth }
 
   var chosen: Size? = none, least = 0
   for at, trial in trials {
     invariant if chosen is some(best) {
-      best < at and trials[best].verdict(order) == :sensitivity(least)
+      best < at and trials[best].verdict(criteria) == :sensitivity(least)
     }
 
     // No trial so far beats the chosen one, or ties with it from an earlier place.
     invariant every earlier in 0..at {
-      if trials[earlier].verdict(order) is :sensitivity(other) {
+      if trials[earlier].verdict(criteria) is :sensitivity(other) {
         chosen is some(best)
           and (least, trials[best].fresh.depth, best)
             <= (other, trials[earlier].fresh.depth, earlier)
       }
     }
 
-    if trial.verdict(order) is :sensitivity(sensitivity)
+    if trial.verdict(criteria) is :sensitivity(sensitivity)
         and (chosen is not some(leader)
           or (sensitivity, trial.fresh.depth) < (least, trials[leader].fresh.depth)) {
       (chosen, least) = (at, sensitivity)
@@ -159,9 +164,9 @@ pub fn choose(trials: [Trial], order: Int) -> Size? {
 }
 
 // Reordering the trials doesn't change the depth that's chosen.
-pub proof fn choice_ignores_order(trials: [Trial], reordered: [Trial], order: Int) {
+pub proof fn choice_ignores_order(trials: [Trial], reordered: [Trial], criteria: Criteria) {
   require is_permutation(trials, reordered)
 
-  claim choose(trials, order).map(at => trials[at].fresh.depth)
-    == choose(reordered, order).map(at => reordered[at].fresh.depth)
+  claim choose(trials, criteria).map(at => trials[at].fresh.depth)
+    == choose(reordered, criteria).map(at => reordered[at].fresh.depth)
 }

@@ -1,5 +1,7 @@
 import ./energy { Beam, Share }
 
+const first_order = Criteria { order: 1, least_depth: 50 }
+
 // Reflects this much into order 1, and absorbs the rest, apart from what goes missing.
 fn budget(brightness: Share, missing: Int = 0) -> Budget {
   beams: List<Beam> = [
@@ -14,7 +16,7 @@ fn embossing(brightnesses: [Share]) -> Embossing {
     Color { wavelength: 500, along: budget(brightness), across: budget(brightness) }
   })
 
-  Embossing { depth: 100, colors, has_settled: true, is_shallow: false }
+  Embossing { depth: 100, colors, has_settled: true }
 }
 
 fn trial(fresh: [Share], worn: [Share]) -> Trial {
@@ -22,9 +24,9 @@ fn trial(fresh: [Share], worn: [Share]) -> Trial {
 }
 
 test "sensitivity is the change in every color, over the beam's brightness" {
-  expect trial([200_000], [190_000]).verdict(1) == :sensitivity(50_000)
-  expect trial([200_000, 300_000], [210_000, 290_000]).verdict(1) == :sensitivity(40_000)
-  expect trial([200_000, 0], [190_000, 0]).verdict(1) == :sensitivity(50_000)
+  expect trial([200_000], [190_000]).verdict(first_order) == :sensitivity(50_000)
+  expect trial([200_000, 300_000], [210_000, 290_000]).verdict(first_order) == :sensitivity(40_000)
+  expect trial([200_000, 0], [190_000, 0]).verdict(first_order) == :sensitivity(50_000)
 }
 
 test "unpolarized light is the mean of the two polarizations" {
@@ -35,18 +37,18 @@ test "unpolarized light is the mean of the two polarizations" {
 }
 
 test "a faint beam doesn't win just by having little to lose" {
-  expect choose([trial([10_000], [8000]), trial([300_000], [290_000])], 1) == 1
+  expect choose([trial([10_000], [8000]), trial([300_000], [290_000])], first_order) == 1
 }
 
 test "a beam that can't be seen isn't chosen, however steady it is" {
-  expect choose([trial([999], [999]), trial([0], [0]), trial([1000], [500])], 1) == 2
-  expect choose([trial([300_000], [300_000])], -1) is none
+  expect choose([trial([999], [999]), trial([0], [0]), trial([1000], [500])], first_order) == 2
+  expect choose([trial([300_000], [300_000])], Criteria { ..first_order, order: -1 }) is none
 }
 
 test "a tie goes to the first, and no trials give no choice" {
   steady = trial([300_000], [290_000])
-  expect choose([trial([300_000], [200_000]), steady, steady], 1) == 1
-  expect choose([], 1) is none
+  expect choose([trial([300_000], [200_000]), steady, steady], first_order) == 1
+  expect choose([], first_order) is none
 }
 
 fn at_depth(source: Trial, depth: Nanometers) -> Trial {
@@ -56,9 +58,9 @@ fn at_depth(source: Trial, depth: Nanometers) -> Trial {
 test "a tie goes to the shallower depth wherever it stands, but only a tie" {
   steady = trial([300_000], [290_000])
   (shallow, deep) = (at_depth(steady, 100), at_depth(steady, 100.001))
-  expect choose([shallow, deep], 1) == 0
-  expect choose([deep, shallow, deep], 1) == 1
-  expect choose([deep, at_depth(trial([300_000], [289_999]), 50)], 1) == 0
+  expect choose([shallow, deep], first_order) == 0
+  expect choose([deep, shallow, deep], first_order) == 1
+  expect choose([deep, at_depth(trial([300_000], [289_999]), 50)], first_order) == 0
 }
 
 test "one unbalanced color, in either polarization and either stamp, rules a depth out" {
@@ -72,25 +74,24 @@ test "one unbalanced color, in either polarization and either stamp, rules a dep
     Trial { ..best, worn: spoiled }
   }
 
-  expect best.verdict(1) == :unbalanced
-  expect choose([best, trial([300_000], [100_000])], 1) == 1
-  expect choose([best], 1) is none
+  expect best.verdict(first_order) == :unbalanced
+  expect choose([best, trial([300_000], [100_000])], first_order) == 1
+  expect choose([best], first_order) is none
 }
 
-fn too_shallow(source: Trial) -> Trial {
-  Trial { ..source, fresh: Embossing { ..source.fresh, is_shallow: true } }
-}
+fn too_shallow(source: Trial) -> Trial { at_depth(source, first_order.least_depth - 0.001) }
 
 test "a stamp that's too shallow when new isn't chosen, but one may wear that shallow" {
   steady = trial([300_000], [300_000])
-  expect too_shallow(steady).verdict(1) == :too_shallow
-  expect choose([too_shallow(steady), trial([300_000], [100_000])], 1) == 1
-  expect Trial { ..steady, worn: too_shallow(steady).fresh }.verdict(1) == :sensitivity(0)
+  expect at_depth(steady, first_order.least_depth).verdict(first_order) == :sensitivity(0)
+  expect too_shallow(steady).verdict(first_order) == :too_shallow
+  expect choose([too_shallow(steady), trial([300_000], [100_000])], first_order) == 1
+  expect Trial { ..steady, worn: too_shallow(steady).fresh }.verdict(first_order) == :sensitivity(0)
 }
 
 test "being unbalanced or too dim comes before being too shallow" {
   var lossy = too_shallow(trial([300_000], [300_000]))
   lossy.worn.colors[0].along = budget(300_000, missing: 10_001)
-  expect lossy.verdict(1) == :unbalanced
-  expect too_shallow(trial([999], [999])).verdict(1) == :too_dim
+  expect lossy.verdict(first_order) == :unbalanced
+  expect too_shallow(trial([999], [999])).verdict(first_order) == :too_dim
 }
