@@ -174,6 +174,7 @@ spec fn bears(plan: Plan, limits: LifeLimits, fresh: Embossing, loss: Loss) -> B
 // The stages are run one at a time, since none is needed after the first that fails.
 fn follow(plan: Plan, limits: LifeLimits, trial: Trial) -> Life {
   proved require is_own_trial(trial, plan) and plan.foil().life == limits
+  proved require trial.verdict(plan.criteria()) is :sensitivity(_)
 
   spec losses = limits.stages()
   claim if succeeds {
@@ -227,7 +228,7 @@ fn follow(plan: Plan, limits: LifeLimits, trial: Trial) -> Life {
 }
 
 fn try_stage(plan: Plan, trial: Trial, loss: Loss) -> Stage {
-  proved require is_own_trial(trial, plan)
+  proved require is_own_trial(trial, plan) and trial.verdict(plan.criteria()) is :sensitivity(_)
   proved require plan.foil().life is some(limits) and loss <= limits.last_stage()
 
   claim if succeeds { result.wear == loss }
@@ -265,10 +266,11 @@ fn try_stage(plan: Plan, trial: Trial, loss: Loss) -> Stage {
   }
 
   order = plan.foil().beam_order
-  finding: Finding = match Trial { fresh: trial.fresh, worn }.verdict(plan.criteria()) {
-    :sensitivity(drift) => :measured(Reading { drift, brightness: worn.mean_brightness(order) })
-    :unbalanced => :unbalanced
-    :too_dim | :too_shallow => panic("a depth with no sensitivity isn't followed")
+  finding: Finding = if worn.is_balanced() {
+    drift = wear.drift(trial.fresh, worn, order)
+    :measured(Reading { drift, brightness: worn.mean_brightness(order) })
+  } else {
+    :unbalanced
   }
 
   Stage { wear: loss, finding, has_settled: worn.has_settled }

@@ -14,7 +14,7 @@ pub data Embossing { depth: Nanometers, colors: List<Color>, has_settled: Bool }
 // One depth as a new stamp embosses it, and as a worn one does.
 pub data Trial { fresh: Embossing, worn: Embossing } where fresh.colors.size == worn.colors.size
 
-// A sensitivity is how much the beam changes with wear, in millionths of its own brightness.
+// A sensitivity is the beam's drift at `wear_percent`.
 pub type Verdict = sensitivity(Int) | unbalanced | too_dim | too_shallow
 
 // Ordinary light is an equal mix of the two polarizations.
@@ -49,12 +49,41 @@ pub fn Embossing.mean_brightness(self, order: Int) -> Int {
 pub fn Trial.has_settled(self) -> Bool { @fresh.has_settled and @worn.has_settled }
 
 // How far one color's reflected beam moves with wear, up or down.
-spec fn Trial.change(self, color: Int, order: Int) -> Int {
-  (new, worn) = (
-    @fresh.colors[color].brightness(:reflected, order),
-    @worn.colors[color].brightness(:reflected, order),
+spec fn change(fresh: Embossing, worn: Embossing, color: Int, order: Int) -> Int {
+  (before, after) = (
+    fresh.colors[color].brightness(:reflected, order),
+    worn.colors[color].brightness(:reflected, order),
   )
-  max(new, worn) - min(new, worn)
+  max(before, after) - min(before, after)
+}
+
+// Returns how much a reflected beam changes with wear, in millionths of its brightness when new.
+pub fn drift(fresh: Embossing, worn: Embossing, order: Int) -> Int {
+  proved require fresh.colors.size == worn.colors.size
+  proved require fresh.colors.any(color => color.brightness(:reflected, order) > 0)
+
+  // It's the sum of the changes over the sum of the new beams, rounded down.
+  spec changes = range_list(0, fresh.colors.size).sum(color => change(fresh, worn, color, order))
+  spec new_beams = fresh.colors.sum(color => color.brightness(:reflected, order))
+  claim result * new_beams <= changes * 1_000_000 < (result + 1) * new_beams
+
+  // No color's change is hidden by what happens to the others.
+  claim every color in 0..fresh.colors.size {
+    change(fresh, worn, color, order) * 1_000_000 < (result + 1) * new_beams
+  }
+
+  // A gain in one color doesn't make up for a loss in another, since that shifts the hue.
+  var moved = 0, total = 0
+  for at, color in fresh.colors {
+    invariant moved == range_list(0, at).sum(done => change(fresh, worn, done, order))
+    invariant total == fresh.colors[..at].sum(done => done.brightness(:reflected, order))
+
+    brightness = color.brightness(:reflected, order)
+    moved += (worn.colors[at].brightness(:reflected, order) - brightness).abs()
+    total += brightness
+  }
+
+  moved * 1_000_000 / total
 }
 
 pub fn Trial.verdict(self, criteria: Criteria) -> Verdict {
@@ -68,19 +97,7 @@ pub fn Trial.verdict(self, criteria: Criteria) -> Verdict {
     (result == :too_shallow) == (@fresh.depth < criteria.least_depth)
   }
 
-  // The sensitivity is the sum of the changes over the sum of the new beams, rounded down.
-  spec changes = range_list(0, @fresh.colors.size).sum(color => @change(color, order))
-  spec new_beams = @fresh.colors.sum(color => color.brightness(:reflected, order))
-  claim if result is :sensitivity(millionths) {
-    millionths * new_beams <= changes * 1_000_000 < (millionths + 1) * new_beams
-  }
-
-  // No color's change is hidden by what happens to the others.
-  claim if result is :sensitivity(millionths) {
-    every color in 0..@fresh.colors.size {
-      @change(color, order) * 1_000_000 < (millionths + 1) * new_beams
-    }
-  }
+  claim if result is :sensitivity(millionths) { millionths == drift(@fresh, @worn, order) }
 
   if not @fresh.is_balanced() or not @worn.is_balanced() { return :unbalanced }
   if @fresh.colors.all(color => color.brightness(:reflected, criteria.order) < dimmest) {
@@ -88,19 +105,7 @@ pub fn Trial.verdict(self, criteria: Criteria) -> Verdict {
   }
 
   if @fresh.depth < criteria.least_depth { return :too_shallow }
-
-  // A gain in one color doesn't make up for a loss in another, since that shifts the hue.
-  var change = 0, total = 0
-  for at, color in @fresh.colors {
-    invariant change == range_list(0, at).sum(done => @change(done, order))
-    invariant total == @fresh.colors[..at].sum(done => done.brightness(:reflected, order))
-
-    brightness = color.brightness(:reflected, criteria.order)
-    change += (@worn.colors[at].brightness(:reflected, criteria.order) - brightness).abs()
-    total += brightness
-  }
-
-  :sensitivity(change * 1_000_000 / total)
+  :sensitivity(drift(@fresh, @worn, criteria.order))
 }
 
 spec fn adds_up(budget: Budget) -> Bool {
