@@ -37,7 +37,7 @@ fn check_layers(layout: Layout) {
   }
 
   shallowest = layout.foil.shallowest_groove()
-  if not is_resolved(layout, shallowest) { fail Refusal.shallow_groove(shallowest) }
+  if not is_resolved(layout, shallowest) { fail Refusal.unresolved_depth(shallowest) }
 }
 
 // A ridge or a groove is an upright layer.

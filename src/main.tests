@@ -352,7 +352,7 @@ test "JSON has null for a life that nothing ends, and if no life is named" with 
   })
 }
 
-test "a foil is refused if a groove would wear too shallow during its life" with scenarios {
+test "a foil is refused if a groove would wear to under two cells during its life" with scenarios {
   foil = `
     {"period_nm": 600, "profile": "sine", "coatings": [{"material": "aluminum", "thickness_nm": 30}],
     "depths_nm": {"from": 10, "to": 100, "step": 30}, "wavelengths_nm": [532],

@@ -97,10 +97,10 @@ fn listed(foil: Foil, entries: DepthList) -> Foil { Foil { ..foil, depths_nm: :l
 
 test "a list is judged by its shallowest and deepest entries, wherever they stand" {
   expect Plan(listed(hologram(), [100, 11.112, 200])) succeeds
-  expect Plan(listed(hologram(), [100, 11.111, 200])) fails :shallow_groove(9.999)
+  expect Plan(listed(hologram(), [100, 11.111, 200])) fails :unresolved_depth(9.999)
 
   life = LifeLimits { tolerance_percent: 5, step_percent: 25, limit_percent: 50 }
-  expect Plan(listed(Foil { ..hologram(), life }, [100, 19.99, 200])) fails :shallow_groove(9.995)
+  expect Plan(listed(Foil { ..hologram(), life }, [100, 19.99, 200])) fails :unresolved_depth(9.995)
 
   triangle = Foil { ..hologram(), profile: :triangle, coatings: [zinc_sulfide(12.5)] }
   expect Plan(listed(triangle, [100, 300, 200])) succeeds
@@ -185,7 +185,7 @@ test "a range that's pinched throughout is refused for its widest pinch, however
 
 test "the other refusals are judged on skipped depths too" {
   expect pinch_in_either_stamp(Plan(walled(10, range(9, 100, 50))).layout, 9) is not none
-  expect Plan(walled(10, range(8, 100, 50))) fails :shallow_groove(7.2)
+  expect Plan(walled(10, range(8, 100, 50))) fails :unresolved_depth(7.2)
 
   // This sawtooth is only too sharp at 30 nm, where the wall pinches it too.
   sharp = Foil { ..walled(30, range(10, 30, 20)), period_nm: 20, profile: :sawtooth }
@@ -253,23 +253,23 @@ test "a groove needs two cells of depth, even when the stamp is worn" {
     ..hologram(),
     depths_nm: only(19.99),
     wear_percent: 50,
-  }) fails :shallow_groove(9.995)
+  }) fails :unresolved_depth(9.995)
 }
 
 test "a groove needs two cells of depth at the last stage of its life, and not at the limit" {
   life = LifeLimits { tolerance_percent: 5, step_percent: 25, limit_percent: 74 }
   expect Plan(Foil { ..hologram(), depths_nm: only(20), life }) succeeds
-  expect Plan(Foil { ..hologram(), depths_nm: only(19.99), life }) fails :shallow_groove(9.995)
+  expect Plan(Foil { ..hologram(), depths_nm: only(19.99), life }) fails :unresolved_depth(9.995)
 
   // The shallowest depth counts even if it's skipped.
-  expect Plan(Foil { ..walled(10, range(9, 100, 50)), life }) fails :shallow_groove(4.5)
+  expect Plan(Foil { ..walled(10, range(9, 100, 50)), life }) fails :unresolved_depth(4.5)
 }
 
-test "a groove that's too shallow both when worn and at the last stage is refused for the worse" {
+test "a groove that's under two cells both when worn and at the last stage is refused for the worse" {
   life = LifeLimits { tolerance_percent: 5, step_percent: 25, limit_percent: 50 }
   shallow = Foil { ..hologram(), depths_nm: only(12), life }
-  expect Plan(Foil { ..shallow, wear_percent: 25 }) fails :shallow_groove(6)
-  expect Plan(Foil { ..shallow, wear_percent: 75 }) fails :shallow_groove(3)
+  expect Plan(Foil { ..shallow, wear_percent: 25 }) fails :unresolved_depth(6)
+  expect Plan(Foil { ..shallow, wear_percent: 75 }) fails :unresolved_depth(3)
 }
 
 fn slit(width: profile.Fraction) -> Foil {

@@ -11,7 +11,7 @@ pub type Refusal =
   | thin_coating(number: Int, thickness: Length)
   | thin_on_slope(number: Int, thickness: F64)
   | thin_at_wall(Pinch)
-  | shallow_groove(worn_depth: Nanometers)
+  | unresolved_depth(worn_depth: Nanometers)
   | narrow_feature(width: F64)
   | coarse_grid(wavelength: Length, largest_cell: F64)
   | no_such_beam(order: Int)
@@ -29,7 +29,7 @@ pub fn Refusal.message(self) -> Text {
       + (if pinch.stamp == :worn { ", once the stamp is worn, " } else { ", " })
       + "{neck_or_gap(pinch.size)} in the coatings, "
       + pinch_too_fine(pinch.size)
-    :shallow_groove(depth) =>
+    :unresolved_depth(depth) =>
       "the shallowest groove wears down to {short(depth)} nm, " + too_fine(nanometers(depth))
     :narrow_feature(width) =>
       "the profile has a ridge or a groove {short(rounded_down(width))} nm wide, " + too_fine(width)
