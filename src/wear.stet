@@ -59,7 +59,7 @@ spec fn change(fresh: Embossing, worn: Embossing, color: Int, order: Int) -> Int
 
 // Returns how much a reflected beam changes with wear, in millionths of its brightness when new.
 pub fn drift(fresh: Embossing, worn: Embossing, order: Int) -> Int {
-  proved require fresh.colors.size == worn.colors.size
+  require fresh.colors.size == worn.colors.size
   proved require fresh.colors.any(color => color.brightness(:reflected, order) > 0)
 
   // It's the sum of the changes over the sum of the new beams, rounded down.
