@@ -6,13 +6,14 @@ import ./foil { Foil, Loss }
 import ./life
 import ./pinch { Pinch, Stamp }
 import ./plan { Plan }
+import ./results { Results }
 import ./stability { TimeStep }
-import ./sweep { Outcome }
+import ./sweep
 import ./units { Length, Nanometers }
 import ./warnings
 import ./wear { Trial }
 
-data Results {
+data Document {
   cell_nm: F64,
   time_step_as: TimeStep,
   beam_order: Int,
@@ -58,56 +59,52 @@ type Reason = pinch | unbalanced | drift | brightness
 
 data Stage { wear_percent: Loss, drift: F64, brightness: F64 }
 
-Results is Json { writes_null = true }
+Document is Json { writes_null = true }
 Depth is Json { writes_null = true }
 Lives is Json { writes_null = true }
 Life is Json { writes_null = true }
 
-// `chosen` is a position among the depths that ran.
-pub fn text(plan: Plan, outcomes: [Outcome], chosen: Size?, lives: [life.Life]) -> Text {
-  claim json.means(result, results(plan, outcomes, chosen, lives))
+pub fn text(results: Results) -> Text {
+  claim json.means(result, document(results))
 
-  json.encode(results(plan, outcomes, chosen, lives)) + "\n"
+  json.encode(document(results)) + "\n"
 }
 
-fn results(plan: Plan, outcomes: [Outcome], chosen: Size?, lives: [life.Life]) -> Results {
-  spec ran = sweep.trials(outcomes)
+fn document(results: Results) -> Document {
+  spec given = results.plan.foil()
+  spec ran = sweep.trials(results.outcomes)
   claim result.depths.size == ran.size
-    and every at, shown in result.depths { shows_trial(shown, ran[at], plan.criteria()) }
+    and every at, shown in result.depths { shows_trial(shown, ran[at], results.plan.criteria()) }
 
   claim result.skipped.map(shown => Pinch {
     depth: shown.depth_nm,
     stamp: shown.stamp,
     size: shown.pinch_nm,
-  }) == sweep.pinches(outcomes)
+  }) == sweep.pinches(results.outcomes)
 
-  claim result.warnings == warnings.list(plan.foil(), chosen.map(at => ran[at].fresh))
-  claim if chosen is some(at) and warnings.is_dim_under_metal(plan.foil(), ran[at].fresh) {
-    result.warnings.has(warnings.dim_beam(ran[at].fresh.mean_brightness(plan.foil().beam_order)))
+  claim result.warnings == warnings.list(given, results.chosen_trial()?.fresh)
+  claim if results.chosen_trial() is some(best) and warnings.is_dim_under_metal(given, best.fresh) {
+    result.warnings.has(warnings.dim_beam(best.fresh.mean_brightness(given.beam_order)))
   }
 
-  claim result.beam_order == plan.foil().beam_order
-  claim match chosen {
-    some(at) => result.chosen_depth_nm == result.depths[at].new.depth_nm
-    none => result.chosen_depth_nm is none
-  }
-
-  claim if plan.foil().life is none {
+  claim result.beam_order == given.beam_order
+  claim result.chosen_depth_nm == results.chosen_depth()
+  claim if given.life is none {
     result.life is none
   } else {
-    result.life is some(some(shown)) and shows_lives(shown, lives)
+    result.life is some(some(shown)) and shows_lives(shown, results.lives)
   }
 
-  trials = sweep.trials(outcomes)
-  Results {
+  Results { plan, outcomes, lives, .. } = results
+  Document {
     cell_nm: plan.layout.cell(),
     time_step_as: plan.time_step,
     beam_order: plan.foil().beam_order,
-    chosen_depth_nm: chosen.map(at => trials[at].fresh.depth),
-    depths: trials.map(trial => depth(plan, trial)),
+    chosen_depth_nm: results.chosen_depth(),
+    depths: sweep.trials(outcomes).map(trial => depth(plan, trial)),
     skipped: sweep.pinches(outcomes)
       .map(pinch => Skipped { depth_nm: pinch.depth, stamp: pinch.stamp, pinch_nm: pinch.size }),
-    warnings: warnings.list(plan.foil(), chosen.map(at => trials[at].fresh)),
+    warnings: results.warnings(),
     life: if plan.foil().life is none { none } else { some(some(all_lives(lives))) },
   }
 }

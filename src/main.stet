@@ -5,16 +5,13 @@
 import cli
 import io
 import system
-import ./criteria { can_judge }
 import ./detector
 import ./export
 import ./foil
 import ./life
-import ./pinch { is_pinched }
 import ./plan { Plan }
 import ./report
-import ./sweep
-import ./wear
+import ./results { Results }
 
 // Predicts the brightness and direction of each color that an embossed foil reflects, and picks the
 // depth that's least sensitive to stamp wear.
@@ -31,10 +28,6 @@ const output_lost = 3
 
 fn complain(exit_code: u8, message: Str) -> u8 {
   io.report(exit_code, "grooves: {system.unquoted_line(message)}")
-}
-
-fn complain_of_divergence() -> u8 {
-  complain(nothing_chosen, "the fields grew without bound, so no depth can be chosen")
 }
 
 fn main() -> u8 {
@@ -58,66 +51,30 @@ fn main() -> u8 {
 
 // Returns the exit code.
 fn print_results(plan: Plan, is_json: Bool) -> u8 {
-  // What's printed is this plan's outcomes, with the choice that its own beam makes among them.
-  claim if result != output_lost
-      and sweep.run(plan) returns outcomes
-      and sweep.lives(plan, outcomes) returns lives {
-    chosen = wear.choose(sweep.trials(outcomes), plan.criteria())
-    expected = if is_json {
-      export.text(plan, outcomes, chosen, lives)
-    } else {
-      report.text(plan, outcomes, chosen, lives)
-    }
-
-    has_answer =
-      chosen is not none and (plan.foil().life is none or life.longest(lives) is not none)
-    io.printed() == expected.bytes and result == if has_answer { 0 } else { 1 }
+  // What's printed is this plan's results, and the exit code says whether they name a depth.
+  claim if result != output_lost and Results(plan) returns found {
+    expected = if is_json { export.text(found) } else { report.text(found) }
+    has_life = plan.foil().life is none or life.longest(found.lives) is not none
+    io.printed() == expected.bytes
+      and result == if found.chosen is not none and has_life { 0 } else { 1 }
   }
 
-  // Nobody is told that all went well if the light didn't add up at any depth.
+  // Nobody is told that all went well unless the chosen depth's light added up.
   claim if result == 0 {
-    sweep.run(plan) returns outcomes
-      and sweep.trials(outcomes)
-        .any(trial => trial.fresh.is_balanced() and trial.worn.is_balanced())
+    Results(plan) returns found
+      and found.chosen_trial() is some(best)
+      and best.fresh.is_balanced()
+      and best.worn.is_balanced()
   }
 
-  // Nobody is told to emboss a depth that a wall pinches, new or worn.
-  claim if sweep.run(plan) returns outcomes {
-    trials = sweep.trials(outcomes)
-    if wear.choose(trials, plan.criteria()) is some(at) {
-      not is_pinched(plan.layout, trials[at].fresh.depth)
-        and not is_pinched(plan.layout, trials[at].worn.depth)
-    }
+  results = Results(plan) catch detector.Diverged(_) {
+    return complain(nothing_chosen, "the fields grew without bound, so no depth can be chosen")
   }
 
-  // Under a metal, nobody is told to emboss a depth of under 20 cells.
-  claim if sweep.run(plan) returns outcomes {
-    trials = sweep.trials(outcomes)
-    if wear.choose(trials, plan.criteria()) is some(at) {
-      can_judge(plan.layout, trials[at].fresh.depth)
-    }
-  }
-
-  outcomes = sweep.run(plan) catch detector.Diverged(_) { return complain_of_divergence() }
-  chosen = wear.choose(sweep.trials(outcomes), plan.criteria())
-
-  // The prover can find this alone, but only by a long search.
-  prove if chosen is some(at) {
-    best = sweep.trials(outcomes)[at]
-    best.fresh.is_balanced() and best.worn.is_balanced() and outcomes.has(:ran(best))
-  }
-
-  lives = sweep.lives(plan, outcomes) catch detector.Diverged(_) { return complain_of_divergence() }
-  output = if is_json {
-    export.text(plan, outcomes, chosen, lives)
-  } else {
-    report.text(plan, outcomes, chosen, lives)
-  }
-
+  output = if is_json { export.text(results) } else { report.text(results) }
   io.with_stdout(print => print(output)) catch e {
     return complain(output_lost, "the output is incomplete: {e}")
   }
 
-  lacks_life = plan.foil().life is not none and life.longest(lives) is none
-  if chosen is none or lacks_life { nothing_chosen } else { 0 }
+  if results.has_answer() { 0 } else { nothing_chosen }
 }

@@ -8,48 +8,49 @@ import ./orders
 import ./phrases { neck_or_gap, needs_grid }
 import ./pinch { Pinch }
 import ./plan { Plan }
-import ./sweep { Outcome }
+import ./results { Results }
+import ./sweep
 import ./units { Nanometers, percent, short }
 import ./warnings
 import ./wear { Color, Embossing, Trial }
 
 const stopped_note = "stopped by max_wait_fs"
 
-// `chosen` is a position among the depths that ran.
-pub fn text(plan: Plan, outcomes: [Outcome], chosen: Size?, lives: [Life]) -> Text {
-  spec ran = sweep.trials(outcomes)
-  spec best = chosen.map(at => ran[at].fresh.depth)
-  claim every trial in ran { result.contains(depth_section(plan.foil(), trial.fresh)) }
-  claim result.contains(wear_table(outcomes, plan.criteria(), best))
-  claim if plan.foil().life is some(limits) { result.contains(life_section(limits, lives)) }
-  claim if plan.foil().life is none {
-    result.ends_with(conclusion(best))
+pub fn text(results: Results) -> Text {
+  spec given = results.plan.foil()
+  claim every trial in sweep.trials(results.outcomes) {
+    result.contains(depth_section(given, trial.fresh))
+  }
+
+  claim result.contains(wear_table(results))
+  claim if given.life is some(limits) { result.contains(life_section(limits, results.lives)) }
+  claim if given.life is none {
+    result.ends_with(conclusion(results.chosen_depth()))
   } else {
-    result.ends_with(conclusion(best) + life_conclusion(lives))
+    result.ends_with(conclusion(results.chosen_depth()) + life_conclusion(results.lives))
   }
 
   // No doubtful figure is shown without its warning.
-  claim every at, coating in plan.foil().coatings {
-    if warnings.is_metal_at_wall(plan.foil(), coating.material) {
+  claim every at, coating in given.coatings {
+    if warnings.is_metal_at_wall(given, coating.material) {
       result.contains(warning_line(warnings.metal_at_wall(at + 1)))
     }
   }
 
-  claim every at, coating in plan.foil().coatings {
-    if warnings.is_outside_fit(plan.foil(), coating.material) {
+  claim every at, coating in given.coatings {
+    if warnings.is_outside_fit(given, coating.material) {
       coating.material.fit_name() is some(name)
         and result.contains(warning_line(warnings.outside_fit(at + 1, name)))
     }
   }
 
-  claim if chosen is some(at) and warnings.is_dim_under_metal(plan.foil(), ran[at].fresh) {
-    brightness = ran[at].fresh.mean_brightness(plan.foil().beam_order)
-    result.contains(warning_line(warnings.dim_beam(brightness)))
+  claim if results.chosen_trial() is some(best) and warnings.is_dim_under_metal(given, best.fresh) {
+    result.contains(warning_line(warnings.dim_beam(best.fresh.mean_brightness(given.beam_order))))
   }
 
+  Results { plan, outcomes, lives, .. } = results
   foil = plan.foil()
   trials = sweep.trials(outcomes)
-  chosen_depth = chosen.map(at => trials[at].fresh.depth)
   var report =
     "Cells of {plan.layout.cell().to_fixed(3)} nm, and time steps of {plan.time_step} as.\n"
   report += "Along and across are the electric field's direction, relative to the grooves.\n"
@@ -62,15 +63,15 @@ pub fn text(plan: Plan, outcomes: [Outcome], chosen: Size?, lives: [Life]) -> Te
 
   report += "\nReflected order {foil.beam_order}, averaged over the colors, "
   report += "as the stamp loses {short_percent(foil.wear_percent)} of its depth\n"
-  report += wear_table(outcomes, plan.criteria(), chosen_depth)
+  report += wear_table(results)
   if foil.life is some(limits) { report += life_section(limits, lives) }
   if trials.any(trial => trial.verdict(plan.criteria()) == :unbalanced)
       or lives.any(each_life => each_life.ended_by == :unbalanced) {
     report += grazing_hints(plan)
   }
 
-  report += warning_lines(warnings.list(foil, chosen.map(at => trials[at].fresh)))
-  report += conclusion(chosen_depth)
+  report += warning_lines(results.warnings())
+  report += conclusion(results.chosen_depth())
   if foil.life is not none { report += life_conclusion(lives) }
   report
 }
@@ -163,32 +164,24 @@ fn shares(color: Color, share: fn(Budget) -> Int) -> List<Text> {
   [percent(color.unpolarized(share)), percent(share(color.along)), percent(share(color.across))]
 }
 
-fn wear_table(outcomes: [Outcome], criteria: Criteria, chosen: Nanometers?) -> Text {
-  unicode.format_table(wear_rows(outcomes, criteria, chosen), [
-    :right,
-    :right,
-    :right,
-    :right,
-    :left,
-  ])
+fn wear_table(results: Results) -> Text {
+  unicode.format_table(wear_rows(results), [:right, :right, :right, :right, :left])
 }
 
-// A list may give the chosen depth twice, and only its first row is marked.
-fn wear_rows(outcomes: [Outcome], criteria: Criteria, chosen: Nanometers?) -> List<List<Text>> {
-  claim result.size == outcomes.size + 1 and every at, outcome in outcomes {
-    is_first = outcomes[..at].all(earlier => earlier is not :ran(ran) or chosen != ran.fresh.depth)
+fn wear_rows(results: Results) -> List<List<Text>> {
+  claim result.size == results.outcomes.size + 1 and every at, outcome in results.outcomes {
     match outcome {
       :ran(trial) =>
-        result[at + 1] == wear_row(trial, criteria, chosen == trial.fresh.depth and is_first)
+        result[at + 1] == wear_row(trial, results.plan.criteria(), results.chosen == at)
       :skipped(pinch) => result[at + 1] == skipped_row(pinch)
     }
   }
 
-  marked = outcomes.find_where(outcome => outcome is :ran(trial) and chosen == trial.fresh.depth)
+  criteria = results.plan.criteria()
   var rows: List<List<Text>> = [["depth", "new", "worn", "sensitivity"]]
-  for at, outcome in outcomes {
+  for at, outcome in results.outcomes {
     rows.push(match outcome {
-      :ran(trial) => wear_row(trial, criteria, marked == at)
+      :ran(trial) => wear_row(trial, criteria, results.chosen == at)
       :skipped(pinch) => skipped_row(pinch)
     })
   }

@@ -9,10 +9,7 @@ import ./pinch { Pinch, is_pinched, pinch_in_either_stamp, pinch_in_groove }
 import ./plan { Plan, resolves_range, resolves_stage }
 import ./solver
 import ./units { Length, Nanometers }
-import ./wear { Color, Embossing, Trial }
-
-// What became of one of the foil's depths.
-pub type Outcome = ran(Trial) | skipped(Pinch)
+import ./wear { Color, Embossing, Outcome, Trial }
 
 pub fn trials(outcomes: [Outcome]) -> List<Trial> {
   claim result.size == outcomes.count(outcome => outcome is :ran(_))
@@ -159,6 +156,11 @@ pub fn lives(plan: Plan, outcomes: [Outcome]) -> List<Life> {
   parallel.map(usable, trial => follow(plan, limits, trial))
 }
 
+// It says that the verdict returns, since a proof can use its claims only then.
+spec fn has_sensitivity(trial: Trial, plan: Plan) -> Bool {
+  trial.verdict(plan.criteria()) returns _ and trial.verdict(plan.criteria()) is :sensitivity(_)
+}
+
 // Whether the groove that this much wear leaves can be simulated, balances and meets both limits.
 spec fn bears(plan: Plan, limits: LifeLimits, fresh: Embossing, loss: Loss) -> Bool {
   (groove, order) = (worn_by(fresh.depth, loss), plan.foil().beam_order)
@@ -174,7 +176,7 @@ spec fn bears(plan: Plan, limits: LifeLimits, fresh: Embossing, loss: Loss) -> B
 // The stages are run one at a time, since none is needed after the first that fails.
 fn follow(plan: Plan, limits: LifeLimits, trial: Trial) -> Life {
   proved require is_own_trial(trial, plan) and plan.foil().life == limits
-  proved require trial.verdict(plan.criteria()) is :sensitivity(_)
+  proved require has_sensitivity(trial, plan)
 
   spec losses = limits.stages()
   claim if succeeds {
@@ -228,7 +230,7 @@ fn follow(plan: Plan, limits: LifeLimits, trial: Trial) -> Life {
 }
 
 fn try_stage(plan: Plan, trial: Trial, loss: Loss) -> Stage {
-  proved require is_own_trial(trial, plan) and trial.verdict(plan.criteria()) is :sensitivity(_)
+  proved require is_own_trial(trial, plan) and has_sensitivity(trial, plan)
   proved require plan.foil().life is some(limits) and loss <= limits.last_stage()
 
   claim if succeeds { result.wear == loss }

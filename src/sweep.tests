@@ -71,7 +71,7 @@ test "a sine's steadiest depth is where its first order peaks" {
   }
 
   plan = Plan(foil)
-  expect wear.choose(trials(run(plan)), plan.criteria()) == 1
+  expect wear.choose(run(plan), plan.criteria()) == 1
 }
 
 fn lives_of(foil: Foil) -> List<Life> {

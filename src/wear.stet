@@ -1,6 +1,7 @@
 // Picks the embossing depth whose look changes least as the stamp wears.
 import ./criteria { Criteria }
 import ./energy { Budget, Side }
+import ./pinch { Pinch }
 import ./units { Length, Nanometers }
 
 // A beam is too dim to judge, or to see, if it has under 0.1% of the light in every color.
@@ -13,6 +14,9 @@ pub data Embossing { depth: Nanometers, colors: List<Color>, has_settled: Bool }
 
 // One depth as a new stamp embosses it, and as a worn one does.
 pub data Trial { fresh: Embossing, worn: Embossing } where fresh.colors.size == worn.colors.size
+
+// What became of one of the foil's depths.
+pub type Outcome = ran(Trial) | skipped(Pinch)
 
 // A sensitivity is the beam's drift at `wear_percent`.
 pub type Verdict = sensitivity(Int) | unbalanced | too_dim | too_shallow
@@ -112,17 +116,43 @@ spec fn adds_up(budget: Budget) -> Bool {
   990_000 <= budget.beams.sum(beam => beam.brightness) + budget.absorbed <= 1_010_000
 }
 
-// Returns the position of the best trial, or none if none can be chosen.
-pub fn choose(trials: [Trial], criteria: Criteria) -> Size? {
-  claim (result is none) == every trial in trials { trial.verdict(criteria) is not :sensitivity(_) }
+// Returns the new stamp's depth.
+pub fn Outcome.depth(self) -> Nanometers {
+  match self {
+    :ran(trial) => trial.fresh.depth
+    :skipped(pinch) => pinch.depth
+  }
+}
+
+// Returns none for a depth that can't be chosen.
+fn Outcome.sensitivity(self, criteria: Criteria) -> Int? {
+  claim match self {
+    :ran(trial) => match trial.verdict(criteria) {
+      :sensitivity(millionths) => result == millionths
+      :unbalanced | :too_dim | :too_shallow => result is none
+    }
+    :skipped(_) => result is none
+  }
+
+  if self is :ran(trial) and trial.verdict(criteria) is :sensitivity(millionths) {
+    millionths
+  } else {
+    none
+  }
+}
+
+// Returns the position of the best depth, or none if none can be chosen.
+pub fn choose(outcomes: [Outcome], criteria: Criteria) -> Size? {
+  claim every outcome in outcomes { outcome.sensitivity(criteria) returns _ }
+  claim (result is none) == every outcome in outcomes { outcome.sensitivity(criteria) is none }
 
   // None is less sensitive, and a tie goes to the shallower depth, and then to the earliest.
   claim if result is some(chosen) {
-    chosen < trials.size
-      and trials[chosen].verdict(criteria) is :sensitivity(least)
-      and every at, trial in trials {
-        if trial.verdict(criteria) is :sensitivity(other) {
-          (least, trials[chosen].fresh.depth, chosen) <= (other, trial.fresh.depth, at)
+    chosen < outcomes.size
+      and outcomes[chosen].sensitivity(criteria) is some(least)
+      and every at, outcome in outcomes {
+        if outcome.sensitivity(criteria) is some(other) {
+          (least, outcomes[chosen].depth(), chosen) <= (other, outcome.depth(), at)
         }
       }
   }
@@ -130,37 +160,30 @@ pub fn choose(trials: [Trial], criteria: Criteria) -> Size? {
   // Nobody is told to emboss a depth whose light doesn't add up, whose beam can't be seen, or that
   // the grid can't judge.
   claim if result is some(chosen) {
-    every color in trials[chosen].fresh.colors { adds_up(color.along) and adds_up(color.across) }
+    outcomes[chosen] is :ran(best)
+      and every color in best.fresh.colors { adds_up(color.along) and adds_up(color.across) }
+      and every color in best.worn.colors { adds_up(color.along) and adds_up(color.across) }
+      and best.fresh.colors.any(color => color.brightness(:reflected, criteria.order) >= 1000)
+      and best.fresh.depth >= criteria.least_depth
   }
-
-  claim if result is some(chosen) {
-    every color in trials[chosen].worn.colors { adds_up(color.along) and adds_up(color.across) }
-  }
-
-  claim if result is some(chosen) {
-    trials[chosen].fresh.colors.any(color => color.brightness(:reflected, criteria.order) >= 1000)
-  }
-
-  claim if result is some(chosen) { trials[chosen].fresh.depth >= criteria.least_depth }
 
   var chosen: Size? = none, least = 0
-  for at, trial in trials {
+  for at, outcome in outcomes {
     invariant if chosen is some(best) {
-      best < at and trials[best].verdict(criteria) == :sensitivity(least)
+      best < at and outcomes[best].sensitivity(criteria) == least
     }
 
-    // No trial so far beats the chosen one, or ties with it from an earlier place.
+    // No depth so far beats the chosen one, or ties with it from an earlier place.
     invariant every earlier in 0..at {
-      if trials[earlier].verdict(criteria) is :sensitivity(other) {
+      if outcomes[earlier].sensitivity(criteria) is some(other) {
         chosen is some(best)
-          and (least, trials[best].fresh.depth, best)
-            <= (other, trials[earlier].fresh.depth, earlier)
+          and (least, outcomes[best].depth(), best) <= (other, outcomes[earlier].depth(), earlier)
       }
     }
 
-    if trial.verdict(criteria) is :sensitivity(sensitivity)
+    if outcome.sensitivity(criteria) is some(sensitivity)
         and (chosen is not some(leader)
-          or (sensitivity, trial.fresh.depth) < (least, trials[leader].fresh.depth)) {
+          or (sensitivity, outcome.depth()) < (least, outcomes[leader].depth())) {
       (chosen, least) = (at, sensitivity)
     }
   }
@@ -168,10 +191,10 @@ pub fn choose(trials: [Trial], criteria: Criteria) -> Size? {
   chosen
 }
 
-// Reordering the trials doesn't change the depth that's chosen.
-pub proof fn choice_ignores_order(trials: [Trial], reordered: [Trial], criteria: Criteria) {
-  require is_permutation(trials, reordered)
+// Reordering the outcomes doesn't change the depth that's chosen.
+pub proof fn choice_ignores_order(outcomes: [Outcome], reordered: [Outcome], criteria: Criteria) {
+  require is_permutation(outcomes, reordered)
 
-  claim choose(trials, criteria).map(at => trials[at].fresh.depth)
-    == choose(reordered, criteria).map(at => reordered[at].fresh.depth)
+  claim choose(outcomes, criteria).map(at => outcomes[at].depth())
+    == choose(reordered, criteria).map(at => reordered[at].depth())
 }
