@@ -1,16 +1,7 @@
 // The foil's cross-section as the grid sees it. Lengths are in cells, and the center of the cell in
 // column 0 and row 0 is the origin. A period starts there, since a profile often has a corner at 0.
+import ./point { Point }
 import ./profile { Outline }
-
-pub data Point { x: F64, y: F64 }
-
-pub Point is vector
-
-pub fn Point.dot(self, other: Point) -> F64 { @x * other.x + @y * other.y }
-
-pub fn Point.cross(self, other: Point) -> F64 { @x * other.y - @y * other.x }
-
-pub fn Point.length(self) -> F64 { @x.hypot(@y) }
 
 // `valleys` has the lowest height of each boundary between two layers, from the bottom up.
 pub data Section { outline: Outline, columns: Size, depth: F64, valleys: List<F64> }

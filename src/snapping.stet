@@ -1,5 +1,7 @@
-// Moves the centers that are nearest to a boundary onto it. None leaves its own cell.
-import ./section { Point, Section }
+// Moves the centers that are nearest to a boundary onto it. None leaves its own cell. Lengths are
+// in cells.
+import ./point { Point }
+import ./section { Section }
 
 // A bend of under this many radians is part of a curve, and doesn't need a center of its own.
 const least_corner = 0.2

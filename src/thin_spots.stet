@@ -1,7 +1,7 @@
 // Finds the places where a foil at one depth is too thin for the grid. Lengths are in nanometers.
 import ./foil { Layer }
+import ./point { Point }
 import ./profile { Outline }
-import ./section { Point }
 import ./units { Nanometers, nanometers }
 
 // Added to every size that's measured, so that rounding never makes one seem under its limit.

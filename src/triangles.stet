@@ -1,11 +1,13 @@
-// Fits the grid to the foil, for light whose electric field runs across the grooves.
+// Fits the grid to the foil, for light whose electric field runs across the grooves. Lengths are
+// in cells.
 //
 // That field clings to a metal's face, and is slowed by the stairs that square cells make of a
 // slope. So where a center has been moved onto a boundary, the squares between it and its neighbors
 // are cut into triangles, with one layer in each. The field at the centers is taken to be linear
 // over a triangle, as in the finite-element method. On a plain square that gives just Yee's grid.
 import math
-import ./section { Point, Section }
+import ./point { Point }
+import ./section { Section }
 import ./snapping { Cell }
 
 // A thinner triangle is weighed as if it had this area, in cells.
