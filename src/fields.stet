@@ -13,12 +13,12 @@ import ./absorber { Absorber, Stretch }
 pub data Electrons { at: Size, density: F64, damping: F64 }
 
 // What the samples of one field component sit in, row by row from the bottom.
-pub data Medium { permittivity: List<F64>, electrons: List<Electrons> = [] }
+pub data Filling { permittivity: List<F64>, electrons: List<Electrons> = [] }
 
-pub fn vacuum(samples: Size) -> Medium { Medium { permittivity: List.filled(samples, 1.0) } }
+pub fn vacuum(samples: Size) -> Filling { Filling { permittivity: List.filled(samples, 1.0) } }
 
-// Each link has one sample in the medium, and joins the two centers at these places.
-pub data Links { ends: List<(Size, Size)> = [], medium: Medium = Medium { permittivity: [] } }
+// Each link has one sample in the filling, and joins the two centers at these places.
+pub data Links { ends: List<(Size, Size)> = [], filling: Filling = Filling { permittivity: [] } }
 
 // `courant` is how many cells light crosses in one step.
 pub data Grid { columns: Size, rows: Size, courant: F64, absorber: Absorber }
@@ -39,16 +39,16 @@ type Component {
   currents: List<Current>,
 }
 
-fn Component.new(medium: Medium, courant: F64) -> Component {
+fn Component.new(filling: Filling, courant: F64) -> Component {
   Component {
-    values: List.filled(medium.permittivity.size, 0.0),
-    gains: medium.permittivity.map(permittivity => courant / permittivity),
-    electrons: medium.electrons,
-    currents: medium.electrons.map(electrons => Current {
+    values: List.filled(filling.permittivity.size, 0.0),
+    gains: filling.permittivity.map(permittivity => courant / permittivity),
+    electrons: filling.electrons,
+    currents: filling.electrons.map(electrons => Current {
       at: electrons.at,
       keep: (2.0 - electrons.damping) / (2.0 + electrons.damping),
       drive: 2.0 * electrons.density / (2.0 + electrons.damping),
-      pull: 1.0 / medium.permittivity[electrons.at],
+      pull: 1.0 / filling.permittivity[electrons.at],
     }),
   }
 }
@@ -93,22 +93,22 @@ pub type Fields {
 
 pub fn Fields.new(
   grid: Grid,
-  centers: Medium,
-  left_edges: Medium,
-  lower_edges: Medium,
+  centers: Filling,
+  left_edges: Filling,
+  lower_edges: Filling,
   links: Links = Links {},
 ) -> Fields {
   require centers.permittivity.size == grid.columns * grid.rows
   require left_edges.permittivity.size == centers.permittivity.size
   require lower_edges.permittivity.size == centers.permittivity.size
-  require links.medium.permittivity.size == links.ends.size
+  require links.filling.permittivity.size == links.ends.size
 
   Fields {
     grid,
     centers: Component(centers, grid.courant),
     left_edges: Component(left_edges, grid.courant),
     lower_edges: Component(lower_edges, grid.courant),
-    links: Component(links.medium, grid.courant),
+    links: Component(links.filling, grid.courant),
     link_ends: links.ends,
     upper_wall: List.filled(grid.columns, 0.0),
     center_absorber: absorbing_rows(grid, 0.5),

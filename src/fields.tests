@@ -5,8 +5,8 @@ import ./stability { Attoseconds, Conditions }
 const no_absorber = Absorber { rows: 0, frequency: 0.0 }
 
 fn empty_fields(grid: Grid) -> Fields {
-  medium = vacuum(grid.columns * grid.rows)
-  Fields(grid, medium, medium, medium)
+  filling = vacuum(grid.columns * grid.rows)
+  Fields(grid, filling, filling, filling)
 }
 
 fn largest(values: [F64]) -> F64 {
@@ -23,7 +23,7 @@ fn burst(step: Int, period: F64) -> F64 {
 test "a pulse travels at the speed of light in its medium" {
   index = each(1.0, 1.5)
   grid = Grid { columns: 1, rows: 400, courant: 0.5, absorber: no_absorber }
-  glass = Medium { permittivity: List.filled(400, index * index) }
+  glass = Filling { permittivity: List.filled(400, index * index) }
   var fields = if each(true, false) {
     Fields(grid, glass, vacuum(400), vacuum(400))
   } else {
@@ -53,7 +53,7 @@ fn ring_metal_box(step: stability.TimeStep, is_electric_at_centers: Bool) -> F64
   travel = stability.light_travel(step)
   density = (material.Material.aluminum.drude().plasma_frequency() * travel).powi(2)
   electrons = List.filled_by(4 * 60, at => Electrons { at, density, damping: 0.0 })
-  (metal, space) = (Medium { ..vacuum(4 * 60), electrons }, vacuum(4 * 60))
+  (metal, space) = (Filling { ..vacuum(4 * 60), electrons }, vacuum(4 * 60))
   grid = Grid { columns: 4, rows: 60, courant: travel / 8.0, absorber: no_absorber }
   ring(
     if is_electric_at_centers {
@@ -75,15 +75,15 @@ test "the longest accepted step doesn't blow up, and one that's 0.2% longer does
 test "a link does just what an edge between the same centers would" {
   grid = Grid { columns: 4, rows: 60, courant: 0.5, absorber: no_absorber }
   space = vacuum(4 * 60)
-  metal = Medium {
+  metal = Filling {
     permittivity: List.filled(4 * 60, 2.0),
     electrons: List.filled_by(4 * 60, at => Electrons { at, density: 0.1, damping: 0.01 }),
   }
 
-  no_edges = Medium { permittivity: List.filled(4 * 60, F64.infinity()) }
+  no_edges = Filling { permittivity: List.filled(4 * 60, F64.infinity()) }
   ends: List<(Size, Size)> = List.filled_by(4 * 60, at => (at / 4 * 4 + (at + 3) % 4, at))
   var edged = Fields(grid, space, metal, space)
-  var linked = Fields(grid, space, no_edges, space, Links { ends, medium: metal })
+  var linked = Fields(grid, space, no_edges, space, Links { ends, filling: metal })
   expect linked.electrons() == edged.electrons()
   for step in 0..100 {
     edged.step()

@@ -2,7 +2,7 @@
 // that measure the transmitted light, the foil, two that measure the reflected light, the source
 // and another absorber.
 import ./absorber { Absorber }
-import ./fields { Fields, Grid, Medium }
+import ./fields { Fields, Grid, Filling }
 import ./material { Drude }
 import ./mixture { Part }
 import ./network { Network }
@@ -106,8 +106,8 @@ pub fn Mesh.fields(self, polarization: Polarization) -> Fields {
 
   magnetic = fields.vacuum(@grid.columns * @grid.rows)
   match polarization {
-    :along => Fields(@grid, @medium(:center), magnetic, magnetic)
-    :across => Fields(@grid, magnetic, @medium(:left_edge), @medium(:lower_edge))
+    :along => Fields(@grid, @filling(:center), magnetic, magnetic)
+    :across => Fields(@grid, magnetic, @filling(:left_edge), @filling(:lower_edge))
   }
 }
 
@@ -115,19 +115,19 @@ fn Mesh.fitted(self) -> Network {
   Network(@grid, Fit(@section), @plan.foil().media(), stability.light_travel(@plan.time_step))
 }
 
-fn Mesh.medium(self, sample: Sample) -> Medium {
+fn Mesh.filling(self, sample: Sample) -> Filling {
   layers = @plan.foil().media()
   travel = stability.light_travel(@plan.time_step)
-  var medium = Medium { permittivity: [] }
+  var filling = Filling { permittivity: [] }
   for at in 0..@grid.columns * @grid.rows {
     if sample == :left_edge and @is_level(at % @grid.columns) {
-      mixture.add_series(edit medium, @parts(layers, :level_face, at))
+      mixture.add_series(edit filling, @parts(layers, :level_face, at))
     } else {
-      mixture.add_parallel(edit medium, @parts(layers, sample, at), travel)
+      mixture.add_parallel(edit filling, @parts(layers, sample, at), travel)
     }
   }
 
-  medium
+  filling
 }
 
 fn Mesh.is_level(self, column: Size) -> Bool {

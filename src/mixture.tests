@@ -5,11 +5,11 @@ fn inverse(value: Complex) -> Complex {
   Complex { re: value.re, im: -value.im } / value.squared_magnitude()
 }
 
-// Returns the permittivity of a medium's only sample, for light of about 500 nm.
-fn permittivity(medium: Medium) -> Complex {
+// Returns the permittivity of a filling's only sample, for light of about 500 nm.
+fn permittivity(filling: Filling) -> Complex {
   frequency = 0.0125
-  var total = Complex { re: medium.permittivity[0], im: 0.0 }
-  for electrons in medium.electrons {
+  var total = Complex { re: filling.permittivity[0], im: 0.0 }
+  for electrons in filling.electrons {
     resonance = Complex { re: -frequency.powi(2), im: -frequency * electrons.damping }
 
     total += inverse(resonance) * electrons.density
@@ -19,15 +19,15 @@ fn permittivity(medium: Medium) -> Complex {
 }
 
 fn parallel(parts: [Part]) -> Complex {
-  var medium = Medium { permittivity: [] }
-  add_parallel(edit medium, parts, 1.0)
-  permittivity(medium)
+  var filling = Filling { permittivity: [] }
+  add_parallel(edit filling, parts, 1.0)
+  permittivity(filling)
 }
 
 fn series(parts: [Part]) -> Complex {
-  var medium = Medium { permittivity: [] }
-  add_series(edit medium, parts)
-  permittivity(medium)
+  var filling = Filling { permittivity: [] }
+  add_series(edit filling, parts)
+  permittivity(filling)
 }
 
 test "parts in parallel average their permittivities, and clear ones in series the inverses" {

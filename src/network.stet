@@ -1,6 +1,6 @@
-// Turns a fitted grid into the media for light whose electric field runs across the grooves.
+// Turns a fitted grid into the fillings for light whose electric field runs across the grooves.
 import math
-import ./fields { Fields, Grid, Links, Medium }
+import ./fields { Fields, Grid, Links, Filling }
 import ./material { Drude }
 import ./mixture { Part }
 import ./snapping { Cell }
@@ -12,14 +12,14 @@ const least_weight = 1e-9
 // In this file, `travel` is how far light goes in one step, in nanometers.
 pub type Network {
   grid: Grid,
-  pub readonly centers: Medium,
-  pub readonly left_edges: Medium,
-  pub readonly lower_edges: Medium,
+  pub readonly centers: Filling,
+  pub readonly left_edges: Filling,
+  pub readonly lower_edges: Filling,
   pub readonly links: Links,
 }
 
 pub fn Network.new(grid: Grid, fit: Fit, layers: [Drude], travel: F64) -> Network {
-  var left_edges = Medium { permittivity: [] }, lower_edges = Medium { permittivity: [] }
+  var left_edges = Filling { permittivity: [] }, lower_edges = Filling { permittivity: [] }
   var links = Links {}, loads = Map.of_pairs(fit.areas.map((cell, _) => (cell, 0.0)))
   for at in 0..grid.columns * grid.rows {
     cell = Cell { column: at % grid.columns, row: at / grid.columns }
@@ -31,7 +31,7 @@ pub fn Network.new(grid: Grid, fit: Fit, layers: [Drude], travel: F64) -> Networ
 
   for bond in fit.links().filter(link => link.weight.abs() >= least_weight) {
     links.ends.push((place(bond.pair.from, grid), place(bond.pair.to, grid)))
-    add_sample(edit links.medium, bond, layers, travel)
+    add_sample(edit links.filling, bond, layers, travel)
     add_load(edit loads, bond, layers, grid)
   }
 
@@ -54,12 +54,12 @@ fn place(cell: Cell, grid: Grid) -> Size {
 }
 
 // A bond of twice the weight acts as a plain one would with half as much of the material in it.
-fn add_sample(edit medium: Medium, bond: Bond, layers: [Drude], travel: F64) {
+fn add_sample(edit filling: Filling, bond: Bond, layers: [Drude], travel: F64) {
   if bond.weight.abs() < least_weight {
-    medium.permittivity.push(F64.infinity())
+    filling.permittivity.push(F64.infinity())
   } else {
     mixture.add_parallel(
-      edit medium,
+      edit filling,
       [Part { material: layers[bond.pair.layer], share: 1.0 / bond.weight }],
       travel,
     )
