@@ -232,7 +232,7 @@ pub fn Foil.angle_degrees(self, beam: Beam, wavelength: Length) -> F64 {
   orders.angle_degrees(beam.order, @period_nm, wavelength, @index_on(beam.side))
 }
 
-// Lists the layers from the base outward.
+// Lists the layers from the base outward. The base and the cover aren't layers.
 pub fn Foil.layers(self) -> List<Layer> {
   @coatings.chunks_by(coating => coating.material).map(coats => Layer {
     material: coats[0].material,
@@ -240,7 +240,7 @@ pub fn Foil.layers(self) -> List<Layer> {
   })
 }
 
-// Lists the base, each layer and the cover, from the bottom up.
+// Lists the media from the bottom up, which are the base, each layer and the cover.
 pub fn Foil.media(self) -> List<Drude> {
   var media: List<Drude> = [material.clear(@base_index)]
   for layer in @layers() { media.push(layer.material.drude()) }

@@ -32,17 +32,17 @@ pub type Mesh {
   // The embossed base's height at each strip.
   surface: List<F64>,
   // How far each medium but the cover reaches above that.
-  layer_tops: List<F64>,
+  medium_tops: List<F64>,
   section: Section,
 }
 
 pub fn Mesh.new(plan: Plan, depth: Nanometers, absorber: Absorber) -> Mesh {
   proved require plan.resolves(depth)
 
-  var layer_tops: List<F64> = [0.0], thickness: Nanometers = 0
+  var medium_tops: List<F64> = [0.0], thickness: Nanometers = 0
   for layer in plan.foil().layers() {
     thickness += layer.thickness
-    layer_tops.push(nanometers(thickness) / plan.layout.cell())
+    medium_tops.push(nanometers(thickness) / plan.layout.cell())
   }
 
   // Triangles disturb the rows next to the foil, so no light is measured in those.
@@ -59,7 +59,7 @@ pub fn Mesh.new(plan: Plan, depth: Nanometers, absorber: Absorber) -> Mesh {
     outline,
     columns: plan.layout.columns,
     depth: nanometers(depth) / plan.layout.cell(),
-    valleys: layer_tops.map(top => F64(floor) - 0.5 + top),
+    valleys: medium_tops.map(top => F64(floor) - 0.5 + top),
   }
 
   foil_rows =
@@ -79,7 +79,7 @@ pub fn Mesh.new(plan: Plan, depth: Nanometers, absorber: Absorber) -> Mesh {
     cover_row,
     source_row: cover_row + 2,
     surface,
-    layer_tops,
+    medium_tops,
     section,
   }
 }
@@ -116,14 +116,14 @@ fn Mesh.fitted(self) -> Network {
 }
 
 fn Mesh.filling(self, sample: Sample) -> Filling {
-  layers = @plan.foil().media()
+  media = @plan.foil().media()
   travel = stability.light_travel(@plan.time_step)
   var filling = Filling { permittivity: [] }
   for at in 0..@grid.columns * @grid.rows {
     if sample == :left_edge and @is_level(at % @grid.columns) {
-      mixture.add_series(edit filling, @parts(layers, :level_face, at))
+      mixture.add_series(edit filling, @parts(media, :level_face, at))
     } else {
-      mixture.add_parallel(edit filling, @parts(layers, sample, at), travel)
+      mixture.add_parallel(edit filling, @parts(media, sample, at), travel)
     }
   }
 
@@ -142,11 +142,11 @@ fn Mesh.is_level(self, column: Size) -> Bool {
 
 fn Mesh.height(self, strip: Int) -> F64 { @surface[strip.floor_mod(@surface.size)] }
 
-// Lists the layers that a sample overlaps.
-fn Mesh.parts(self, layers: [Drude], sample: Sample, at: Size) -> List<Part> {
+// Lists the media that a sample overlaps.
+fn Mesh.parts(self, media: [Drude], sample: Sample, at: Size) -> List<Part> {
   var parts = List<Part>(), filled = 0.0
-  for number, material in layers {
-    below = if @layer_tops.get(number) is some(top) { @share_below(top, sample, at) } else { 1.0 }
+  for number, material in media {
+    below = if @medium_tops.get(number) is some(top) { @share_below(top, sample, at) } else { 1.0 }
     if below > filled { parts.push(Part { material, share: below - filled }) }
     filled = below
   }
@@ -154,13 +154,13 @@ fn Mesh.parts(self, layers: [Drude], sample: Sample, at: Size) -> List<Part> {
   parts
 }
 
-// Returns how much of a sample lies below the top of a layer.
-fn Mesh.share_below(self, layer_top: F64, sample: Sample, at: Size) -> F64 {
+// Returns how much of a sample lies below the top of a medium.
+fn Mesh.share_below(self, medium_top: F64, sample: Sample, at: Size) -> F64 {
   (row, column) = (at / @grid.columns, at % @grid.columns)
   first = column * strips_per_cell + sample.first_strip
   var total = 0.0
   for strip in first..first + sample.strips {
-    height = @height(strip) + layer_top - F64(row)
+    height = @height(strip) + medium_top - F64(row)
     total += ((height - sample.bottom) / (sample.top - sample.bottom)).clamp(0.0, 1.0)
   }
 

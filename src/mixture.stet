@@ -27,7 +27,7 @@ pub fn add_parallel(edit filling: Filling, parts: [Part], travel: F64) {
   filling.permittivity.push(permittivity)
 }
 
-// Adds a sample whose field crosses the boundaries between clear layers. Every part carries the
+// Adds a sample whose field crosses the boundaries between clear media. Every part carries the
 // same flux, so the inverses of their permittivities are averaged.
 pub fn add_series(edit filling: Filling, parts: [Part]) {
   require not parts.any(part => part.material.is_metal())

@@ -20,8 +20,8 @@ fn ring(profile: Profile, depth: F64) -> F64 {
   }
 
   section = Section { outline: profile.outline(), columns: 12, depth, valleys: [3.5, 5.9] }
-  layers = [material.clear(1), Drude { plasma_ev: 15.6, damping_ev: 0 }, material.clear(1)]
-  var box = Network(grid, Fit(section), layers, travel).fields()
+  media = [material.clear(1), Drude { plasma_ev: 15.6, damping_ev: 0 }, material.clear(1)]
+  var box = Network(grid, Fit(section), media, travel).fields()
   box.drive_row(6, column => if column == 0 { 1.0 } else { 0.0 })
   for _ in 0..1000 { box.step() }
   math

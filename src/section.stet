@@ -3,11 +3,11 @@
 import ./point { Point }
 import ./profile { Outline }
 
-// `valleys` has the lowest height of each boundary between two layers, from the bottom up.
+// `valleys` has the lowest height of each boundary between two media, from the bottom up.
 pub data Section { outline: Outline, columns: Size, depth: F64, valleys: List<F64> }
 
-// Layers are numbered from the base, which is 0.
-pub fn Section.layer_at(self, point: Point) -> Size {
+// Media are numbered from the base, which is 0.
+pub fn Section.medium_at(self, point: Point) -> Size {
   x = (point.x / F64(@columns) + 1.0).floor_mod(1.0)
   valley = point.y - @depth * @outline.height_at(x)
   @valleys.count(each_valley => each_valley < valley)

@@ -21,7 +21,7 @@ test "a center that moves ends up on a boundary, and inside its own cell" {
     if shift.length() < 1e-9 { continue }
     point = cell.center() + shift
     around = List.filled_by(16, at => {
-      section.layer_at(point + Point { x: (F64(at) * 0.4).cos(), y: (F64(at) * 0.4).sin() } * 1e-4)
+      section.medium_at(point + Point { x: (F64(at) * 0.4).cos(), y: (F64(at) * 0.4).sin() } * 1e-4)
     })
 
     expect around.min() != around.max()
@@ -36,7 +36,7 @@ test "no boundary passes between two neighbors that both stay" {
       cell = Cell { column, row }
       for other in [Cell { column: column + 1, row }, Cell { column, row: row + 1 }] {
         if moved.has(cell) or moved.has(other.wrapped(section.columns)) { continue }
-        expect section.layer_at(cell.center()) == section.layer_at(other.center())
+        expect section.medium_at(cell.center()) == section.medium_at(other.center())
       }
     }
   }

@@ -3,7 +3,7 @@
 //
 // That field clings to a metal's face, and is slowed by the stairs that square cells make of a
 // slope. So where a center has been moved onto a boundary, the squares between it and its neighbors
-// are cut into triangles, with one layer in each. The field at the centers is taken to be linear
+// are cut into triangles, with one medium in each. The field at the centers is taken to be linear
 // over a triangle, as in the finite-element method. On a plain square that gives just Yee's grid.
 import math
 import ./point { Point }
@@ -13,11 +13,11 @@ import ./snapping { Cell }
 // A thinner triangle is weighed as if it had this area, in cells.
 const least_area = 0.05
 
-// Two neighboring centers, and a layer that joins them. `from` is below `to`, or else to its left,
+// Two neighboring centers, and a medium that joins them. `from` is below `to`, or else to its left,
 // and may be just outside the period.
-pub data Pair { from: Cell, to: Cell, layer: Size }
+pub data Pair { from: Cell, to: Cell, medium: Size }
 
-// `weight` is the width of the layer that joins a pair, over their distance. It's 1 in a plain
+// `weight` is the width of the medium that joins a pair, over their distance. It's 1 in a plain
 // grid, and may be negative opposite an obtuse angle.
 pub data Bond { pair: Pair, weight: F64 }
 
@@ -50,10 +50,10 @@ fn Triangle.weight(self, corner: Size) -> F64 {
 // A sliver is the worst flaw, then lying across a boundary, and then being far from a right
 // triangle.
 fn Triangle.flaws(self, section: Section) -> F64 {
-  layer = section.layer_at(@middle())
+  medium = section.medium_at(@middle())
   var flaws = if @area() < least_area { 10_000.0 } else { 0.0 }
   for at, corner in @corners {
-    if section.layer_at((@middle() + corner.point) / 2.0) != layer { flaws += 100.0 }
+    if section.medium_at((@middle() + corner.point) / 2.0) != medium { flaws += 100.0 }
     flaws += @weight(at).abs()
   }
 
@@ -103,17 +103,17 @@ fn Fit.cut(edit self, corners: [Corner]) {
   }
 
   for triangle in triangles {
-    layer = @section.layer_at(triangle.middle())
+    medium = @section.medium_at(triangle.middle())
     for at in 0..3 {
       (from, to) = (triangle.corners[(at + 1) % 3].cell, triangle.corners[(at + 2) % 3].cell)
-      @gain(@pair(from, to, layer), share * triangle.weight(at))
+      @gain(@pair(from, to, medium), share * triangle.weight(at))
     }
   }
 }
 
 fn Fit.gain(edit self, pair: Pair, weight: F64) { @gains.get_or_insert(pair, 0.0) += weight }
 
-fn Fit.pair(self, one: Cell, other: Cell, layer: Size) -> Pair {
+fn Fit.pair(self, one: Cell, other: Cell, medium: Size) -> Pair {
   (from, to) = if (one.row, one.column) < (other.row, other.column) {
     (one, other)
   } else {
@@ -121,13 +121,13 @@ fn Fit.pair(self, one: Cell, other: Cell, layer: Size) -> Pair {
   }
 
   inside = to.wrapped(@section.columns)
-  Pair { from: from.moved(inside.column - to.column, 0), to: inside, layer }
+  Pair { from: from.moved(inside.column - to.column, 0), to: inside, medium }
 }
 
-// In a plain grid, two centers are joined by the layer that's midway between them.
+// In a plain grid, two centers are joined by the medium that's midway between them.
 fn Fit.plain_pair(self, one: Cell, other: Cell) -> Pair {
   Pair { from, to, .. } = @pair(one, other, 0)
-  Pair { from, to, layer: @section.layer_at((from.center() + to.center()) / 2.0) }
+  Pair { from, to, medium: @section.medium_at((from.center() + to.center()) / 2.0) }
 }
 
 // Returns the bond that the edge between two cells carries.
@@ -136,7 +136,7 @@ pub fn Fit.edge(self, one: Cell, other: Cell) -> Bond {
   Bond { pair, weight: 1.0 + (@gains.get(pair) else 0.0) }
 }
 
-// Lists the other bonds, which are diagonals or an edge's second layer.
+// Lists the other bonds, which are diagonals or an edge's second medium.
 pub fn Fit.links(self) -> List<Bond> {
   @gains.map((pair, weight) => Bond { pair, weight }).filter(bond => {
     Pair { from, to, .. } = bond.pair

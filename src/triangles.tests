@@ -39,7 +39,7 @@ test "a coating's bonds give a uniform field the energy of its true area, in any
   section = each_section()
   shifts = snapping.shifts(section)
   direction = each(Point { x: 1.0, y: 0.0 }, Point { x: 0.0, y: 1.0 }, Point { x: 0.6, y: -0.8 })
-  coating = all_bonds(Fit(section)).filter(bond => bond.pair.layer == 1)
+  coating = all_bonds(Fit(section)).filter(bond => bond.pair.medium == 1)
   energy = math.sum_of(
     coating,
     bond => bond.weight * span(bond, shifts, section.columns).dot(direction).powi(2),
