@@ -2,6 +2,7 @@ import math
 import ./foil { Coating, Foil }
 import ./profile { Profile }
 import ./samples { hologram }
+import ./strips { Sample }
 
 const thin_absorber = Absorber { rows: 2, frequency: 0.1 }
 
@@ -25,7 +26,7 @@ fn each_profile() -> Profile { each(Profile.sine, :triangle, :square, :sawtooth)
 test "the grid holds as much of each material as the foil does" {
   plan = two_coatings(each_profile())
   mesh = Mesh(plan, 71.7, thin_absorber)
-  filling = mesh.filling(:center)
+  filling = mesh.averaged().filling(:center)
 
   // Every named profile fills half of its depth. These heights are in nanometers.
   base = 5.0 * 5.0 + 71.7 / 2.0
@@ -42,7 +43,7 @@ test "the light is measured and made clear of the foil" {
   sample = each(Sample.center, :left_edge, :lower_edge)
   plan = averaged_plan(each_profile(), sample)
   mesh = Mesh(plan, each(Nanometers.units(70_600), 71.7), thin_absorber)
-  filling = mesh.filling(sample)
+  filling = mesh.averaged().filling(sample)
 
   // A pair's lower edge is beyond the pair, so only the one between its rows has to be clear.
   first_in_cover = (mesh.cover_row + Int(sample == :lower_edge)) * 50
@@ -54,7 +55,7 @@ test "the light is measured and made clear of the foil" {
 test "a symmetric groove stays symmetric, even with its walls on the centers of cells" {
   sample = each(Sample.center, :left_edge, :lower_edge)
   plan = averaged_plan(each(Profile.sine, :square), sample)
-  permittivity = Mesh(plan, 71.7, thin_absorber).filling(sample).permittivity
+  permittivity = Mesh(plan, 71.7, thin_absorber).averaged().filling(sample).permittivity
   for row in permittivity.chunks(50) {
     for column in 0..50 {
       mirrored = if sample == :left_edge { (50 - column) % 50 } else { 49 - column }
