@@ -1,5 +1,6 @@
 // Foils for tests to start from.
 import ./foil { Coating, DepthRange, DepthStep, Depths, Foil }
+import ./material { Drude, Material }
 import ./units { Length }
 
 pub fn range(from: Length, to: Length, step: DepthStep) -> Depths {
@@ -43,3 +44,7 @@ pub fn bare_film() -> Foil {
     grid_nm: 32,
   }
 }
+
+// A real metal's skin needs cells of about 8 nm, which is slow. This one has so few electrons that
+// bare_film's grid resolves it in 650 nm light, where it still reflects as a metal does.
+pub const coarse_grid_metal = Material.metal(Drude { plasma_ev: 4, damping_ev: 0.3 })

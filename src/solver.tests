@@ -4,7 +4,7 @@ import /reference/rayleigh
 import ./foil { Coating, Foil }
 import ./material { Drude }
 import ./profile
-import ./samples { bare_film, hologram, only }
+import ./samples { bare_film, coarse_grid_metal, hologram, only }
 
 fn fraction(share: Int) -> F64 { F64(share) / 1e6 }
 
@@ -176,9 +176,7 @@ test "a symmetric metal groove lights both sides alike, however its corners fall
   foil = Foil {
     ..bare_film(),
     profile: each(profile.Profile.triangle, :square, :sine),
-    coatings: [
-      Coating { material: :metal(Drude { plasma_ev: 4, damping_ev: 0.3 }), thickness_nm: 150 },
-    ],
+    coatings: [Coating { material: coarse_grid_metal, thickness_nm: 150 }],
     wavelengths_nm: [650],
     depths_nm: only(470),
     grid_nm: each(32, 30.8),
@@ -199,7 +197,8 @@ test "a groove's mirror image swaps left and right, and both balance" (
   is_metal: Bool,
   polarization: Polarization,
 ) {
-  drude = Drude { index: 1.2, plasma_ev: if is_metal { 4 } else { 0 }, damping_ev: 0.3 }
+  var drude = Drude { ..coarse_grid_metal.drude(), index: 1.2 }
+  if not is_metal { drude.plasma_ev = 0 }
 
   // A metal is also refused unless it's two cells thicker than the wall at either extreme is high.
   height = if is_metal and crest % 10 == 0 { thickness + 77 } else { thickness }

@@ -2,7 +2,7 @@ import ./foil { Coating, Percent }
 import ./life { Reason }
 import ./material { Drude, Material }
 import ./profile { Profile }
-import ./samples { bare_film, only, range }
+import ./samples { bare_film, coarse_grid_metal, only, range }
 
 test "each depth is run new and worn, in both polarizations" {
   plan = Plan(Foil { ..bare_film(), depths_nm: range(100, 200, 100) })
@@ -16,12 +16,11 @@ test "each depth is run new and worn, in both polarizations" {
 }
 
 test "a pinched depth is skipped, and the others get the figures that they'd get alone" {
-  metal = material.Drude { plasma_ev: 4, damping_ev: 0.3 }
   foil = Foil {
     ..bare_film(),
     profile: :square,
     depths_nm: range(100, 300, 100),
-    coatings: [Coating { material: :metal(metal), thickness_nm: 185 }],
+    coatings: [Coating { material: coarse_grid_metal, thickness_nm: 185 }],
     wavelengths_nm: [650],
   }
 
@@ -42,10 +41,7 @@ test "a sawtooth mirror throws its light the way that its facets face" {
     profile: :sawtooth,
     depths_nm: only(325),
     coatings: [
-      Coating {
-        material: :metal(material.Drude { plasma_ev: 5, damping_ev: 0.2 }),
-        thickness_nm: 150,
-      },
+      Coating { material: :metal(Drude { plasma_ev: 5, damping_ev: 0.2 }), thickness_nm: 150 },
     ],
     wavelengths_nm: [650],
     grid_nm: 25,
@@ -124,12 +120,11 @@ test "a life ends at the first stage that's beyond a limit" {
 }
 
 test "a pinch ends a life though later stages are clear, and a skipped depth has none" {
-  metal = material.Drude { plasma_ev: 4, damping_ev: 0.3 }
   foil = Foil {
     ..bare_film(),
     profile: :square,
     depths_nm: range(500, 700, 200),
-    coatings: [Coating { material: :metal(metal), thickness_nm: 480 }],
+    coatings: [Coating { material: coarse_grid_metal, thickness_nm: 480 }],
     wavelengths_nm: [650],
     grid_nm: 25,
     life: LifeLimits { tolerance_percent: 100, step_percent: 30, limit_percent: 60 },
@@ -150,11 +145,10 @@ test "in any order, each listed depth gets the outcome and the life that it woul
   set_time_limit(120s)
 
   // A wall pinches this at 800 nm. It takes 640 nm to be judged.
-  metal = material.Drude { plasma_ev: 4, damping_ev: 0.3 }
   foil = Foil {
     ..bare_film(),
     profile: :square,
-    coatings: [Coating { material: :metal(metal), thickness_nm: 725 }],
+    coatings: [Coating { material: coarse_grid_metal, thickness_nm: 725 }],
     wavelengths_nm: [650],
     life: LifeLimits { tolerance_percent: 100, step_percent: 5, limit_percent: 5 },
   }
@@ -177,12 +171,11 @@ test "in any order, each listed depth gets the outcome and the life that it woul
 test "no depth is followed without life, or without a sensitivity" {
   life = LifeLimits { tolerance_percent: 100 }
   unbalanced = Foil { ..bare_film(), period_nm: 500, wavelengths_nm: [756], beam_order: 0, life }
-  metal = material.Drude { plasma_ev: 4, damping_ev: 0.3 }
   foil = each(
     bare_film(),
     Foil {
       ..bare_film(),
-      coatings: [Coating { material: :metal(metal), thickness_nm: 150 }],
+      coatings: [Coating { material: coarse_grid_metal, thickness_nm: 150 }],
       wavelengths_nm: [650],
       life,
     },
@@ -199,7 +192,7 @@ table NamedProfile | profile: Profile {
 }
 
 table Paint | material: Material {
-  metal     | :metal(Drude { plasma_ev: 4, damping_ev: 0.3 })
+  metal     | coarse_grid_metal
   clear     | :clear(1.6)
 }
 
