@@ -1,10 +1,9 @@
 import json
-import ./energy { Beam, Budget, Share }
+import ./embossings { reflecting }
 import ./foil { Coating, Wavelengths }
 import ./material { Drude }
 import ./profile { Profile }
 import ./samples { hologram }
-import ./wear { Color }
 
 fn coated(profile: Profile, materials: List<Material>) -> Foil {
   coatings = materials.map(material => Coating { material, thickness_nm: 40 })
@@ -62,26 +61,16 @@ test "warnings are in the coatings' order, with a coating's wall first" {
     == [metal_at_wall(1), outside_fit(1, "silver"), metal_at_wall(2), outside_fit(2, "silver")]
 }
 
-// Has a color for each brightness of reflected order 0.
-fn reflecting(brightnesses: [Share]) -> Embossing {
-  colors = brightnesses.map(brightness => {
-    budget = Budget { beams: [Beam { side: :reflected, order: 0, brightness }], absorbed: 0 }
-    Color { wavelength: 500, along: budget, across: budget }
-  })
-
-  Embossing { depth: 100, colors, has_settled: true }
-}
-
 test "under any metal, a beam that averages under 10% gets a warning, even if it's shown as 10%" {
   weak = Material.metal(Drude { plasma_ev: 0.001, damping_ev: 0 })
   foil = coated(:sine, [:zinc_sulfide, each(Material.aluminum, :silver, weak)])
-  expect list(foil, reflecting([50_000, 150_000])).is_empty()
-  expect list(foil, reflecting([50_000, 149_999])) == [
+  expect list(foil, reflecting(foil.beam_order, [50_000, 150_000])).is_empty()
+  expect list(foil, reflecting(foil.beam_order, [50_000, 149_999])) == [
     "the chosen beam is only 10.00% bright, so its sensitivity can be several points off. Check beam_order, and try a finer grid.",
   ]
 }
 
 test "with no metal, a dim beam gets no warning" {
   foil = coated(:sine, [:zinc_sulfide, :metal(Drude { plasma_ev: 0, damping_ev: 1 })])
-  expect list(foil, reflecting([1000])).is_empty()
+  expect list(foil, reflecting(foil.beam_order, [1000])).is_empty()
 }

@@ -1,26 +1,10 @@
-import ./energy { Beam, Share }
+import ./embossings { budget, reflecting }
+import ./energy { Share }
 
 const first_order = Criteria { order: 1, least_depth: 50 }
 
-// Reflects this much into order 1, and absorbs the rest, apart from what goes missing.
-fn budget(brightness: Share, missing: Int = 0) -> Budget {
-  beams: List<Beam> = [
-    Beam { side: :reflected, order: 1, brightness },
-    Beam { side: :transmitted, order: 1, brightness: 100_000 },
-  ]
-  Budget { beams, absorbed: 900_000 - brightness - missing }
-}
-
-fn embossing(brightnesses: [Share]) -> Embossing {
-  colors = brightnesses.map(brightness => {
-    Color { wavelength: 500, along: budget(brightness), across: budget(brightness) }
-  })
-
-  Embossing { depth: 100, colors, has_settled: true }
-}
-
 fn trial(fresh: [Share], worn: [Share]) -> Trial {
-  Trial { fresh: embossing(fresh), worn: embossing(worn) }
+  Trial { fresh: reflecting(1, fresh), worn: reflecting(1, worn) }
 }
 
 fn choice(trials: [Trial], criteria: Criteria = first_order) -> Size? {
@@ -34,7 +18,7 @@ test "sensitivity is the change in every color, over the beam's brightness" {
 }
 
 test "unpolarized light is the mean of the two polarizations" {
-  color = Color { wavelength: 500, along: budget(100_000), across: budget(300_000) }
+  color = Color { wavelength: 500, along: budget(1, 100_000), across: budget(1, 300_000) }
   expect color.brightness(:reflected, 1) == 200_000
   expect color.brightness(:transmitted, 1) == 100_000
   expect color.brightness(:reflected, -1) == 0
@@ -75,7 +59,7 @@ test "a tie goes to the shallower depth wherever it stands, but only a tie" {
 
 test "one unbalanced color, in either polarization and either stamp, rules a depth out" {
   var best = trial([300_000, 300_000], [300_000, 300_000])
-  lossy = budget(300_000, missing: each(10_001, -10_001))
+  lossy = budget(1, 300_000, missing: each(10_001, -10_001))
   var spoiled = best.fresh
   if each(true, false) { spoiled.colors[1].along = lossy } else { spoiled.colors[1].across = lossy }
   best = if each(true, false) {
@@ -101,7 +85,7 @@ test "a stamp that's too shallow when new isn't chosen, but one may wear that sh
 
 test "being unbalanced or too dim comes before being too shallow" {
   var lossy = too_shallow(trial([300_000], [300_000]))
-  lossy.worn.colors[0].along = budget(300_000, missing: 10_001)
+  lossy.worn.colors[0].along = budget(1, 300_000, missing: 10_001)
   expect lossy.verdict(first_order) == :unbalanced
   expect too_shallow(trial([999], [999])).verdict(first_order) == :too_dim
 }
