@@ -1,1 +1,0 @@
-{"period_nm": 600, "profile": "triangle", "coatings": [{"material": "aluminum", "thickness_nm": 30}], "depths_nm": {"from": 60, "to": 80, "step": 20}, "wavelengths_nm": [532], "grid_nm": 6, "life": {"tolerance_percent": 1}}

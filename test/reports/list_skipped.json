@@ -1,1 +1,0 @@
-{"period_nm": 600, "profile": "square", "coatings": [{"material": "aluminum", "thickness_nm": 30}], "depths_nm": [80, 30, 104.5, 60], "wavelengths_nm": [532]}

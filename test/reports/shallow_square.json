@@ -1,1 +1,0 @@
-{"period_nm": 700, "profile": "square", "coatings": [{"material": "aluminum", "thickness_nm": 30}], "depths_nm": [18, 75], "wavelengths_nm": [532]}
