@@ -1,13 +1,25 @@
 # Light on Tiny Grooves
 
-`grooves` predicts the brightness and direction of each color that an embossed foil reflects, and
-picks the embossing depth that's least sensitive to stamp wear. It steps a pulse of light head-on
-across one groove by the finite-difference time-domain method, in two dimensions.
+`grooves` is a command for people who make embossed foil, such as holograms. You describe one repeating
+groove, its coatings and the depths that you could emboss it to. It predicts the brightness and direction
+of each color that the foil reflects, and picks the depth that's least sensitive to stamp wear. To do
+that, it steps a pulse of light head-on across the groove by the finite-difference time-domain method,
+in two dimensions.
+
+It's proved that the right beams are listed, and that the depth that's picked is the best by the simulated
+figures. The figures themselves are only tested, against other methods. Read
+[How far to trust it](#how-far-to-trust-it) before you order a stamp, and see
+[What's proved and what's only tested](#whats-proved-and-whats-only-tested) for the details.
+
+## Running it
+
+From this folder, build the command and run it on the example:
 
     stet build -o tmp/grooves
     tmp/grooves examples/hologram.json
 
-That takes about ten seconds on four cores. The example is a sine groove coated with aluminum:
+The run takes about ten seconds on four cores. The example is a sine groove coated with aluminum, at
+seven depths. To try your own foil, copy it and change [its fields](#the-foils-file).
 
 ```json
 {
@@ -54,10 +66,11 @@ Least sensitive to wear: 160 nm
 - **Warnings** come just before the choice, and in `--json`'s `warnings`. They say why to doubt the
   figures (see [How far to trust it](#how-far-to-trust-it)), and change no figure, choice or exit code.
 
-`--json` prints the results for another program, and `-` in place of a file reads standard input. The
-exit code is 0 if a depth is chosen, 1 if none can be or `life` names none, 2 if the foil is refused,
-and 3 if the output couldn't be written. It's 141 if a pipe's reader went away, and 102 if memory ran
-out.
+### Running it from another program
+
+`--json` prints the results as JSON, and `-` in place of a file reads standard input. The exit code is 0
+if a depth is chosen, 1 if none can be or `life` names none, 2 if the foil is refused, and 3 if the output
+couldn't be written. It's 141 if a pipe's reader went away, and 102 if memory ran out.
 
 In the JSON, `depths` has only the depths that ran. `skipped` lists the others in the same order, as
 in `{"depth_nm":40.000,"stamp":"worn","pinch_nm":6.000}`, where `depth_nm` is always the new stamp's.
@@ -99,13 +112,12 @@ Each still gets its own warnings, and has to be thick enough for the grid.
 
 ## Comparing the stamps that you own
 
-In place of a range, `depths_nm` can list each new stamp's depth, in any order:
+In place of a range, `depths_nm` can list each new stamp's depth, in any order. This example has
+`"depths_nm": [171.5, 120, 148.25]`, for an aluminum sine of period 600 nm in green light:
 
-```json
-"depths_nm": [171.5, 120, 148.25]
-```
+    tmp/grooves examples/stamps.json
 
-With a period of 600 nm, 532 nm light and a 6 nm grid, the example's report then ends:
+Its report ends:
 
 ```text
     depth     new    worn  sensitivity
@@ -137,16 +149,20 @@ wears, add `life` to the foil:
 | `step_percent` | The wear between stages: above 0, and at most the limit | `2` |
 | `limit_percent` | The wear that no stage passes: under 100 | `30` |
 
-Each has at most two decimals. With that line, the example's report gains a table and a last line:
+Each has at most two decimals. This example is the first foil with that line, at three of its depths. It
+takes about twenty seconds:
+
+    tmp/grooves examples/life.json
+
+Its report gains a table and a last line:
 
 ```text
 Life in steps of 2.5% up to 30%, with at most 10% drift and at least 30% brightness
- depth   life  drift
-...
-120 nm     0%  0.00%  ends at 0%: only 29.23% bright
-140 nm    10%  7.77%  ends at 12.5%: drifts 10.18%
-160 nm    15%  8.60%  ends at 17.5%: drifts 10.11%; longest
-...
+ depth  life  drift
+120 nm    0%  0.00%  ends at 0%: only 29.23% bright
+140 nm   10%  7.77%  ends at 12.5%: drifts 10.18%
+160 nm   15%  8.60%  ends at 17.5%: drifts 10.11%; longest
+
 Least sensitive to wear: 160 nm
 Longest life: 160 nm, to 15% wear
 ```
