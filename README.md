@@ -188,10 +188,35 @@ those that were simulated and balanced, through the failing one.
 
 ## How far to trust it
 
-No practical grid settles every foil. To check yours, halve `grid_nm`, which takes eight times as long,
-and **doubt any sensitivity that moves by over a point,** even if the same depth is chosen. On a smooth
-groove, halving leaves about a quarter of a beam's error. A balance shows that the light was all
-counted, and not that the grid was fine enough.
+No practical grid settles every foil. A balance shows that the light was all counted, and not that the
+grid was fine enough. So before you rely on a choice:
+
+1. **Run it again with half the `grid_nm`, and doubt any sensitivity that moves by over a point,** even if
+   the same depth is chosen. That takes eight times as long. On a smooth groove, it leaves about a quarter
+   of a beam's error.
+2. **Take sensitivities within three points of each other as a tie** on foils like
+   [those that were measured](#the-measured-errors), **and within six on any other.** Those margins are for
+   the default grid, and allow for two depths being off in opposite directions.
+3. **Don't rely on even six points** for silver at a wall or on a steep slope, for a dim beam under a metal
+   or, now and then, for a clear coating. [Not all of these get a warning.](#where-the-errors-are-larger)
+4. **If a run is "stopped by max_wait_fs", raise the wait until the figures hold still.** Such a run can
+   balance and still be unfinished. With a wait of 1 fs, one was 6 points from where it ended up.
+5. **Allow a step or more of error in a life.** Its drifts are sensitivities, and have the same errors.
+   Under a metal, only the new stamp needs 20 cells. A groove that wears below that is still judged, and
+   less surely the shallower it gets.
+6. **Give your own material for a color under 400 or over 700 nm.** A named material's fit is still used
+   there, and each coating of one gets a warning.
+
+Two kinds of foil may get no answer at all:
+
+- **Smooth a measured profile first,** since its noise can be refused as too narrow. A sine of period
+  1000 nm and depth 160 nm, given as 512 points with 0.3 nm of noise, is refused for "a ridge or a groove
+  3.906 nm wide".
+- **Run far infrared apart from the visible colors,** since beside one it may not balance, and a longer
+  wait doesn't help. On a 730 nm sawtooth, 130 nm deep under 30 nm of aluminum, 10,600 nm light adds up to
+  100.00% alone, and to 98.77% beside 532 nm.
+
+### The measured errors
 
 The errors in these tables are on the default grid. They were measured on 175 drawn foils, 500 to
 1200 nm in period and 60 to 250 nm deep, in the three default colors, against Chandezon's method or
@@ -199,9 +224,7 @@ coupled-wave analysis. "Any" groove there is a named one or a lopsided triangle.
 that nine in ten were within, and the largest. Another foil can be worse. `slow/survey.sh` measures
 them again.
 
-### Beams
-
-These are for the worst beam of a color, in points of the incoming light.
+The first table is for the worst **beam** of a color, in points of the incoming light.
 
 | Coating | Grooves | Along | Across |
 |-|-|-|-|
@@ -210,30 +233,8 @@ These are for the worst beam of a color, in points of the incoming light.
 | 40 nm of silver | no walls | 0.1, 0.3 | 1.0, 2.6 |
 | 40 nm of silver | square or sawtooth | 0.1, 0.3 | 2.3, 8.4 |
 
-- A clear coating's large errors are rare. The largest was on a sharp resonance, which the grid shifts
-  a little, and its run was marked "stopped by max_wait_fs".
-- Silver's largest are in blue light, at sharp corners. A finer grid hardly helps with a wall's, and the
-  reference is itself unsure there, most of all for a sawtooth.
-- Silver is worse still, in any color, where a wall is nearly as high as the silver is thick. A square
-  groove 32 nm deep under 40 nm of it was off by 23 points, and by 4 on a 1 nm grid.
-- So if the profile has a vertical wall, each coating that's `"silver"`, or a `metal` with `plasma_ev`
-  above 0, gets a warning that a beam can be off by 20 points or more. That's a rule, and not a
-  measure of the foil's own error.
-- A slope never gets that warning, though silver on a steep one can be nearly as bad. Take
-  `{"points": [[0, 0], [0.897, 1]]}`, 491 nm in period and 181 nm deep, under 40 nm of silver and a
-  cover of index 1.5. At 457 nm, reflected order -1 across the grooves is given as 43%. It's 50% on a
-  1 nm grid, and about 60% by the reference.
-- Nor does `"aluminum"`, though it too is worse at a thin neck or gap. On 32 foils with walls 22 or
-  43 nm high under 30 nm of it, the largest error was 1.6 points. In a V about 200 nm wide and 62 nm
-  deep, a beam was off by 7.
-- If any color is under 400 or over 700 nm, each coating of a named material gets a warning. Its fit
-  is still used.
-- A run that's "stopped by max_wait_fs" can balance and still be unfinished. With a wait of 1 fs, one
-  was 6 points from where it ended up. Raise the wait until the figures hold still.
-
-### Sensitivities
-
-These are in points of sensitivity, for order 1 and 10% wear, on the foils that were deep enough to judge.
+The second is in points of **sensitivity,** for order 1 and 10% wear, on the foils that were deep enough
+to judge.
 
 | Coating | Grooves | A beam of 10% or more | A dimmer one |
 |-|-|-|-|
@@ -242,26 +243,50 @@ These are in points of sensitivity, for order 1 and 10% wear, on the foils that 
 | 40 nm of silver | no walls | 0.7, 1.1 | 1.2, 1.2 |
 | 40 nm of silver | square or sawtooth | 0.9, 1.0 | 12.0, 17.4 |
 
-Two depths can be off in opposite directions. So on the default grid, **take sensitivities within three
-points of each other as a tie** on foils like those, **and within six on any other.** Under aluminum, a V
-that was 25 cells deep and 14% bright, with no warning, moved by 2.7 points on a 1 nm grid.
+### Where the errors are larger
 
-Even six points isn't enough in these cases:
-- **Silver at a wall or on a steep slope,** where the beams themselves can be far off.
-- **A dim beam under a metal.** `{"points": [[0, 1], [0.1, 0], [0.2, 1]]}`, 1006 nm in period and 97.4 nm
-  deep under 30 nm of aluminum, has a beam of 6.39%. Its sensitivity is given as 21.90%, and should be
-  about 16%. If the chosen depth's new beam averages under 10%, the last warning says so. No other depth
-  gets that warning, so a dim one can lose, or be named for its life, without it.
-- **Now and then, a clear coating,** which gets no such warning and is judged however shallow it is. A
-  sawtooth of period 589 nm under 80 nm of zinc sulfide chooses 110 nm over 103 nm, by 2.91% against
-  10.18%. The truth is about 6% against 4%. Halving the grid doesn't change the choice, but it moves both
-  figures by over a point. Coatings of index 4 have been off by as much as 34 points.
+**Silver at a wall gets a warning.** If the profile has a vertical wall, each coating that's `"silver"`, or
+a `metal` with `plasma_ev` above 0, gets a warning that a beam can be off by 20 points or more. That's a
+rule, and not a measure of the foil's own error. Silver's largest errors in the table are in blue light, at
+sharp corners. A finer grid hardly helps with a wall's, and the reference is itself unsure there, most of
+all for a sawtooth. Silver is worse still, in any color, where a wall is nearly as high as the silver is
+thick. A square groove 32 nm deep under 40 nm of it was off by 23 points, and by 4 on a 1 nm grid.
 
-A life's drifts are sensitivities, and have the same errors, so a life can be off by a step or more. Only
-the new stamp needs 20 cells under a metal. A groove that wears below that is still judged, and less
-surely the shallower it gets.
+**Silver on a steep slope gets none,** though it can be nearly as bad. Take
+`{"points": [[0, 0], [0.897, 1]]}`, 491 nm in period and 181 nm deep, under 40 nm of silver and a cover of
+index 1.5. At 457 nm, reflected order -1 across the grooves is given as 43%. It's 50% on a 1 nm grid, and
+about 60% by the reference.
 
-**Proved,** for any foil that's accepted and any run that finishes:
+**Aluminum at a thin neck or gap gets none either,** though it too is worse there. On 32 foils with walls
+22 or 43 nm high under 30 nm of it, the largest error in a beam was 1.6 points. In a V about 200 nm wide and
+62 nm deep, a beam was off by 7. The margin of six points comes from a V that was 25 cells deep and 14%
+bright, whose sensitivity moved by 2.7 points on a 1 nm grid.
+
+**A dim beam under a metal gets a warning only if its depth is chosen.** If that depth's new beam averages
+under 10%, the last warning says so. Another dim depth can lose, or be named for its life, without it. Take
+`{"points": [[0, 1], [0.1, 0], [0.2, 1]]}`, 1006 nm in period and 97.4 nm deep under 30 nm of aluminum,
+which has a beam of 6.39%. Its sensitivity is given as 21.90%, and should be about 16%.
+
+**A clear coating's large errors are rare, and get no warning.** It's judged however shallow it is. The
+largest error in its beams was on a sharp resonance, which the grid shifts a little, and that run was marked
+"stopped by max_wait_fs". A sawtooth of period 589 nm under 80 nm of zinc sulfide chooses 110 nm over
+103 nm, by 2.91% against 10.18%, where the truth is about 6% against 4%. Halving the grid doesn't change
+that choice, but it moves both figures by over a point. With an index of 4, sensitivities have been off by
+as much as 34 points.
+
+## What's proved and what's only tested
+
+`stet prove` checks the proofs, and `stet test --scripts` runs the tests.
+
+The proofs take each beam's brightness, and the absorbed light, as the simulation gives them. So the
+depth that's picked and the life that's named are the best by the simulated figures, and the grid's
+errors can make them wrong for the real foil. The proofs start from the foil as it was read, with its
+profile as straight segments, and stop at the rows of each table and at the JSON's values.
+
+### Proved
+
+These hold for any foil that's accepted and any run that finishes.
+
 - Every depth in a range, or entry in a list, has one row in the wear table, in the order given.
   `--json` has those depths and no others, each as run or as skipped. Its order is only tested.
 - A depth is skipped just when its thinnest pinch, new or worn, measures under two cells. It's then
@@ -277,8 +302,8 @@ surely the shallower it gets.
   worn, its new beam is at least 0.1% in some color and, under a metal, it's at least 20 cells deep when
   new. If there are any such depths, the one with the lowest sensitivity is picked, and a tie goes to
   the shallower.
-- That's the depth that the report marks and concludes with, and that `--json` names. Both show each
-  depth that ran with its own sensitivity.
+- That's the depth that the report marks and concludes with, and that `--json` names. If it's listed
+  twice, its first row is the one that's marked. Both show each depth that ran with its own sensitivity.
 - Under a metal, a depth of under 20 cells is never picked, or named for its life.
 - Unless the output is lost, the exit code is 0 just when a depth is picked and, with `life`, a life is
   named too.
@@ -299,38 +324,36 @@ surely the shallower it gets.
   two cells high and two cells thick across every slope. Every ridge is two cells wide at its foot,
   and every groove at its mouth. Those checks refuse only what breaks their rules.
 
-The proofs take each beam's brightness, and the absorbed light, as the simulation gives them. So the
-depth that's picked and the life that's named are the best by the simulated figures, and the grid's
-errors can make them wrong for the real foil. The proofs start from the foil as it was read, with its
-profile as straight segments, and stop at the rows of each table and at the JSON's values.
+### Only tested
 
-**Only tested:**
-- The brightness itself. It's compared with Fresnel's formula, and with Rayleigh's method on flat
-  layers and gentle grooves. `test/accuracy.sh` compares every beam of 11 foils with the two methods
-  above, for each named profile and material. They're all in reference/, and share no code with the
-  solver. A list of more than two `points` is only compared as a smooth, clear groove. The script
-  also compares the sensitivities of five aluminum grooves from 20 to 25 cells deep.
-- That Courant's limit is really where this solver blows up. With a metal and the field across the
-  grooves, the grid is bent to follow the foil, and that it's then stable at the same step is tested
+- The brightness itself is only tested. It's compared with Fresnel's formula, and with Rayleigh's method
+  on flat layers and gentle grooves. `test/accuracy.sh` compares every beam of 11 foils with Chandezon's
+  method or coupled-wave analysis, for each named profile and material. Those are all in reference/, and
+  share no code with the solver. A list of more than two `points` is only compared as a smooth, clear
+  groove. The script also compares the sensitivities of five aluminum grooves from 20 to 25 cells deep.
+- Tests show that Courant's limit is really where this solver blows up. With a metal and the field across
+  the grooves, the grid is bent to follow the foil, and that it's then stable at the same step is tested
   on drawn profiles.
-- Reading the file, turning a profile into segments, and laying the plan's layers out on the grid.
-- That a ridge or a groove is refused if more than its tip is under two cells wide.
-- Measuring how thin a wall pinches a metal, or a pair of walls any coating, and which stamp's size is
-  shown. That a foil is refused just when every depth is pinched, which depth that refusal names, and
-  that the depths beside a skipped one get the figures that they'd get alone.
-- That a listed depth gets the figures that it would get alone, and that a list is refused alike in any
-  order.
-- That splitting a coating in two changes no figure, skip or choice.
-- That the tables of beams, the life table and the JSON follow the order of the depths.
-- That asking for `life` changes no other figure or choice. Which reason a stage fails for, the life
-  table's notes and heading, the hints for an unbalanced stage, and the JSON's `stages`, `ended_by` and
-  `has_settled`.
-- The note on a depth that's too shallow to judge, and the grid that it names.
-- The warnings' words, order and place, and that no other coating or beam gets one.
-- The refusal of coarse grids and of a `beam_order` that no color has, that a stable step isn't
-  refused, and the figures in a refusal's message.
-- The angles, the printed totals and absorbed light, the wear table's averages, writing a number
-  as text or as a fraction, lining up the tables, and the hints about grazing beams.
+- Reading the file, turning a profile into segments, and laying the foil out on the grid are only tested.
+- So is measuring how thin a wall pinches a metal, or a pair of walls any coating, and which stamp's size
+  is shown.
+- Some refusals are only tested: those of a ridge or a groove that's under two cells wide beyond its tip,
+  of a coarse grid, of a `beam_order` that no color has, and of a foil just when every depth is pinched.
+  So are the depth that the last one names, the figures in each message, that a list is refused alike in
+  any order, and that a stable step isn't refused.
+- Tests show that a depth gets the figures that it would get alone, whether it's in a list or beside a
+  skipped one. They also show that splitting a coating in two changes no figure, skip or choice, and that
+  asking for `life` changes no other figure or choice.
+- That the tables of beams, the life table and the JSON follow the order of the depths is only tested.
+- In a life, tests cover which reason a stage fails for, the table's notes and heading, the hints for an
+  unbalanced stage, and the JSON's `stages`, `ended_by` and `has_settled`.
+- The note on a depth that's too shallow to judge is only tested, and so is the grid that it names.
+- The warnings' words, order and place are only tested, and so is that no other coating or beam gets one.
+- The rest of what's printed is only tested too: the angles, the totals and absorbed light, the wear
+  table's averages, writing a number as text or as a fraction, lining up the tables, and the hints about
+  grazing beams.
 
-**Checked at run time:** the range of each input, and each run's balance. The absorbed light is
-measured from the currents in the metal, and isn't just what the beams leave over.
+### Checked at run time
+
+Every run checks the range of each input, and that its light balances. The absorbed light is measured
+from the currents in the metal, and isn't just what the beams leave over.
