@@ -88,7 +88,11 @@ pub fn Plan.new(take foil: Foil) -> Plan {
 
 pub fn Plan.foil(self) -> read Foil { @layout.foil }
 
-pub fn Plan.criteria(self) -> Criteria { Criteria(@layout) }
+pub fn Plan.criteria(self) -> Criteria {
+  claim result.order == @layout.foil.beam_order
+
+  Criteria(@layout)
+}
 
 // Returns each wavelength's frequency, in radians per step.
 pub fn Plan.frequencies(self) -> List<F64> {

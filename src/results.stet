@@ -19,7 +19,10 @@ pub type Results {
 
 // Runs every simulation that the plan calls for. It fails if any of them diverges.
 pub fn Results.new(plan: Plan) -> Results {
-  claim if succeeds { result.plan == plan and result.outcomes == sweep.run(plan) }
+  claim if succeeds {
+    result.plan == plan and sweep.run(plan) returns outcomes and result.outcomes == outcomes
+  }
+
   claim if sweep.run(plan) returns outcomes and sweep.lives(plan, outcomes) returns lives {
     succeeds and result.lives == lives
   }
