@@ -45,9 +45,11 @@ pub fn Results.new(plan: Plan) -> Results {
   outcomes = sweep.run(plan)
   chosen = wear.choose(outcomes, plan.criteria())
 
-  // Rows of one depth have one outcome, so they tie, and a tie goes to the earliest.
+  // Rows of one depth have one outcome, since it depends on nothing else.
   spec depths = plan.foil().depths_nm.list()
   prove every at, outcome in outcomes { outcome.depth() == depths[at] }
+
+  // The same outcome in an earlier row would tie, and a tie goes to the earliest.
   prove if chosen is some(best) {
     every at in 0..best { outcomes[at] != outcomes[best] }
   }
